@@ -1,0 +1,27 @@
+test "a sample has a ring for each line that isn't a comment" {
+  expect parse_sample("# Tie beam\n1.25\n 0.8 \n  # bark edge lost\n2\n") == [1.25, 0.8, 2.0]
+  expect parse_sample("").is_empty()
+}
+
+test "a missing measurement keeps its place, even at either end" {
+  expect parse_sample("?\n1.5\n?\n?\n0\n2\n?") == [none, 1.5, none, none, 0.0, 2.0, none]
+}
+
+test "a file that was saved on Windows reads the same" {
+  expect parse_sample("\u{feff}1.5\r\n?\r\n2\r\n") == [1.5, none, 2.0]
+}
+
+test "a blank line is refused, since it may be a spreadsheet's empty cell" {
+  expect parse_sample("# Beam\n1.5\n\n2\n") fails BadLine { number: 3, problem: :blank }
+  expect parse_sample("1.5\n2\n \n") fails BadLine { number: 3, problem: :blank }
+}
+
+test "a line that isn't one width is refused and not skipped" {
+  line = each("-999", "1,5", "1.5 2.5", "wide", "nan", "inf", "1e999", "??")
+  expect parse_sample("1\n{line}\n2") fails BadLine { number: 2, problem: :not_a_width }
+}
+
+test "what a laboratory writes reads back the same" (widths: List<u16?>) {
+  lines = widths.map(width => if width is some(hundredths) { "{hundredths}\n" } else { "?\n" })
+  expect parse_sample(lines.join("")) == widths.map(width => width.map(each => Width(F64(each))))
+}
