@@ -1,0 +1,45 @@
+import random
+import ./rings { Width }
+
+fn is_near(index: Index, expected: F64) -> Bool {
+  index is some(value) and (value - expected).abs() < 1e-9
+}
+
+test "a steady decline leaves nothing, even beside gaps and at the ends" {
+  gaps = [1, 20, 21, 22, 58]
+  series = List.filled_by(60, at => if gaps.has(at) { none } else { some(Width(0.97.powi(at))) })
+  for at, index in detrend(series) {
+    expect if gaps.has(at) { index is none } else { is_near(index, 0.0) }
+  }
+}
+
+test "a narrow ring stands out in its own year, and affects only the five on either side" {
+  var series = List<Ring>.filled(31, 2.0)
+  series[2] = none
+  series[15] = 1.0
+  indexes = detrend(series)
+  expect is_near(indexes[15], 0.5.ln() * 10.0 / 11.0)
+  expect is_near(indexes[10], 2.0.ln() / 11.0) and is_near(indexes[20], 2.0.ln() / 11.0)
+  expect is_near(indexes[9], 0.0) and is_near(indexes[21], 0.0)
+}
+
+test "neither the unit nor the rate of aging changes an index" (seed: u64) {
+  var rng = random.new(seed)
+  widths = List.filled_by(40, _ => 0.5 + rng.float())
+  plain = detrend(widths.map(width => some(Width(width))))
+  aging = detrend(List.filled_by(40, at => some(Width(widths[at] * 100.0 * 0.95.powi(at)))))
+  for at, index in plain { expect index is some(value) and is_near(aging[at], value) }
+}
+
+test "an absent ring keeps its year but has no index" {
+  expect detrend([1.0, 2.0, 0.0, 1.5]).map(index => index is none) == [false, false, true, false]
+}
+
+test "a ring needs two measured neighbors" {
+  expect detrend([1.0, none, 2.0]) == [none, none, none]
+  expect detrend([]).is_empty()
+}
+
+test "any widths give finite indexes" (series: List<Ring>) {
+  expect detrend(series).all(index => index is none or (index is some(value) and value.is_finite()))
+}
