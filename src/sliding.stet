@@ -1,0 +1,92 @@
+// Slides a sample along one reference, and scores how well they fit at each position.
+import ./growth { Index }
+
+// Student's t, or a mean of several. It's rounded once, so that decisions are made on exactly the
+// figures that the report shows.
+pub type Score = Decimal(2)
+
+// A perfect correlation has an infinite t, so it's given this one.
+const max_t = 99.99
+
+// Indexes that vary less than this are rounding errors, and not growth.
+const min_variance = 1e-12
+
+pub type MinOverlap = Int where it >= 3, "must be at least 3, since t needs that many rings"
+
+// `rings` counts the years in which both series have an index.
+pub data Fit { rings: Size, t: Score }
+
+// The running totals that a correlation needs.
+type Sums { x: F64 = 0.0, y: F64 = 0.0, xx: F64 = 0.0, yy: F64 = 0.0, xy: F64 = 0.0 }
+
+fn Sums.add(edit self, x: F64, y: F64) {
+  @x += x
+  @y += y
+  @xx += x * x
+  @yy += y * y
+  @xy += x * y
+}
+
+// Returns t = r √(n - 2) / √(1 - r²), rounded down, where r is Pearson's correlation. A series with
+// no pattern is no evidence either way, so it gets 0.
+fn Sums.t_value(self, count: Size) -> Score {
+  n = F64(count)
+  variance_x = (@xx - @x * @x / n) / n
+  variance_y = (@yy - @y * @y / n) / n
+  if variance_x < min_variance or variance_y < min_variance { return 0 }
+
+  r = (@xy - @x * @y / n) / n / (variance_x * variance_y).sqrt()
+  t = r * ((n - 2.0) / max(1.0 - r * r, F64.epsilon())).sqrt()
+  Score.units((t.clamp(-max_t, max_t) * 100.0).floor().to_int() else panic("indexes are finite"))
+}
+
+// Whether the sample's ring `at` and the reference's ring `at + shift` both have an index.
+spec fn is_shared(sample: [Index], reference: [Index], shift: Int, at: Int) -> Bool {
+  0 <= at < sample.size
+    and 0 <= at + shift < reference.size
+    and sample[at] is not none
+    and reference[at + shift] is not none
+}
+
+// How many of the sample's first `size` rings are shared with the reference.
+pub spec fn shared_rings(sample: [Index], reference: [Index], shift: Int, size: Int) -> Int {
+  if size <= 0 { return 0 }
+  before = shared_rings(sample, reference, shift, size - 1)
+  if is_shared(sample, reference, shift, size - 1) { before + 1 } else { before }
+}
+
+// Scores the position where the sample's first ring lies on the reference's ring `shift`. That's
+// negative if the sample begins before the reference does.
+fn fit_at(sample: [Index], reference: [Index], shift: Int, min_overlap: MinOverlap) -> Fit? {
+  claim (result is not none) == (shared_rings(sample, reference, shift, sample.size) >= min_overlap)
+  claim if result is some(fit) {
+    fit.rings == shared_rings(sample, reference, shift, sample.size)
+  }
+
+  var sums = Sums {}, rings: Size = 0
+  for at, index in sample {
+    invariant rings == shared_rings(sample, reference, shift, at)
+
+    if index is some(x) and reference.get(at + shift) is some(some(y)) {
+      sums.add(x, y)
+      rings += 1
+    }
+  }
+
+  if rings < min_overlap { return none }
+  Fit { rings, t: sums.t_value(rings) }
+}
+
+// Returns a fit for each position at which the two series touch, or none where too few rings are
+// shared. Item n has the sample's outermost ring n years after the reference's first.
+pub fn slide(sample: [Index], reference: [Index], min_overlap: MinOverlap) -> List<Fit?> {
+  claim result.size == max(sample.size + reference.size - 1, 0)
+  claim every outermost, found in result {
+    shared = shared_rings(sample, reference, outermost - (sample.size - 1), sample.size)
+    if found is some(fit) { fit.rings == shared >= min_overlap } else { shared < min_overlap }
+  }
+
+  List.filled_by(max(sample.size + reference.size - 1, 0), outermost => {
+    fit_at(sample, reference, outermost - (sample.size - 1), min_overlap)
+  })
+}
