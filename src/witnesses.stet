@@ -1,0 +1,57 @@
+// Groups references into witnesses. Two references that share a tree would agree with each other
+// about a wrong date as readily as about a right one, so they get one voice between them.
+
+pub spec fn share_a_tree(first: [Text], second: [Text]) -> Bool {
+  any tree in first { second.has(tree) }
+}
+
+// Moves every reference in the witness `absorbed` to the witness `kept`.
+fn merge(edit witnesses: List<Size>, absorbed: Size, kept: Size) {
+  claim witnesses.size == (old witnesses).size
+  claim every at, witness in old witnesses {
+    witnesses[at] == if witness == absorbed { kept } else { witness }
+  }
+
+  for edit witness in witnesses {
+    if witness == absorbed { witness = kept }
+  }
+}
+
+// Takes each reference's trees, and returns each reference's witness, which is named by the
+// position of its first reference. References that are linked through others are one witness too.
+pub fn group(trees: [List<Text>]) -> List<Size> {
+  claim result.size == trees.size
+  claim every a in 0..trees.size {
+    every b in 0..trees.size {
+      if share_a_tree(trees[a], trees[b]) { result[a] == result[b] }
+    }
+  }
+
+  var witnesses = List.filled_by(trees.size, at => Size(at))
+  var first_user = Map<Text, Size>()
+  for at, own_trees in trees {
+    invariant witnesses.size == trees.size
+    invariant every _, user in first_user { user < trees.size }
+    invariant every done in 0..at { is_joined(trees[done], done, first_user, witnesses) }
+
+    for position, tree in own_trees {
+      invariant witnesses.size == trees.size
+      invariant every _, user in first_user { user < trees.size }
+      invariant every done in 0..at { is_joined(trees[done], done, first_user, witnesses) }
+      invariant is_joined(own_trees[..position], at, first_user, witnesses)
+
+      ours = witnesses[at]
+      theirs = witnesses[first_user.get_or_insert(tree, at)]
+      if ours != theirs { merge(edit witnesses, max(ours, theirs), min(ours, theirs)) }
+    }
+  }
+
+  witnesses
+}
+
+// Whether a reference is in the same witness as the first user of each of these trees.
+spec fn is_joined(trees: [Text], at: Int, first_user: Map<Text, Size>, witnesses: [Size]) -> Bool {
+  every tree in trees {
+    first_user.get(tree) is some(user) and witnesses.get(user) == witnesses.get(at)
+  }
+}
