@@ -50,6 +50,8 @@ spec fn is_shared(sample: [Index], reference: [Index], shift: Int, at: Int) -> B
 
 // How many of the sample's first `size` rings are shared with the reference.
 pub spec fn shared_rings(sample: [Index], reference: [Index], shift: Int, size: Int) -> Int {
+  claim if size + shift <= 0 or shift >= reference.size { result == 0 }
+
   if size <= 0 { return 0 }
   before = shared_rings(sample, reference, shift, size - 1)
   if is_shared(sample, reference, shift, size - 1) { before + 1 } else { before }

@@ -1,0 +1,39 @@
+// Reference series, whose years are known, and how a sample fits one in each calendar year.
+import ./growth { Index }
+import ./rings { Ring }
+import ./sliding { Fit, MinOverlap }
+
+// Years are numbered as astronomers do, so that there's no gap between eras: 0 is 1 BC.
+pub data Reference { id: Text, trees: List<Text>, first_year: i32, rings: List<Ring> }
+
+pub data Comparison { id: Text, trees: List<Text>, first_year: i32, fits: List<Fit?> }
+
+// How well the sample fits if its outermost ring grew in this year. It's none if the overlap would
+// be too short.
+pub fn Comparison.fit(self, year: Int) -> Fit? {
+  if @first_year <= year < @first_year + @fits.size { @fits[year - @first_year] } else { none }
+}
+
+pub fn compare(sample: [Index], reference: Reference, min_overlap: MinOverlap) -> Comparison {
+  claim result.id == reference.id and result.trees == reference.trees
+
+  // If the outermost ring grew in `year`, each ring is paired with the reference's for its own
+  // year, and the year is scored just when there are enough such pairs.
+  claim every year: Int {
+    innermost_year = year - (sample.size - 1)
+    shift = innermost_year - reference.first_year
+    shared = sliding.shared_rings(sample, growth.detrend(reference.rings), shift, sample.size)
+    if result.fit(year) is some(fit) {
+      fit.rings == shared >= min_overlap
+    } else {
+      shared < min_overlap
+    }
+  }
+
+  Comparison {
+    id: reference.id,
+    trees: reference.trees,
+    first_year: reference.first_year,
+    fits: sliding.slide(sample, growth.detrend(reference.rings), min_overlap),
+  }
+}
