@@ -1,0 +1,115 @@
+// Ranks the candidate years, and decides whether the best one may be proposed as the date.
+import ./candidates { Candidate, Quorum, Threshold }
+import ./references { Comparison }
+import ./witnesses
+
+pub data Rules { min_t: Threshold, quorum: Quorum, min_lead: Threshold, this_year: Int }
+
+pub type Verdict =
+  | dated(year: Int)
+  | no_overlap
+  | too_few_witnesses
+  | too_close
+  | outnumbered(by_year: Int)
+  | in_the_future
+
+// `witnesses` has each reference's witness. `ranking` has every year that was scored, best first,
+// so the second is the strongest rival.
+pub data Finding { witnesses: List<Size>, ranking: List<Candidate>, verdict: Verdict }
+
+spec fn is_ranked(ranking: [Candidate]) -> Bool {
+  every b in 0..ranking.size {
+    every a in 0..b { ranking[a].score >= ranking[b].score }
+  }
+}
+
+spec fn clearly_beats(best: Candidate, rival: Candidate, rules: Rules) -> Bool {
+  best.score.units - rival.score.units >= rules.min_lead.units
+    and best.support.size >= rival.support.size
+}
+
+spec fn deserves_date(ranking: [Candidate], at: Int, rules: Rules) -> Bool {
+  ranking[at].support.size >= rules.quorum
+    and ranking[at].year <= rules.this_year
+    and every other in 0..ranking.size {
+      other == at or clearly_beats(ranking[at], ranking[other], rules)
+    }
+}
+
+fn decide(ranking: [Candidate], rules: Rules) -> Verdict {
+  proved require is_ranked(ranking)
+  claim if result is :dated(year) {
+    ranking.size > 0 and ranking[0].year == year and deserves_date(ranking, 0, rules)
+  }
+
+  best = ranking.first() else return :no_overlap
+  if best.support.size < rules.quorum { return :too_few_witnesses }
+  if ranking.get(1) is some(rival) and best.score - rival.score < rules.min_lead {
+    return :too_close
+  }
+
+  // The score hears only the best few witnesses, so a year with many weaker ones can rank low.
+  if ranking.first_where(other => other.support.size > best.support.size) is some(other) {
+    return :outnumbered(other.year)
+  }
+
+  if best.year > rules.this_year { return :in_the_future }
+  :dated(best.year)
+}
+
+// Whether each of these references matches the sample in this year, and no two share a tree.
+spec fn agree_independently(
+  comparisons: [Comparison],
+  chosen: [Size],
+  year: Int,
+  min_t: Threshold,
+) -> Bool {
+  (every at in chosen {
+    at < comparisons.size and comparisons[at].fit(year) is some(fit) and fit.t >= min_t
+  })
+    and every b in 0..chosen.size {
+      every a in 0..b {
+        not witnesses.share_a_tree(comparisons[chosen[a]].trees, comparisons[chosen[b]].trees)
+      }
+    }
+}
+
+pub fn judge(comparisons: [Comparison], rules: Rules) -> Finding {
+  // No year is left out of the ranking, and a year is proposed just when it deserves to be.
+  claim is_ranked(result.ranking)
+  claim every year: Int {
+    if candidates.is_scored(comparisons, year) {
+      any ranked in result.ranking { ranked.year == year }
+    }
+  }
+
+  claim every at, candidate in result.ranking {
+    if deserves_date(result.ranking, at, rules) { result.verdict == :dated(candidate.year) }
+  }
+
+  claim if result.verdict is :dated(year) {
+    result.ranking.size > 0
+      and result.ranking[0].year == year
+      and deserves_date(result.ranking, 0, rules)
+  }
+
+  // Whatever the settings are, a date never rests on one set of trees, and never wins a tie.
+  claim if result.verdict is :dated(year) {
+    support = result.ranking[0].support
+    support.size >= 2 and agree_independently(comparisons, support, year, rules.min_t)
+  }
+
+  claim if result.verdict is :dated(year) {
+    every other in result.ranking { other.year == year or other.score < result.ranking[0].score }
+  }
+
+  witness_of = witnesses.group(comparisons.map(comparison => comparison.trees))
+  var ranking = candidates.scored_years(comparisons).map(year => {
+    candidates.weigh(comparisons, witness_of, year, rules.min_t, rules.quorum)
+  })
+
+  ranking.sort_with((a, b) => a.score > b.score)
+
+  verdict = decide(ranking, rules)
+  Finding { witnesses: witness_of, ranking, verdict }
+}

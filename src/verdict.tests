@@ -1,0 +1,79 @@
+import ./forest
+import ./growth
+import ./sliding { Fit, Score }
+
+const usual = Rules { min_t: 3.5, quorum: 3, min_lead: 1.5, this_year: 2027 }
+
+// A reference with these t-values for 1500 and the years after it. Each letter names a tree.
+fn fitting(trees: Str, t_values: [Score]) -> Comparison {
+  Comparison {
+    id: trees,
+    trees: trees.char_list().map(letter => "{letter}"),
+    first_year: 1500,
+    fits: t_values.map(t => some(Fit { rings: 50, t })),
+  }
+}
+
+fn verdict_of(comparisons: [Comparison]) -> Verdict { judge(comparisons, usual).verdict }
+
+// Three independent references that all have the same t-values.
+fn unanimous(t_values: [Score]) -> List<Comparison> {
+  ["a", "b", "c"].map(trees => fitting(trees, t_values))
+}
+
+test "three witnesses are enough at exactly the threshold and the lead" {
+  expect verdict_of(unanimous([2, 3.5])) == :dated(1501)
+  expect verdict_of(unanimous([2.01, 3.5])) == :too_close
+  expect verdict_of(unanimous([0, 3.49])) == :too_few_witnesses
+}
+
+test "two witnesses aren't enough, however strong" {
+  expect verdict_of([fitting("a", [20]), fitting("b", [20])]) == :too_few_witnesses
+}
+
+test "witnesses that are a year apart don't agree" {
+  expect verdict_of([fitting("a", [9, 0]), fitting("b", [9, 0]), fitting("c", [0, 9])])
+    == :too_few_witnesses
+}
+
+test "references from the same trees don't make up the number" {
+  shared = [fitting("ab", [9]), fitting("bc", [9]), fitting("ab", [9]), fitting("d", [9])]
+  expect verdict_of(shared) == :too_few_witnesses
+  expect verdict_of(shared + [fitting("e", [4])]) == :dated(1500)
+}
+
+test "a tie is never dated, and the earlier year is listed first" {
+  finding = judge(unanimous([9, 1, 9]), usual)
+  expect finding.verdict == :too_close
+  expect finding.ranking.map(candidate => candidate.year) == [1500, 1502, 1501]
+}
+
+test "a rival blocks a date even if it has too few witnesses of its own" {
+  expect verdict_of(unanimous([4, 0]) + [fitting("d", [0, 9])]) == :too_close
+}
+
+test "a year with more witnesses blocks a date, even if it isn't the strongest rival" {
+  expect verdict_of(unanimous([9, 6, 4]) + [fitting("d", [0, 0, 4])]) == :outnumbered(1502)
+}
+
+test "a year that hasn't come yet is never proposed" {
+  expect judge(unanimous([0, 9]), Rules { ..usual, this_year: 1501 }).verdict == :dated(1501)
+  expect judge(unanimous([0, 9]), Rules { ..usual, this_year: 1500 }).verdict == :in_the_future
+}
+
+test "with no overlap there's no candidate" {
+  expect verdict_of([]) == :no_overlap and verdict_of(unanimous([])) == :no_overlap
+}
+
+fn date_in_forest(seed: u64, first_year: Int, last_year: Int) -> Verdict {
+  sample = growth.detrend(forest.tree(seed, first_year, last_year))
+  verdict_of(
+    List.filled_by(5, at => references.compare(sample, forest.site(u64(at), 1300, 1600), 50))
+  )
+}
+
+test "a beam from the forest is dated, and one from before the references isn't" {
+  at = each(0..20)
+  expect date_in_forest(u64(100 + at), 1300 + 10 * at, 1400 + 10 * at) == :dated(1400 + 10 * at)
+  expect date_in_forest(u64(100 + at), -1000 + 100 * at, -900 + 100 * at) is not :dated(_)
+}
