@@ -1,0 +1,87 @@
+import settings
+import server/scenarios { Behavior, Peers, peer_address, run_command, set_peer, set_peer_behavior }
+import ./fake_archive { FakeArchive, Holding }
+import ./forest
+
+with scenarios
+
+with Peers = FakeArchive {
+  holdings: List.filled_by(10, at => Holding {
+    reference: forest.site(u64(at), 1, 5),
+    kilometers: 9,
+  }),
+}
+
+// Downloads all that's listed, and prints a letter for the source of the list and of each
+// reference.
+fn download_all() -> u8 {
+  {
+    primary = server.at(settings.url("ARCHIVE") else return 2)
+    archive = Archive { primary, mirror: server.at(settings.url("MIRROR") else return 2) }
+    listed = archive.list(Place { latitude: 52.0, longitude: -1.0 }, 50)
+    downloads = archive.download(listed.value.map(entry => entry.id))
+    expect downloads.map(download => download.value)
+      == List.filled_by(10, at => forest.site(u64(at), 1, 5))
+    letters = downloads.map(download => download.source.name[..1]).join("")
+    Console.print("{listed.source.name[..1]} {letters}")
+  } catch e {
+    match e {
+      Unavailable(missing) =>
+        Console.print("{missing.wanted} {missing.reasons.map(reason => reason.0)}")
+      else => return 2
+    }
+  }
+
+  0
+}
+
+// Runs `download_all` once `break_servers` has done its damage.
+fn sources(break_servers: fn()) -> Text {
+  var printed = ""
+  variables: [Str] = ["ARCHIVE={peer_address("archive")}", "MIRROR={peer_address("mirror")}"]
+  scenarios.run(download_all, autostart: false, settings: variables, () => {
+    break_servers()
+    printed = run_command("").stdout.trim()
+  })
+
+  printed
+}
+
+test "the mirror isn't called while the archive works" {
+  expect sources(() => {}) == "p pppppppppp"
+  expect Peers.requests.size == 11 and Peers.requests.all(request => request.starts_with("archive"))
+}
+
+test "the mirror supplies everything if the archive is down, slow or garbled" {
+  fault = each(
+    Behavior { response: :status(503) },
+    Behavior { response: :drop },
+    Behavior { delay: 1h },
+    Behavior { body: "<html>" },
+  )
+  expect sources(() => set_peer_behavior("archive", fault)) == "m mmmmmmmmmm"
+}
+
+test "the mirror supplies just the reference that the archive lacks" {
+  expect sources(() => Peers.withhold("archive", "site-2")) == "p ppmppppppp"
+}
+
+test "after failing a whole batch the archive is asked last, but is still asked" {
+  for at in 0..4 { Peers.withhold("archive", "site-{at}") }
+  expect sources(() => Peers.withhold("mirror", "site-9")) == "p mmmmmmmmmp"
+}
+
+test "a reference that neither can supply is a failure, and isn't skipped" {
+  Peers.withhold("archive", "site-5")
+  expect sources(() => Peers.withhold("mirror", "site-5"))
+    == `reference("site-5") [primary, mirror]`
+}
+
+test "a list that neither can supply is a failure, and not an empty list" {
+  printed = sources(() => {
+    set_peer("archive", :status(500))
+    set_peer("mirror", :status(404))
+  })
+
+  expect printed == "list [primary, mirror]"
+}

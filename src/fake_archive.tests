@@ -1,0 +1,56 @@
+// An archive and a mirror for scenario tests.
+import json
+import server/scenarios { FakeResponse, PeerRequest, Peers }
+import ./references { Reference }
+import ./server { Entry }
+
+// The building is at 52° N, 1° W, and each reference is some way due north of it.
+pub data Holding { reference: Reference, kilometers: Int }
+
+pub shared type FakeArchive {
+  pub holdings: List<Holding> = [],
+  pub requests: List<Text> = [],  // such as "mirror site-1.json" or "archive within 50"
+  pub withheld: List<Text> = [],  // downloads that get a 404, in the same form
+}
+
+pub FakeArchive is Peers {
+  fn respond(edit self, request: PeerRequest) -> FakeResponse {
+    match request.route {
+      ["GET", "references.json"] => {
+        expect request.query.get("latitude") == "52" and request.query.get("longitude") == "-1"
+        radius = request.query.get("radius_km")?.to_int() else return FakeResponse { status: 400 }
+        @requests.push("{request.peer} within {radius}")
+        FakeResponse { body: catalog(@holdings.filter(holding => holding.kilometers <= radius)) }
+      }
+      ["GET", "references", name] => {
+        @requests.push("{request.peer} {name}")
+        if @withheld.has("{request.peer} {name}") { return FakeResponse { status: 404 } }
+        holding = @holdings.first_where(holding => "{holding.reference.id}.json" == name)
+          else return FakeResponse { status: 404 }
+        FakeResponse { body: series(holding.reference) }
+      }
+      else => FakeResponse { status: 404 }
+    }
+  }
+}
+
+pub fn catalog(holdings: [Holding]) -> Text {
+  entries = holdings.map(holding => {
+    latitude = 52.0 + F64(holding.kilometers) / 111.2
+    Entry { id: holding.reference.id, latitude, longitude: -1.0 }
+  })
+
+  json.object().put("references", entries).finish()
+}
+
+pub fn series(reference: Reference) -> Text {
+  json.object()
+    .put("id", reference.id)
+    .put("trees", reference.trees)
+    .put("first_year", reference.first_year)
+    .put("last_year", reference.first_year + reference.rings.size - 1)
+    .put("widths", reference.rings)
+    .finish()
+}
+
+pub fn FakeArchive.withhold(edit self, peer: Str, id: Str) { @withheld.push("{peer} {id}.json") }
