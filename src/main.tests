@@ -1,0 +1,197 @@
+// These run the real main against a fake archive and mirror, in the year 2027.
+import server/scenarios { CommandResult, Peers, peer_address, run_command, set_peer }
+import ./fake_archive { FakeArchive, Holding }
+import ./forest
+import ./references { Reference }
+
+with scenarios
+with Peers = FakeArchive {}
+
+const dated_1487 = "Proposed date: the outermost ring grew in AD 1487."
+const too_few = "No date: too few independent witnesses agree on the best year."
+
+fn sample_text(series: [rings.Ring]) -> Text {
+  series.map(ring => if ring is some(width) { "{width.to_fixed(2)}\n" } else { "?\n" }).join("")
+}
+
+// The beam's last ring grew in 1487, and neither that one nor two others were measured.
+fn beam() -> Text {
+  var series = forest.tree(99, 1400, 1487)
+  for at in [20, 21, 87] { series[at] = none }
+  sample_text(series)
+}
+
+fn FakeArchive.hold(edit self, take reference: Reference, kilometers: Int) {
+  @holdings.push(Holding { reference, kilometers })
+}
+
+// Adds site-1, site-2 and so on, at these distances.
+fn hold_sites(distances: [Int]) {
+  for at, kilometers in distances { Peers.hold(forest.site(u64(at + 1), 1350, 1520), kilometers) }
+}
+
+fn with_beam(scene: fn()) {
+  _ = peer_address("archive")
+  _ = peer_address("mirror")
+  scenarios.run(main, autostart: false, files: [("beam.txt", beam())], scene)
+}
+
+fn ringdate(arguments: Str, input: Str = "") -> CommandResult {
+  run_command("--latitude 52 --longitude -1 --archive {peer_address("archive")} {arguments}", input)
+}
+
+fn with_mirror(arguments: Str) -> CommandResult {
+  ringdate("--mirror {peer_address("mirror")} {arguments}")
+}
+
+fn summary(run: CommandResult) -> (Int, Text) { (run.exit_code, run.stdout.cut('\n').0) }
+
+// ## Searching
+
+test "the search widens until there's a date, and downloads each reference once" {
+  hold_sites([70, 10, 150, 300])
+  with_beam(() => expect summary(ringdate("beam.txt")) == (0, dated_1487))
+  expect Peers.requests == [
+    "archive within 50",
+    "archive site-2.json",
+    "archive within 100",
+    "archive site-1.json",
+    "archive within 200",
+    "archive site-3.json",
+  ]
+}
+
+test "the search gives up at its limit" {
+  hold_sites([10, 30, 150])
+  with_beam(() => {
+    expect summary(ringdate("beam.txt --first-radius 60 --max-radius 140")) == (1, too_few)
+    expect summary(ringdate("beam.txt --max-radius 20")) == (1, too_few)
+  })
+
+  expect Peers.requests.filter(request => request.contains("within"))
+    == ["archive within 60", "archive within 120", "archive within 140", "archive within 20"]
+}
+
+test "an empty archive gives no date" {
+  with_beam(() => {
+    expect summary(ringdate("beam.txt"))
+      == (1, "No date: no reference has a long enough overlap with the sample.")
+  })
+}
+
+test "a reference that's listed twice, or shares a tree, adds no witness" {
+  hold_sites([10, 20])
+  Peers.hold(forest.site(2, 1350, 1520), 25)
+  Peers.hold(Reference { ..forest.site(3, 1350, 1520), trees: ["tree-3", "TREE-1"] }, 30)
+  with_beam(() => {
+    expect summary(ringdate("beam.txt")) == (1, too_few)
+    expect Peers.requests.count(request => request == "archive site-2.json") == 1
+    expect summary(ringdate("beam.txt --witnesses 2")) == (0, dated_1487)
+  })
+}
+
+test "misdated references make a rival, until they're excluded" {
+  hold_sites([10, 20, 30])
+  for seed in 4..=6 {
+    Peers.hold(Reference { ..forest.site(u64(seed), 1350, 1520), first_year: 1351 }, 40)
+  }
+
+  with_beam(() => {
+    expect summary(ringdate("beam.txt"))
+      == (1, "No date: the best year doesn't clearly beat its rival.")
+    expect summary(ringdate("beam.txt --exclude site-4 --exclude site-5 --exclude site-6"))
+      == (0, dated_1487)
+  })
+}
+
+test "each threshold can be changed" {
+  hold_sites([10, 20, 30])
+  stricter = each("--min-t 20", "--min-lead 20.5", "--witnesses 4")
+  with_beam(() => expect ringdate("beam.txt {stricter}").exit_code == 1)
+}
+
+test "a short reference is only heard if the minimum overlap allows" {
+  hold_sites([10, 20])
+  Peers.hold(forest.site(3, 1440, 1479), 30)
+  with_beam(() => {
+    expect summary(ringdate("beam.txt --min-overlap 41")) == (1, too_few)
+    expect summary(ringdate("beam.txt --min-overlap 40")) == (0, dated_1487)
+  })
+}
+
+test "a match that would put the outermost ring in the future gives no date" {
+  for seed in 1..=3 {
+    Peers.hold(Reference { ..forest.site(u64(seed), 1350, 1470), first_year: 1891 }, 10)
+  }
+
+  with_beam(
+    () => expect summary(ringdate("beam.txt")) == (1, "No date: the best year hasn't come yet.")
+  )
+}
+
+// ## Failing servers
+
+test "the mirror stands in for an archive that's down" {
+  hold_sites([10, 20, 70])
+  with_beam(() => {
+    set_peer("archive", :status(503))
+    expect summary(with_mirror("beam.txt")) == (0, dated_1487)
+    expect summary(ringdate("beam.txt")) == (3, "")
+  })
+}
+
+test "one reference that can't be had stops a date, however good the rest are" {
+  hold_sites([10, 20, 30, 40])
+  Peers.withhold("archive", "site-4")
+  Peers.withhold("mirror", "site-4")
+  with_beam(() => {
+    expect with_mirror("beam.txt") == CommandResult {
+      exit_code: 3,
+      stderr: """
+        ringdate: can't get the reference site-4, so no date is proposed
+          from the archive: the peer refused it: 404
+          from the mirror: the peer refused it: 404
+        To go on without it, name it with --exclude.
+
+        """,
+    }
+
+    expect summary(with_mirror("beam.txt --exclude site-4")) == (0, dated_1487)
+  })
+}
+
+// ## Bad input
+
+test "a bad sample is refused before any call is made" {
+  with_beam(() => {
+    expect ringdate("-", "1.5\n-999\n") == CommandResult {
+      exit_code: 2,
+      stderr: "ringdate: line 2 of the sample: expected one width of 0 or more, such as 1.25, or ? if it wasn't measured\n",
+    }
+
+    expect ringdate("- --min-overlap 86", beam()) == CommandResult {
+      exit_code: 2,
+      stderr: "ringdate: the sample has 85 usable rings, and --min-overlap is 86\n",
+    }
+
+    expect ringdate("lost.txt")
+      == CommandResult { exit_code: 2, stderr: "ringdate: lost.txt: no such file or folder\n" }
+  })
+
+  expect Peers.requests.is_empty()
+}
+
+test "a setting that makes no sense is refused" {
+  option = each(
+    "--witnesses 1",
+    "--min-lead 0",
+    "--min-t -1",
+    "--min-overlap 2",
+    "--max-radius 0",
+    "--mirror ftp://x",
+  )
+  with_beam(() => {
+    run = ringdate("beam.txt {option}")
+    expect run.exit_code == 2 and run.stderr.contains(option.cut(' ').0)
+  })
+}

@@ -1,0 +1,76 @@
+// Searches the archive outward from the building, until a date can be proposed or the limit is
+// reached.
+import ./archive { Archive, Source }
+import ./growth { Index }
+import ./places { Place, Radius }
+import ./references { Comparison }
+import ./server { Entry }
+import ./sliding { MinOverlap }
+import ./verdict { Finding, Rules }
+
+pub data Plan {
+  building: Place,
+  first_radius: Radius,
+  max_radius: Radius,
+  excluded: List<Text>,
+  min_overlap: MinOverlap,
+  rules: Rules,
+}
+
+pub data Origin { kilometers: F64, source: Source }
+
+pub data Outcome {
+  radius: Radius,
+  list_source: Source,
+  comparisons: List<Comparison>,
+  origins: Map<Text, Origin>,  // by reference id
+  finding: Finding,
+}
+
+data Nearby { id: Text, kilometers: F64 }
+
+// Returns the entries that are within the radius and not excluded, nearest first and each once.
+fn nearby(entries: [Entry], plan: Plan, radius: Radius) -> List<Nearby> {
+  var found = List<Nearby>(), listed = Set.of(plan.excluded)
+  for entry in entries {
+    place = Place { latitude: entry.latitude, longitude: entry.longitude }
+    kilometers = plan.building.kilometers_to(place)
+    if kilometers <= F64(radius) and listed.add(entry.id) {
+      found.push(Nearby { id: entry.id, kilometers })
+    }
+  }
+
+  found.sorted_by(each => (each.kilometers, each.id[..]))
+}
+
+pub fn search(sample: [Index], from: Archive, plan: Plan) -> Outcome fails archive.Unavailable {
+  // There's no outcome from partial evidence, and no giving up before the limit.
+  claim if succeeds { Archive.list never failed and Archive.download never failed }
+  claim if succeeds {
+    result.finding.verdict is :dated(_) or result.radius == plan.max_radius
+  }
+
+  claim if succeeds {
+    result.finding == verdict.judge(result.comparisons, plan.rules)
+  }
+
+  var comparisons = List<Comparison>(), origins = Map<Text, Origin>()
+  var radius = Radius(min(plan.first_radius, plan.max_radius))
+  loop {
+    listed = from.list(plan.building, radius)
+    added = nearby(listed.value, plan, radius).filter(each => not origins.has(each.id))
+    for at, download in from.download(added.map(each => each.id)) {
+      comparisons.push(references.compare(sample, download.value, plan.min_overlap))
+      origins[added[at].id] = Origin { kilometers: added[at].kilometers, source: download.source }
+    }
+
+    // Everything found so far is judged together, since a whole circle may hold a rival.
+    finding = verdict.judge(comparisons, plan.rules)
+    if finding.verdict is not :dated(_) and places.widen(radius, plan.max_radius) is some(wider) {
+      radius = wider
+      continue
+    }
+
+    return Outcome { radius, list_source: listed.source, comparisons, origins, finding }
+  }
+}
