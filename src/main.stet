@@ -109,7 +109,7 @@ fn run(options: Options) -> Exit fails BadInput | Unavailable {
 
   // A call that fails only matters if the mirror fails too, and then we say so ourselves.
   outcome = with Http = client.new_pool(quiet: true) { search.search(sample, from, plan) }
-  Console.print(report.headline(outcome.finding.verdict))
+  Console.print(report.findings(sample, plan, outcome))
   if outcome.finding.verdict is :dated(_) { :dated } else { :undated }
 }
 

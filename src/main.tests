@@ -160,6 +160,18 @@ test "one reference that can't be had stops a date, however good the rest are" {
   })
 }
 
+test "the report says what was excluded, and what came from the mirror" {
+  hold_sites([10, 20, 30, 40])
+  Peers.withhold("archive", "site-2")
+  with_beam(() => {
+    expect with_mirror("beam.txt --exclude site-4").stdout
+      .contains("\nExcluded: site-4\nMirror:   supplied 1 reference\n")
+    set_peer("archive", :drop)
+    expect with_mirror("beam.txt").stdout
+      .contains("\nMirror:   supplied the list and 4 references\n")
+  })
+}
+
 // ## Bad input
 
 test "a bad sample is refused before any call is made" {

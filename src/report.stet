@@ -1,7 +1,12 @@
 // Words the results for the person who ran the command.
 import printf
 import ./archive { Unavailable }
-import ./verdict { Verdict }
+import ./candidates { Candidate }
+import ./growth { Index }
+import ./search { Outcome, Plan }
+import ./verdict { Rules, Verdict }
+
+const candidates_shown = 5
 
 // There's no year 0 in the calendar, so the year that the archive numbers 0 is 1 BC.
 fn calendar_year(year: Int) -> Text {
@@ -11,7 +16,7 @@ fn calendar_year(year: Int) -> Text {
 // An id comes from the archive, and mustn't be able to add a line or steer the terminal.
 fn shown_id(id: Str) -> Text { printf.replace_control_chars(id) }
 
-pub fn headline(verdict: Verdict) -> Text {
+fn headline(verdict: Verdict) -> Text {
   match verdict {
     :dated(year) => "Proposed date: the outermost ring grew in {calendar_year(year)}."
     :no_overlap => "No date: no reference has a long enough overlap with the sample."
@@ -21,6 +26,101 @@ pub fn headline(verdict: Verdict) -> Text {
       "No date: more witnesses agree on {calendar_year(year)} than on the best year."
     :in_the_future => "No date: the best year hasn't come yet."
   }
+}
+
+fn count_witnesses(count: Int) -> Text { count.with_noun("witness", "witnesses") }
+
+fn count_references(count: Int) -> Text { count.with_noun("reference", "references") }
+
+// What the verdict rests on.
+fn basis(sample: [Index], plan: Plan, outcome: Outcome) -> List<Text> {
+  usable = sample.count(index => index is not none)
+  references = count_references(outcome.comparisons.size)
+  witnesses = count_witnesses(Set.of(outcome.finding.witnesses).size)
+  Rules { quorum, min_t, min_lead, .. } = plan.rules
+  var lines: List<Text> = [
+    "Sample:   {sample.size} rings, {usable} of them usable",
+    "Searched: {outcome.radius} km, and found {references} making {witnesses}",
+    "Needed:   {quorum} witnesses with t >= {min_t}, and a lead of {min_lead} over the rival",
+  ]
+  if not plan.excluded.is_empty() {
+    lines.push("Excluded: {plan.excluded.map(id => shown_id(id)).join(", ")}")
+  }
+
+  // A mirror may be out of date, so the reader should know what came from it.
+  var mirrored = List<Text>()
+  if outcome.list_source is :mirror { mirrored.push("the list") }
+  downloads = outcome.origins.count((_, origin) => origin.source is :mirror)
+  if downloads > 0 { mirrored.push(count_references(downloads)) }
+  if not mirrored.is_empty() { lines.push("Mirror:   supplied {mirrored.join(" and ")}") }
+
+  lines
+}
+
+// A row for each reference that supports the year, with those of one witness together. A witness
+// has the same number under every year.
+fn supporting_rows(candidate: Candidate, rules: Rules, outcome: Outcome) -> List<Text> {
+  witness_of = outcome.finding.witnesses
+  nearest_first = Set.of(witness_of).keys()
+  var rows = List<Text>()
+  for position, witness in nearest_first {
+    for at, comparison in outcome.comparisons {
+      if witness_of[at] != witness
+          or not candidates.supports(comparison, candidate.year, rules.min_t) {
+        continue
+      }
+
+      fit = comparison.fit(candidate.year) else panic("a supporting reference overlaps")
+      origin = outcome.origins.get(comparison.id) else panic("every reference has an origin")
+      rows.push(
+        row(
+          "{position + 1}",
+          "{fit.t}",
+          "{fit.rings}",
+          origin.kilometers.to_fixed(0),
+          shown_id(comparison.id),
+        )
+      )
+    }
+  }
+
+  rows
+}
+
+fn row(witness: Str, t: Str, rings: Str, kilometers: Str, id: Str) -> Text {
+  "  {witness.pad_start(7)} {t.pad_start(6)} {rings.pad_start(6)} {kilometers.pad_start(5)}  {id}"
+}
+
+table rank_title(rank: Int) -> Str {
+  0    => "Best year"
+  1    => "Strongest rival"
+  else => "Also"
+}
+
+pub fn findings(sample: [Index], plan: Plan, outcome: Outcome) -> Text {
+  finding = outcome.finding
+  var lines: List<Text> = [headline(finding.verdict), ""]
+  lines.append(basis(sample, plan, outcome))
+
+  for rank, candidate in finding.ranking {
+    // The year that the headline blames is shown however low it ranks.
+    if rank >= candidates_shown and finding.verdict != :outnumbered(candidate.year) { continue }
+
+    year = calendar_year(candidate.year)
+    witnesses = count_witnesses(candidate.support.size)
+    lines.push("")
+    lines.push("{rank_title(rank)}: {year}, score {candidate.score}, {witnesses}")
+    if not candidate.support.is_empty() {
+      lines.push(row("witness", "t", "rings", "km", "reference"))
+      lines.append(supporting_rows(candidate, plan.rules, outcome))
+    }
+  }
+
+  if finding.ranking.size == 1 {
+    lines.append(["", "Strongest rival: none, as no other year has a long enough overlap"])
+  }
+
+  lines.join("\n")
 }
 
 pub fn unavailable(failure: Unavailable) -> Text {

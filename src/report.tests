@@ -1,3 +1,8 @@
+import ./places { Place }
+import ./references { Comparison }
+import ./search { Origin }
+import ./sliding { Fit, Score }
+
 test calendar_year {
   1487 => "AD 1487"
   1    => "AD 1"
@@ -7,4 +12,71 @@ test calendar_year {
 
 test "an id can't add a line or steer the terminal" {
   expect not shown_id("oak\nProposed\r\u{1b}[2J").bytes.any(byte => byte < ' ')
+}
+
+// Reports on references that are 10 km apart, each with an id, a tree, and t-values from 1 BC on.
+fn report_on(references: [(Str, Str, List<Score>)]) -> Text {
+  rules = Rules { min_t: 3.5, quorum: 2, min_lead: 1.5, this_year: 2027 }
+  building = Place { latitude: 0.0, longitude: 0.0 }
+  plan = Plan { building, first_radius: 50, max_radius: 400, excluded: [], min_overlap: 50, rules }
+  var comparisons = List<Comparison>(), origins = Map<Text, Origin>()
+  for at, (id, tree, t_values) in references {
+    fits = t_values.map(t => some(Fit { rings: 50 + at, t }))
+    comparisons.push(Comparison { id, trees: [tree], first_year: 0, fits })
+    origins[id] = Origin { kilometers: 10.0 * F64(at), source: :primary }
+  }
+
+  finding = verdict.judge(comparisons, rules)
+  sample = List.filled_by(61, at => if at == 7 { none } else { some(0.0) })
+  findings(sample, plan, Outcome {
+    radius: 100,
+    list_source: :primary,
+    comparisons,
+    origins,
+    finding,
+  })
+}
+
+test "the report has the best five years, and every reference that supports each" {
+  report = report_on([
+    ("abbey", "a", [1, 8, 0, 2, 0, 0.5]),
+    ("barn", "b", [4.5, 6, 0, 3, 1, 0]),
+    ("abbey-roof", "a", [0, 10.25, 0, 0, 0, 0]),
+    ("mill", "m", [3, 3.49, 0, 0, 0, 0]),
+  ])
+  expect report == """
+    Proposed date: the outermost ring grew in AD 1.
+
+    Sample:   61 rings, 60 of them usable
+    Searched: 100 km, and found 4 references making 3 witnesses
+    Needed:   2 witnesses with t >= 3.50, and a lead of 1.50 over the rival
+
+    Best year: AD 1, score 8.12, 2 witnesses
+      witness      t  rings    km  reference
+            1   8.00     50     0  abbey
+            1  10.25     52    20  abbey-roof
+            2   6.00     51    10  barn
+
+    Strongest rival: 1 BC, score 3.75, 1 witness
+      witness      t  rings    km  reference
+            2   4.50     51    10  barn
+
+    Also: AD 3, score 2.50, 0 witnesses
+
+    Also: AD 4, score 0.50, 0 witnesses
+
+    Also: AD 5, score 0.25, 0 witnesses
+    """
+}
+
+test "a year with more witnesses is shown even from below the best five" {
+  strong: List<Score> = [9, 5, 5, 5, 5, 5, 4]
+  report = report_on([("a", "a", strong), ("b", "b", strong), ("c", "c", [0, 0, 0, 0, 0, 0, 4])])
+  expect report.starts_with("No date: more witnesses agree on AD 6 than on the best year.")
+  expect report.contains("Also: AD 6, score 4.00, 3 witnesses") and not report.contains("AD 5")
+}
+
+test "a report says so if there's no rival" {
+  expect report_on([("a", "a", [9])])
+    .ends_with("Strongest rival: none, as no other year has a long enough overlap")
 }
