@@ -40,8 +40,8 @@ fn ringdate(arguments: Str, input: Str = "") -> CommandResult {
   run_command("--latitude 52 --longitude -1 --archive {peer_address("archive")} {arguments}", input)
 }
 
-fn with_mirror(arguments: Str) -> CommandResult {
-  ringdate("--mirror {peer_address("mirror")} {arguments}")
+fn with_mirror(arguments: Str, input: Str = "") -> CommandResult {
+  ringdate("--mirror {peer_address("mirror")} {arguments}", input)
 }
 
 fn summary(run: CommandResult) -> (Int, Text) { (run.exit_code, run.stdout.cut('\n').0) }
@@ -169,6 +169,39 @@ test "the report says what was excluded, and what came from the mirror" {
     set_peer("archive", :drop)
     expect with_mirror("beam.txt").stdout
       .contains("\nMirror:   supplied the list and 4 references\n")
+  })
+}
+
+fn without_mirror_line(report: Str) -> List<Text> {
+  report.lines().filter(line => not line.starts_with("Mirror:")).map(line => Text(line))
+}
+
+// The simulation can break standard error too, and then the message is lost.
+fn gave_up(run: CommandResult, message: Str) -> Bool {
+  run.stdout == "" and (run.stderr.starts_with(message) or run.stderr == "")
+}
+
+// Half of these references contradict the other half, so skipping some would give a date.
+test "whatever fails, the report is the same or there's none" {
+  set_time_limit(120s)
+  hold_sites([10, 20, 30])
+  for seed in 4..=6 {
+    Peers.hold(Reference { ..forest.site(u64(seed), 1350, 1520), first_year: 1351 }, 40)
+  }
+
+  with_beam(() => {
+    calm = with_mirror("- --max-radius 100", beam())
+    expect calm.exit_code == 1
+
+    set_peer("archive", :flaky(50))
+    set_peer("mirror", :flaky(20), optional: true)
+    run = simulate(() => with_mirror("- --max-radius 100", beam()))
+    match run.exit_code {
+      1 => expect without_mirror_line(run.stdout) == without_mirror_line(calm.stdout)
+      2 => expect gave_up(run, "ringdate: standard input: ")
+      3 => expect gave_up(run, "ringdate: can't get ")
+      else => expect run.exit_code is 137 | 143 and run.stdout == ""  // It got SIGKILL or SIGTERM.
+    }
   })
 }
 
