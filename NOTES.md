@@ -3,7 +3,7 @@
 ## Open questions about the spec
 - **Which archive?** SPEC.md names none, so the command speaks a small JSON protocol of its own, which a folder of static files can serve. A real archive would need an adapter.
 - **Does sharing trees chain?** If A and B share no tree, but C was built from the trees of both, all three count as one witness. That is the cautious reading, but a regional master chronology then swallows its sites, unless the user excludes it.
-- **How many witnesses are enough, and what is a clear win?** By default three witnesses have to reach t = 3.5 over 50 rings or more, and the year has to score 1.5 above every other. The user can change each number.
+- **How many witnesses are enough, and what is a clear win?** By default three witnesses have to reach t = 3.5 over 50 rings or more, and the year has to score 2 above every other. The user can change each number.
 - **May a date stand if a reference couldn't be fetched?** No, since that reference might have supported a rival. The user can exclude it by name.
 
 ## Rules that must always hold

@@ -28,7 +28,7 @@ data Options {
   min_overlap: MinOverlap = 50,  // the fewest shared rings that are scored
   min_t: Threshold = 3.5,        // the t-value at which a reference supports a year
   witnesses: Quorum = 3,         // how many independent witnesses have to agree
-  min_lead: Threshold = 1.5,     // how far a date has to score above its rival
+  min_lead: Threshold = 2,       // how far a date has to score above its rival
 }
 
 Options is cli.Cli {

@@ -2,7 +2,7 @@ import ./forest
 import ./growth
 import ./sliding { Fit, Score }
 
-const usual = Rules { min_t: 3.5, quorum: 3, min_lead: 1.5, this_year: 2027 }
+const example_rules = Rules { min_t: 3.5, quorum: 3, min_lead: 1.5, this_year: 2027 }
 
 // A reference with these t-values for 1500 and the years after it. Each letter names a tree.
 fn fitting(trees: Str, t_values: [Score]) -> Comparison {
@@ -14,7 +14,7 @@ fn fitting(trees: Str, t_values: [Score]) -> Comparison {
   }
 }
 
-fn verdict_of(comparisons: [Comparison]) -> Verdict { judge(comparisons, usual).verdict }
+fn verdict_of(comparisons: [Comparison]) -> Verdict { judge(comparisons, example_rules).verdict }
 
 // Three independent references that all have the same t-values.
 fn unanimous(t_values: [Score]) -> List<Comparison> {
@@ -43,7 +43,7 @@ test "references from the same trees don't make up the number" {
 }
 
 test "a tie is never dated, and the earlier year is listed first" {
-  finding = judge(unanimous([9, 1, 9]), usual)
+  finding = judge(unanimous([9, 1, 9]), example_rules)
   expect finding.verdict == :too_close
   expect finding.ranking.map(candidate => candidate.year) == [1500, 1502, 1501]
 }
@@ -57,8 +57,10 @@ test "a year with more witnesses blocks a date, even if it isn't the strongest r
 }
 
 test "a year that hasn't come yet is never proposed" {
-  expect judge(unanimous([0, 9]), Rules { ..usual, this_year: 1501 }).verdict == :dated(1501)
-  expect judge(unanimous([0, 9]), Rules { ..usual, this_year: 1500 }).verdict == :in_the_future
+  expect judge(unanimous([0, 9]), Rules { ..example_rules, this_year: 1501 }).verdict
+    == :dated(1501)
+  expect judge(unanimous([0, 9]), Rules { ..example_rules, this_year: 1500 }).verdict
+    == :in_the_future
 }
 
 test "with no overlap there's no candidate" {
