@@ -1,0 +1,65 @@
+#!/usr/bin/env python3
+# Runs the built program on a large archive: 1,000 references of 1,000 years each, and a sample of
+# 300 rings. Only the three farthest references are from the sample's climate, so it has to fetch
+# and score them all, and weigh those three against the chance matches of the others.
+import http.server
+import json
+import math
+import os
+import random
+import subprocess
+import threading
+
+count = 1000
+rng = random.Random(1)
+our_weather, other_weather = ({year: rng.gauss(0, 0.2) for year in range(-2000, 2000)} for _ in range(2))
+
+
+def widths(weather, first_year, years):
+    logs = (weather[first_year + age] + rng.gauss(0, 0.2) - age / 1000 for age in range(years))
+    return [None if rng.random() < 0.01 else round(2 * math.exp(log), 2) for log in logs]
+
+
+entries = [{"id": f"site-{at}", "latitude": 3.5 * at / count, "longitude": 0} for at in range(count)]
+bodies = {"/references.json": json.dumps({"references": entries})}
+for at, entry in enumerate(entries):
+    weather, first_year = (our_weather, -600) if at >= count - 3 else (other_weather, rng.randrange(-2000, 1000))
+    bodies[f"/references/{entry['id']}.json"] = json.dumps({
+        "id": entry["id"],
+        "trees": [f"{at // 2 if at < 500 else at}-{tree}" for tree in range(40)],
+        "first_year": first_year,
+        "last_year": first_year + 999,
+        "widths": widths(weather, first_year, 1000),
+    })
+
+
+class Archive(http.server.BaseHTTPRequestHandler):
+    def do_GET(self):
+        body = bodies[self.path.partition("?")[0]].encode()
+        self.send_response(200)
+        self.send_header("Content-Length", str(len(body)))
+        self.end_headers()
+        self.wfile.write(body)
+
+    def log_message(self, *_):
+        pass
+
+
+server = http.server.ThreadingHTTPServer(("127.0.0.1", int(os.environ["PORT"])), Archive)
+threading.Thread(target=server.serve_forever, daemon=True).start()
+
+sample = "".join(f"{width or '?'}\n" for width in widths(our_weather, -342, 300))
+command = [os.environ["PROGRAM"], "-", "--latitude", "0", "--longitude", "0", "--archive", os.environ["URL"]]
+
+
+def check(options, exit_code, headline):
+    run = subprocess.run(command + options, input=sample, capture_output=True, text=True, timeout=120)
+    assert (run.returncode, run.stderr) == (exit_code, ""), run
+    assert run.stdout.startswith(headline), run.stdout
+    assert "Searched: 400 km, and found 1,000 references making 750 witnesses\n" in run.stdout, run.stdout
+    assert "Best year: 44 BC, score 10.33, 3 witnesses\n" in run.stdout, run.stdout
+
+
+# Among so many, dozens reach the usual threshold by chance in some year, which outnumbers the three.
+check([], 1, "No date: more witnesses agree on AD 962 than on the best year.\n")
+check(["--min-t", "6"], 0, "Proposed date: the outermost ring grew in 44 BC.\n")
