@@ -51,6 +51,8 @@ pub fn Archive.list(self, center: Place, radius: Radius) -> Fetched<List<Entry>>
 
 // Returns all of these references in order, or fails.
 pub fn Archive.download(self, ids: [Text]) -> List<Fetched<Reference>> fails Unavailable {
+  claim if succeeds { result.size == ids.size }
+
   var servers = @servers(), downloads = List<Fetched<Reference>>()
   for batch in ids.chunks(calls_at_once) {
     fetched = tasks.map(batch, id => fetch(servers, :reference(id), asked => asked.download(id)))

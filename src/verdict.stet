@@ -83,6 +83,12 @@ pub fn judge(comparisons: [Comparison], rules: Rules) -> Finding {
     }
   }
 
+  claim result.witnesses == witnesses.group(comparisons.map(comparison => comparison.trees))
+  claim every ranked in result.ranking {
+    ranked
+      == candidates.weigh(comparisons, result.witnesses, ranked.year, rules.min_t, rules.quorum)
+  }
+
   claim every at, candidate in result.ranking {
     if deserves_date(result.ranking, at, rules) { result.verdict == :dated(candidate.year) }
   }
