@@ -13,3 +13,16 @@
 4. A missing measurement keeps its year, in my sample and in a reference, so later rings never shift.
 5. Every long enough overlap is scored and no shorter one is, on year-to-year changes and not on slow growth trends.
 6. A failing server never changes my answer unnoticed: the mirror steps in, or I am told that the search failed.
+
+## Other rules that a user would notice
+- A blank line in a sample is refused, even at the end, since it may be a spreadsheet's empty cell for a ring.
+- A width of 0 is a ring that's absent on the measured radius. It keeps its year, but isn't usable. Nor is a ring with fewer than two other widths above 0 within five years of it.
+- A `?` at the end of the sample counts as the outermost ring, so the date is that ring's.
+- A sample with fewer usable rings than the minimum overlap is refused before any server is called.
+- t-values and scores are rounded down to two places before they're compared, and t stops at 99.99. An overlap with no variation has a t of 0.
+- The report shows the best five years, with the earlier first in a tie, and also any year that its first line names.
+- References beyond the circle that gave a date are never seen. To hear them all, set `--first-radius` to `--max-radius`.
+- Trees' names are compared without regard to case or to spaces around them. A reference that names no tree counts as damaged.
+- A server gets three tries of 10 s each if it's busy or silent. Any failure or damaged answer sends the call on to the other server. Redirects aren't followed, and an answer may be up to 16 MiB.
+- Four references are downloaded at a time. If a server fails all of a batch, the other is asked first for the rest of that circle.
+- A mirror is trusted to be up to date. The report says how much came from it.
