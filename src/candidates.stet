@@ -114,8 +114,6 @@ pub fn scored_years(comparisons: [Comparison]) -> List<Int> {
 
   var years = Set<Int>()
   for at, comparison in comparisons {
-    invariant every year: Int { years.has(year) == is_scored(comparisons[..at], year) }
-
     for offset, fit in comparison.fits {
       invariant every year: Int {
         is_new = year < comparison.first_year + offset and comparison.fit(year) is not none

@@ -67,8 +67,6 @@ fn fit_at(sample: [Index], reference: [Index], shift: Int, min_overlap: MinOverl
 
   var sums = Sums {}, rings: Size = 0
   for at, index in sample {
-    invariant rings == shared_rings(sample, reference, shift, at)
-
     if index is some(x) and reference.get(at + shift) is some(some(y)) {
       sums.add(x, y)
       rings += 1

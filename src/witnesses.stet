@@ -30,13 +30,8 @@ pub fn group(trees: [List<Text>]) -> List<Size> {
   var witnesses = List.filled_by(trees.size, at => Size(at))
   var first_user = Map<Text, Size>()
   for at, own_trees in trees {
-    invariant witnesses.size == trees.size
-    invariant every _, user in first_user { user < trees.size }
-    invariant every done in 0..at { is_joined(trees[done], done, first_user, witnesses) }
-
     for position, tree in own_trees {
-      invariant witnesses.size == trees.size
-      invariant every _, user in first_user { user < trees.size }
+      // Two references that share a tree are both joined to its first user, and so to each other.
       invariant every done in 0..at { is_joined(trees[done], done, first_user, witnesses) }
       invariant is_joined(own_trees[..position], at, first_user, witnesses)
 
