@@ -90,6 +90,19 @@ test "a reference that's listed twice, or shares a tree, adds no witness" {
   })
 }
 
+test "two references that share only the last of many trees are one witness" {
+  hold_sites([10])
+  for seed in 2..=3 {
+    trees = List.filled_by(200, at => "tree-{seed}-{at}") + ["shared"]
+    Peers.hold(Reference { ..forest.site(u64(seed), 1350, 1520), trees }, 20)
+  }
+
+  with_beam(() => {
+    expect summary(ringdate("beam.txt")) == (1, too_few)
+    expect summary(ringdate("beam.txt --witnesses 2")) == (0, dated_1487)
+  })
+}
+
 test "misdated references make a rival, until they're excluded" {
   hold_sites([10, 20, 30])
   for seed in 4..=6 {

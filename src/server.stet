@@ -27,6 +27,10 @@ data Catalog is Json { references: List<Entry> }
 
 // Lists the references within the radius, and perhaps others too.
 pub fn Server.list(self, center: Place, radius: Radius) -> List<Entry> fails Failure {
+  claim if succeeds {
+    any Server.get<Catalog>(_, _) returned catalog { identical(result, catalog.references) }
+  }
+
   Place { latitude, longitude } = center
   @get<Catalog>(
     "/references.json?latitude={latitude}&longitude={longitude}&radius_km={radius}"
@@ -41,14 +45,28 @@ data Series is Json {
   widths: List<Ring>,
 }
 
+// Taking two spellings for two trees could count a witness twice.
+fn tree_key(name: Str) -> Text { unicode.lower(unicode.trim(name)) }
+
+spec fn is_sound(series: Series, id: Str) -> Bool {
+  series.id == id
+    and series.first_year + series.widths.size - 1 == series.last_year
+    and series.trees.size > 0
+    and every tree in series.trees { tree_key(tree).size > 0 }
+}
+
+// Whether the reference has all of the series' trees, and each of its widths in the same year.
+spec fn is_copy_of(reference: Reference, series: Series) -> Bool {
+  reference.id == series.id
+    and reference.first_year == series.first_year
+    and identical(reference.rings, series.widths)
+    and reference.trees.size == series.trees.size
+    and every at, tree in series.trees { reference.trees[at] == tree_key(tree) }
+}
+
 fn checked(series: Series, id: Str) -> Reference fails Failure {
-  claim if succeeds {
-    result.id == id
-      and result.trees.size > 0
-      and result.first_year == series.first_year
-      and identical(result.rings, series.widths)
-      and series.first_year + result.rings.size - 1 == series.last_year
-  }
+  claim succeeds == is_sound(series, id)
+  claim if succeeds { is_copy_of(result, series) }
 
   if series.id != id { fail Failure { reason: "it sent another reference" } }
 
@@ -58,8 +76,7 @@ fn checked(series: Series, id: Str) -> Reference fails Failure {
     fail Failure { reason: "it sent {series.widths.size} widths for {years} years" }
   }
 
-  // Taking two spellings for two trees could count a witness twice.
-  trees = series.trees.map(tree => unicode.lower(unicode.trim(tree)))
+  trees = series.trees.map(tree => tree_key(tree))
   if trees.is_empty() or trees.any(tree => tree.is_empty()) {
     fail Failure { reason: "it didn't name the reference's trees" }
   }
@@ -68,5 +85,12 @@ fn checked(series: Series, id: Str) -> Reference fails Failure {
 }
 
 pub fn Server.download(self, id: Str) -> Reference fails Failure {
+  claim if succeeds { result.id == id }
+  claim if succeeds {
+    any Server.get<Series>(_, _) returned series {
+      is_sound(series, id) and is_copy_of(result, series)
+    }
+  }
+
   checked(@get<Series>("/references/{id}.json"), id)
 }
