@@ -46,7 +46,7 @@ data Series is Json {
 }
 
 // Taking two spellings for two trees could count a witness twice.
-fn tree_key(name: Str) -> Text { unicode.lower(unicode.trim(name)) }
+fn tree_key(name: Str) -> Text { unicode.name_key(name) }
 
 spec fn is_sound(series: Series, id: Str) -> Bool {
   series.id == id

@@ -11,6 +11,24 @@ test "a reference keeps its gaps, and its trees' names lose their case and paddi
     == Reference { id: "oak", trees: ["t1", "t2"], first_year: -1, rings: [1.5, none, 0.0, 2.0] }
 }
 
+fn trees_read_from(name: Str) -> List<Text> { download_oak(oak.replace("T1", name)).trees }
+
+test "a tree's name is the same in any case, and however its accents were typed" {
+  (first, second) = each(
+    ("ΔΡΥΣ-1", "δρυσ-1"),
+    ("ΔΡΥΣ-1", "δρυς-1"),
+    ("STRASSE-1", "Straße-1"),
+    ("CHÊNE-1", "che\u{302}ne-1"),
+    ("\u{a0}oak-1\u{3000}", "oak-1"),
+  )
+  expect trees_read_from(first) == trees_read_from(second)
+}
+
+test "names that differ in more than that are different trees" {
+  (first, second) = each(("oak-1", "oak-2"), ("oak-1", "oak-10"), ("chêne-1", "chene-1"))
+  expect trees_read_from(first) != trees_read_from(second)
+}
+
 test "a reference whose widths don't fill its years is refused" {
   expect download_oak(oak.replace("null,", "")) fails Failure {
     reason: "it sent 3 widths for 4 years",
