@@ -16,8 +16,31 @@ pub data BadLine { number: Int, problem: Problem }
 
 fn is_comment(line: Str) -> Bool { line.trim().starts_with("#") }
 
+// The lines that stand for a year each. This doesn't call is_comment, so that it checks it.
+spec fn ring_lines(lines: [Str]) -> [Str] { lines.filter(line => line.trim().get(0) != '#') }
+
+spec fn is_ring(line: Str) -> Bool {
+  line.trim() == "?"
+    or (line.trim().to_float() is some(number) and 0.0 <= number <= F64.max_value())
+}
+
+spec fn is_read_as(line: Str, ring: Ring) -> Bool {
+  if ring is some(width) {
+    line.trim() != "?" and line.trim().to_float() is some(number) and identical(F64(width), number)
+  } else {
+    line.trim() == "?"
+  }
+}
+
+// Every line but a comment takes one year, which has that line's width, or a gap for a "?".
+spec fn are_read_as(lines: [Str], rings: [Ring]) -> Bool {
+  rings.size == ring_lines(lines).size
+    and every at, line in ring_lines(lines) { is_read_as(line, rings[at]) }
+}
+
 fn parse_ring(line: Str) -> Ring fails Problem {
-  claim if succeeds { (result is none) == (line.trim() == "?") }
+  claim succeeds == is_ring(line)
+  claim if succeeds { is_read_as(line, result) }
 
   word = line.trim()
   if word == "?" { return none }
@@ -28,14 +51,14 @@ fn parse_ring(line: Str) -> Ring fails Problem {
 }
 
 fn parse_lines(lines: [Str]) -> List<Ring> fails BadLine {
-  // Every line but a comment takes one year, and the gaps are just where the file has a "?".
-  claim if succeeds {
-    result.map(ring => ring is none)
-      == lines.filter(line => not is_comment(line)).map(line => line.trim() == "?")
-  }
+  claim succeeds == every line in ring_lines(lines) { is_ring(line) }
+  claim if succeeds { are_read_as(lines, result) }
 
   var rings = List<Ring>()
   for index, line in lines {
+    invariant are_read_as(lines[..index], rings)
+    invariant every done in ring_lines(lines[..index]) { is_ring(done) }
+
     if is_comment(line) { continue }
     ring = parse_ring(line) catch problem { fail BadLine { number: index + 1, problem } }
     rings.push(ring)
@@ -46,5 +69,8 @@ fn parse_lines(lines: [Str]) -> List<Ring> fails BadLine {
 
 // Reads a sample, which has a line for each ring from the innermost to the outermost.
 pub fn parse_sample(text: Str) -> List<Ring> fails BadLine {
+  spec lines = text.trim_prefix("\u{feff}").lines()
+  claim if succeeds { are_read_as(lines, result) }
+
   parse_lines(text.trim_prefix("\u{feff}").lines())
 }
