@@ -14,6 +14,12 @@ const min_rings_in_trend = 3
 
 // A width of 0 marks a ring that's absent on the measured radius, and has no logarithm.
 fn log_width(ring: Ring) -> F64? {
+  claim if ring is some(width) and width > 0.0 {
+    identical(result, some(width.ln()))
+  } else {
+    result is none
+  }
+
   width = try ring
   if width > 0.0 { width.ln() } else { none }
 }
@@ -21,8 +27,20 @@ fn log_width(ring: Ring) -> F64? {
 // Returns the height at `center` of the least-squares line through the nearby rings. Unlike a
 // moving average, a line isn't pulled off a steady trend by a gap or by the end of the series.
 fn trend(logs: [F64?], center: Size) -> F64? {
+  spec near = points(logs, center, center + 6)
+  proved require center < logs.size
+  claim if result is some(height) {
+    near.count >= 3 and identical(height, near.height_at_center())
+  } else {
+    near.count < 3
+  }
+
   var count = 0, sum_x = 0.0, sum_y = 0.0, sum_xx = 0.0, sum_xy = 0.0
   for at in max(center - reach, 0)..min(center + reach + 1, logs.size) {
+    spec so_far = Points { count, x: sum_x, y: sum_y, xx: sum_xx, xy: sum_xy }
+
+    invariant identical(so_far, points(logs, center, at))
+
     y = logs[at] else continue
     x = F64(at - center)
     count += 1
@@ -45,6 +63,55 @@ pub fn detrend(series: [Ring]) -> List<Index> {
     if ring is none { result[at] is none }
   }
 
+  // Each usable ring gets an index, from its own width and the line through the 11 years around it.
+  claim every at, index in result { (index is not none) == is_usable(series, at) }
+  claim every at, index in result {
+    if index is some(value) { is_index_of(series, at, value) }
+  }
+
   logs = series.map(log_width)
   List.filled_by(logs.size, at => index_at(logs, at))
+}
+
+// ## What the claims mean
+// These spell out the method's numbers, so that they check the constants above.
+
+spec fn has_growth(series: [Ring], at: Int) -> Bool {
+  series.get(at) is some(some(width)) and width > 0.0
+}
+
+spec fn is_usable(series: [Ring], at: Int) -> Bool {
+  has_growth(series, at) and range_list(at - 5, at + 6).count(near => has_growth(series, near)) >= 3
+}
+
+spec fn is_index_of(series: [Ring], at: Int, value: F64) -> Bool {
+  near = points(series.map(log_width), at, at + 6)
+  series.get(at) is some(some(width)) and identical(value, width.ln() - near.height_at_center())
+}
+
+// The totals that fix a least-squares line, where x is a ring's distance in years from the line's
+// center, and y is its log width.
+spec data Points { count: Int = 0, x: F64 = 0.0, y: F64 = 0.0, xx: F64 = 0.0, xy: F64 = 0.0 }
+
+// Adds up the rings with growth, from five years before `center` until just before `end`.
+spec fn points(logs: [F64?], center: Int, end: Int) -> Points {
+  require end <= center + 6
+  decreases end - center + 5
+  claim result.count == range_list(center - 5, end).count(near => logs.get(near) is some(some(_)))
+
+  if end <= center - 5 { return Points {} }
+  before = points(logs, center, end - 1)
+  some(some(y)) = logs.get(end - 1) else return before
+  x = F64(end - 1 - center)
+  Points {
+    count: before.count + 1,
+    x: before.x + x,
+    y: before.y + y,
+    xx: before.xx + x * x,
+    xy: before.xy + x * y,
+  }
+}
+
+spec fn Points.height_at_center(self) -> F64 {
+  (@y * @xx - @x * @xy) / (F64(@count) * @xx - @x * @x)
 }
