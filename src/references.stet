@@ -18,13 +18,14 @@ pub fn compare(sample: [Index], reference: Reference, min_overlap: MinOverlap) -
   claim result.id == reference.id and result.trees == reference.trees
 
   // If the outermost ring grew in `year`, each ring is paired with the reference's for its own
-  // year, and the year is scored just when there are enough such pairs.
+  // year. The year is scored just when there are enough such pairs, and its t comes from those.
   claim every year: Int {
     innermost_year = year - (sample.size - 1)
     shift = innermost_year - reference.first_year
-    shared = sliding.shared_rings(sample, growth.detrend(reference.rings), shift, sample.size)
+    indexes = growth.detrend(reference.rings)
+    shared = sliding.shared_rings(sample, indexes, shift, sample.size)
     if result.fit(year) is some(fit) {
-      fit.rings == shared >= min_overlap
+      fit.rings == shared >= min_overlap and sliding.is_t_of_shared(sample, indexes, shift, fit)
     } else {
       shared < min_overlap
     }

@@ -57,16 +57,41 @@ pub spec fn shared_rings(sample: [Index], reference: [Index], shift: Int, size: 
   if is_shared(sample, reference, shift, size - 1) { before + 1 } else { before }
 }
 
+// The totals of just the pairs that `shared_rings` counts. This doesn't call Sums.add, so that it
+// checks it.
+spec fn shared_sums(sample: [Index], reference: [Index], shift: Int, size: Int) -> Sums {
+  if size <= 0 { return Sums { x: 0.0, y: 0.0, xx: 0.0, yy: 0.0, xy: 0.0 } }
+  before = shared_sums(sample, reference, shift, size - 1)
+  if not is_shared(sample, reference, shift, size - 1) { return before }
+  x = sample[size - 1] else 0.0
+  y = reference[size - 1 + shift] else 0.0
+  Sums {
+    x: before.x + x,
+    y: before.y + y,
+    xx: before.xx + x * x,
+    yy: before.yy + y * y,
+    xy: before.xy + x * y,
+  }
+}
+
+// Whether this is the t of all the shared rings, and of no others.
+pub spec fn is_t_of_shared(sample: [Index], reference: [Index], shift: Int, fit: Fit) -> Bool {
+  fit.t == shared_sums(sample, reference, shift, sample.size).t_value(fit.rings)
+}
+
 // Scores the position where the sample's first ring lies on the reference's ring `shift`. That's
 // negative if the sample begins before the reference does.
 fn fit_at(sample: [Index], reference: [Index], shift: Int, min_overlap: MinOverlap) -> Fit? {
   claim (result is not none) == (shared_rings(sample, reference, shift, sample.size) >= min_overlap)
   claim if result is some(fit) {
     fit.rings == shared_rings(sample, reference, shift, sample.size)
+      and is_t_of_shared(sample, reference, shift, fit)
   }
 
   var sums = Sums {}, rings: Size = 0
   for at, index in sample {
+    invariant identical(sums, shared_sums(sample, reference, shift, at))
+
     if index is some(x) and reference.get(at + shift) is some(some(y)) {
       sums.add(x, y)
       rings += 1
@@ -82,8 +107,13 @@ fn fit_at(sample: [Index], reference: [Index], shift: Int, min_overlap: MinOverl
 pub fn slide(sample: [Index], reference: [Index], min_overlap: MinOverlap) -> List<Fit?> {
   claim result.size == max(sample.size + reference.size - 1, 0)
   claim every outermost, found in result {
-    shared = shared_rings(sample, reference, outermost - (sample.size - 1), sample.size)
-    if found is some(fit) { fit.rings == shared >= min_overlap } else { shared < min_overlap }
+    shift = outermost - (sample.size - 1)
+    shared = shared_rings(sample, reference, shift, sample.size)
+    if found is some(fit) {
+      fit.rings == shared >= min_overlap and is_t_of_shared(sample, reference, shift, fit)
+    } else {
+      shared < min_overlap
+    }
   }
 
   List.filled_by(max(sample.size + reference.size - 1, 0), outermost => {
