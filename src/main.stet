@@ -65,25 +65,38 @@ fn connect(options: Options) -> Archive fails BadInput {
   Archive { primary, mirror: server_at(settings.parse_url(mirror.setting()), "--mirror") }
 }
 
-fn read_sample(options: Options) -> List<Index> fails BadInput {
-  bytes = io.reader_or_stdin(options.sample.path()).read_all() catch e {
-    fail BadInput { message: e.unquoted() }
+fn prepare_sample(text: Str, min_overlap: MinOverlap) -> List<Index> fails BadInput {
+  // A sample that can be read is only refused if no overlap with it could be long enough.
+  claim if succeeds {
+    rings.parse_sample(text) returns series and identical(result, growth.detrend(series))
   }
 
-  text = bytes.utf8() else fail BadInput { message: "the sample isn't UTF-8 text" }
+  claim if rings.parse_sample(text) returns series {
+    succeeds == (growth.detrend(series).count(index => index is not none) >= min_overlap)
+  }
+
   series = rings.parse_sample(text) catch line {
     fail BadInput { message: "line {line.number} of the sample: {line.problem.message}" }
   }
 
   sample = growth.detrend(series)
   usable = sample.count(index => index is not none)
-  if usable < options.min_overlap {
+  if usable < min_overlap {
     fail BadInput {
-      message: "the sample has {usable.with_noun("usable ring", "usable rings")}, and --min-overlap is {options.min_overlap}",
+      message: "the sample has {usable.with_noun("usable ring", "usable rings")}, and --min-overlap is {min_overlap}",
     }
   }
 
   sample
+}
+
+fn read_sample(options: Options) -> List<Index> fails BadInput {
+  bytes = io.reader_or_stdin(options.sample.path()).read_all() catch e {
+    fail BadInput { message: e.unquoted() }
+  }
+
+  text = bytes.utf8() else fail BadInput { message: "the sample isn't UTF-8 text" }
+  prepare_sample(text, options.min_overlap)
 }
 
 fn plan_for(options: Options) -> Plan {

@@ -142,6 +142,15 @@ test "a short reference is only heard if the minimum overlap allows" {
   })
 }
 
+test "a sample with just the minimum overlap of usable rings is dated" {
+  hold_sites([10, 20, 30])
+  with_beam(() => {
+    expect summary(ringdate("beam.txt --min-overlap 85")) == (0, dated_1487)
+    expect summary(ringdate("-", sample_text(forest.tree(99, 1438, 1487)))) == (0, dated_1487)
+    expect summary(ringdate("-", sample_text(forest.tree(99, 1439, 1487)))) == (2, "")
+  })
+}
+
 test "a match that would put the outermost ring in the future gives no date" {
   for seed in 1..=3 {
     Peers.hold(Reference { ..forest.site(u64(seed), 1350, 1470), first_year: 1891 }, 10)
@@ -241,6 +250,10 @@ test "a bad sample is refused before any call is made" {
       exit_code: 2,
       stderr: "ringdate: the sample has 85 usable rings, and --min-overlap is 86\n",
     }
+
+    scenarios.write_file("latin-1.txt", concat(["# Ch", [0xea], "ne\n", beam()]))
+    expect ringdate("latin-1.txt")
+      == CommandResult { exit_code: 2, stderr: "ringdate: the sample isn't UTF-8 text\n" }
 
     expect ringdate("lost.txt")
       == CommandResult { exit_code: 2, stderr: "ringdate: lost.txt: no such file or folder\n" }
