@@ -27,6 +27,11 @@ fn Archive.servers(self) -> List<(Source, Server)> {
   servers
 }
 
+spec fn Archive.were_all_asked(self, missing: Unavailable) -> Bool {
+  (any reason in missing.reasons { reason.0 is :primary })
+    and (@mirror is none or any reason in missing.reasons { reason.0 is :mirror })
+}
+
 fn fetch<T: Owned>(
   servers: [(Source, Server)],
   take wanted: Wanted,
@@ -46,16 +51,52 @@ fn fetch<T: Owned>(
 }
 
 pub fn Archive.list(self, center: Place, radius: Radius) -> Fetched<List<Entry>> fails Unavailable {
+  claim before Server.list(_, place, kilometers) {
+    identical(place, center) and kilometers == radius
+  }
+
+  claim if succeeds {
+    any Server.list returned sent { identical(result.value, sent) }
+  }
+
+  claim if fails Unavailable(missing) { @were_all_asked(missing) }
+
   fetch(@servers(), :list, asked => asked.list(center, radius))
+}
+
+fn download_one(servers: [(Source, Server)], id: Str) -> Fetched<Reference> fails Unavailable {
+  claim if succeeds { result.value.id == id }
+  claim if fails Unavailable(missing) {
+    missing.reasons.map(reason => reason.0) == servers.map(each => each.0)
+  }
+
+  fetch(servers, :reference(id), asked => asked.download(id))
 }
 
 // Returns all of these references in order, or fails.
 pub fn Archive.download(self, ids: [Text]) -> List<Fetched<Reference>> fails Unavailable {
-  claim if succeeds { result.size == ids.size }
+  claim if succeeds {
+    result.size == ids.size and every at, id in ids { result[at].value.id == id }
+  }
+
+  claim if succeeds {
+    every download in result {
+      any Server.download returned sent { identical(download.value, sent) }
+    }
+  }
+
+  claim if fails Unavailable(missing) { @were_all_asked(missing) }
 
   var servers = @servers(), downloads = List<Fetched<Reference>>()
   for batch in ids.chunks(calls_at_once) {
-    fetched = tasks.map(batch, id => fetch(servers, :reference(id), asked => asked.download(id)))
+    invariant downloads.size <= ids.size
+      and _rest.remaining().flat_map(rest => rest) == ids[downloads.size..]
+    invariant every at, download in downloads { download.value.id == ids[at] }
+    invariant (any each in servers { each.0 is :primary })
+      and (@mirror is none or any each in servers { each.0 is :mirror })
+
+    fetched = tasks.map(batch, id => download_one(servers, id))
+    prove every at, id in batch { fetched[at].value.id == id }
 
     // A server that failed a whole batch is probably down, so don't wait for it on every call.
     if fetched.all(download => download.source != servers[0].0) { servers.reverse() }
