@@ -29,10 +29,43 @@ pub data Outcome {
 
 data Nearby { id: Text, kilometers: F64 }
 
+spec fn distance_km(entry: Entry, plan: Plan) -> F64 {
+  plan.building.kilometers_to(Place { latitude: entry.latitude, longitude: entry.longitude })
+}
+
+// Whether the list puts this reference within the circle, and the user hasn't excluded it.
+spec fn is_wanted(id: Text, entries: [Entry], plan: Plan, radius: Radius) -> Bool {
+  not plan.excluded.has(id)
+    and any entry in entries { entry.id == id and distance_km(entry, plan) <= F64(radius) }
+}
+
 // Returns the entries that are within the radius and not excluded, nearest first and each once.
 fn nearby(entries: [Entry], plan: Plan, radius: Radius) -> List<Nearby> {
+  claim every each in result { is_wanted(each.id, entries, plan, radius) }
+  claim every entry in entries {
+    if is_wanted(entry.id, entries, plan, radius) {
+      any each in result { each.id == entry.id }
+    }
+  }
+
+  claim result.all_distinct(each => each.id)
+
   var found = List<Nearby>(), listed = Set.of(plan.excluded)
-  for entry in entries {
+  for at, entry in entries {
+    invariant found.all_distinct(each => each.id)
+    invariant every each in found {
+      listed.has(each.id) and is_wanted(each.id, entries, plan, radius)
+    }
+
+    invariant every id in plan.excluded { listed.has(id) }
+    invariant every id in listed {
+      plan.excluded.has(id) or any each in found { each.id == id }
+    }
+
+    invariant every done in entries[..at] {
+      if distance_km(done, plan) <= F64(radius) { listed.has(done.id) }
+    }
+
     place = Place { latitude: entry.latitude, longitude: entry.longitude }
     kilometers = plan.building.kilometers_to(place)
     if kilometers <= F64(radius) and listed.add(entry.id) {
