@@ -11,6 +11,7 @@ pub shared type FakeArchive {
   pub holdings: List<Holding> = [],
   pub requests: List<Text> = [],  // such as "mirror site-1.json" or "archive within 50"
   pub withheld: List<Text> = [],  // downloads that get a 404, in the same form
+  pub is_static: Bool = false,    // whether it lists everything, as a folder of files would
 }
 
 pub FakeArchive is Peers {
@@ -20,7 +21,8 @@ pub FakeArchive is Peers {
         expect request.query.get("latitude") == "52" and request.query.get("longitude") == "-1"
         radius = request.query.get("radius_km")?.to_int() else return FakeResponse { status: 400 }
         @requests.push("{request.peer} within {radius}")
-        FakeResponse { body: catalog(@holdings.filter(holding => holding.kilometers <= radius)) }
+        listed = @holdings.filter(holding => @is_static or holding.kilometers <= radius)
+        FakeResponse { body: catalog(listed) }
       }
       ["GET", "references", name] => {
         @requests.push("{request.peer} {name}")
@@ -54,3 +56,5 @@ pub fn series(reference: Reference) -> Text {
 }
 
 pub fn FakeArchive.withhold(edit self, peer: Str, id: Str) { @withheld.push("{peer} {id}.json") }
+
+pub fn FakeArchive.ignore_radius(edit self) { @is_static = true }

@@ -61,6 +61,19 @@ test "the search widens until there's a date, and downloads each reference once"
   ]
 }
 
+test "each circle takes the references at its very edge, and none beyond it" {
+  hold_sites([50, 51, 100, 101])
+  if each(false, true) { Peers.ignore_radius() }
+  with_beam(() => expect summary(ringdate("beam.txt")) == (0, dated_1487))
+  expect Peers.requests == [
+    "archive within 50",
+    "archive site-1.json",
+    "archive within 100",
+    "archive site-2.json",
+    "archive site-3.json",
+  ]
+}
+
 test "the search gives up at its limit" {
   hold_sites([10, 30, 150])
   with_beam(() => {

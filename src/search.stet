@@ -4,7 +4,7 @@ import ./archive { Archive, Source }
 import ./growth { Index }
 import ./places { Place, Radius }
 import ./references { Comparison }
-import ./server { Entry }
+import ./server { Entry, Server }
 import ./sliding { MinOverlap }
 import ./verdict { Finding, Rules }
 
@@ -76,6 +76,38 @@ fn nearby(entries: [Entry], plan: Plan, radius: Radius) -> List<Nearby> {
   found.sorted_by(each => (each.kilometers, each.id[..]))
 }
 
+// Whether each was downloaded, and is compared with the sample as it came.
+spec fn were_downloaded(comparisons: [Comparison], sample: [Index], plan: Plan) -> Bool {
+  every comparison in comparisons {
+    any Server.download returned reference {
+      comparison == references.compare(sample, reference, plan.min_overlap)
+    }
+  }
+}
+
+// Whether these are just the references that the lists so far want, each once.
+spec fn are_just_those_wanted(comparisons: [Comparison], plan: Plan) -> Bool {
+  comparisons.all_distinct(comparison => comparison.id)
+    and (every comparison in comparisons {
+      any Archive.list(_, _, radius) returned listed {
+        is_wanted(comparison.id, listed.value, plan, radius)
+      }
+    })
+    and every Archive.list(_, _, radius) returned listed {
+      every entry in listed.value {
+        if is_wanted(entry.id, listed.value, plan, radius) {
+          any comparison in comparisons { comparison.id == entry.id }
+        }
+      }
+    }
+}
+
+spec fn have_just_these_origins(comparisons: [Comparison], origins: Map<Text, Origin>) -> Bool {
+  (every comparison in comparisons { origins.has(comparison.id) }) and every id, _ in origins {
+    any comparison in comparisons { comparison.id == id }
+  }
+}
+
 pub fn search(sample: [Index], from: Archive, plan: Plan) -> Outcome fails archive.Unavailable {
   // There's no outcome from partial evidence, and no giving up before the limit.
   claim if succeeds { Archive.list never failed and Archive.download never failed }
@@ -87,12 +119,41 @@ pub fn search(sample: [Index], from: Archive, plan: Plan) -> Outcome fails archi
     result.finding == verdict.judge(result.comparisons, plan.rules)
   }
 
+  // Each circle is around the building, and the one that's reported is the last and the largest.
+  claim before Archive.list(_, center, radius) {
+    identical(center, plan.building) and radius <= plan.max_radius
+  }
+
+  claim if succeeds {
+    last Archive.list(_, _, radius) returned _ and radius == result.radius
+  }
+
+  claim if succeeds {
+    every Archive.list(_, _, radius) returned _ { radius <= result.radius }
+  }
+
+  claim if succeeds { are_just_those_wanted(result.comparisons, plan) }
+  claim if succeeds { were_downloaded(result.comparisons, sample, plan) }
+  claim if succeeds { have_just_these_origins(result.comparisons, result.origins) }
+
   var comparisons = List<Comparison>(), origins = Map<Text, Origin>()
   var radius = Radius(min(plan.first_radius, plan.max_radius))
   loop {
+    invariant radius <= plan.max_radius
+    invariant every Archive.list(_, _, earlier) returned _ { earlier <= radius }
+    invariant are_just_those_wanted(comparisons, plan)
+    invariant were_downloaded(comparisons, sample, plan)
+    invariant have_just_these_origins(comparisons, origins)
+
     listed = from.list(plan.building, radius)
     added = nearby(listed.value, plan, radius).filter(each => not origins.has(each.id))
+    spec known = comparisons
     for at, download in from.download(added.map(each => each.id)) {
+      invariant comparisons.size == known.size + at and comparisons[..known.size] == known
+      invariant every done in 0..at { comparisons[known.size + done].id == added[done].id }
+      invariant were_downloaded(comparisons, sample, plan)
+      invariant have_just_these_origins(comparisons, origins)
+
       comparisons.push(references.compare(sample, download.value, plan.min_overlap))
       origins[added[at].id] = Origin { kilometers: added[at].kilometers, source: download.source }
     }
