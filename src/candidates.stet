@@ -19,6 +19,7 @@ fn positive_matches(comparisons: [Comparison], witnesses: [Size], year: Int) -> 
   require witnesses.size == comparisons.size
   claim every found in result {
     found.reference < comparisons.size
+      and found.t > 0
       and found.witness == witnesses[found.reference]
       and comparisons[found.reference].fit(year)?.t == found.t
   }
@@ -54,6 +55,10 @@ fn first_of_each_witness(matches: [Match]) -> List<Match> {
     every a in 0..b { result[a].witness != result[b].witness }
   }
 
+  claim every b in 0..result.size {
+    every a in 0..b { result[a].t >= result[b].t }
+  }
+
   claim every found in matches {
     any kept in result { kept.witness == found.witness and kept.t >= found.t }
   }
@@ -69,6 +74,26 @@ fn first_of_each_witness(matches: [Match]) -> List<Match> {
   }
 
   firsts
+}
+
+// Whether these are at most `size` references, each from a different witness.
+pub spec fn is_panel(panel: [Size], witnesses: [Size], size: Int) -> Bool {
+  panel.size <= size
+    and (every at in panel { at < witnesses.size })
+    and panel.all_distinct(at => witnesses.get(at))
+}
+
+// A reference's t in hundredths, which is 0 if it doesn't overlap.
+pub spec fn t_units(comparisons: [Comparison], at: Int, year: Int) -> Int {
+  if comparisons.get(at) is some(comparison) and comparison.fit(year) is some(fit) {
+    fit.t.units
+  } else {
+    0
+  }
+}
+
+pub spec fn total_t(comparisons: [Comparison], panel: [Size], year: Int) -> Int {
+  panel.sum(at => t_units(comparisons, at, year))
 }
 
 // A witness speaks through its best reference, and a year's score is the mean t of its `quorum`
@@ -98,8 +123,36 @@ pub fn weigh(
     }
   }
 
+  // The score is the mean t of the best panel, rounded down: no panel does better, and one does as
+  // well.
+  claim every panel: List<Size> {
+    if is_panel(panel, witnesses, quorum) {
+      total_t(comparisons, panel, year) < (result.score.units + 1) * quorum
+    }
+  }
+
+  claim any panel: List<Size> {
+    is_panel(panel, witnesses, quorum)
+      and total_t(comparisons, panel, year) >= result.score.units * quorum
+  }
+
   voices = first_of_each_witness(positive_matches(comparisons, witnesses, year))
   total = voices.first_items(min(quorum, voices.size)).sum(voice => voice.t)
+  prove every voice in voices { voice.t > 0 }
+  prove every at in 0..comparisons.size {
+    t = t_units(comparisons, at, year)
+    t <= 0 or any voice in voices { voice.witness == witnesses[at] and voice.t.units >= t }
+  }
+
+  spec best = voices[..min(quorum, voices.size)].map(voice => voice.reference)
+  prove total.units == voices[..min(quorum, voices.size)].sum(voice => voice.t.units)
+  prove is_panel(best, witnesses, quorum) and total_t(comparisons, best, year) == total.units
+  prove every panel: List<Size> {
+    if is_panel(panel, witnesses, quorum) { total_t(comparisons, panel, year) <= total.units }
+  } by {
+    no_panel_beats(voices, comparisons, witnesses, year, panel, quorum)
+  }
+
   support = voices.filter(voice => voice.t >= min_t).map(voice => voice.reference)
   Candidate { year, score: total.div(quorum, :floor), support }
 }
@@ -125,4 +178,36 @@ pub fn scored_years(comparisons: [Comparison]) -> List<Int> {
   }
 
   years.keys().sorted()
+}
+
+// No panel adds up to more than as many of the loudest voices do.
+proof fn no_panel_beats(
+  voices: [Match],
+  comparisons: [Comparison],
+  witnesses: [Size],
+  year: Int,
+  panel: [Size],
+  size: Int,
+) {
+  require is_panel(panel, witnesses, size)
+  require every voice in voices { voice.t > 0 }
+  require every b in 0..voices.size {
+    every a in 0..b { voices[a].t >= voices[b].t }
+  }
+
+  require every at in panel {
+    t = t_units(comparisons, at, year)
+    t <= 0 or any voice in voices { voice.witness == witnesses[at] and voice.t.units >= t }
+  }
+
+  decreases voices.size
+  claim total_t(comparisons, panel, year)
+    <= voices[..min(size, voices.size)].sum(voice => voice.t.units)
+
+  if voices.size > 0 and panel.size > 0 {
+    // Match the loudest voice with its own witness's reference, or else with any.
+    matched = panel.find_where(at => witnesses.get(at) == voices[0].witness) else 0
+    prove t_units(comparisons, panel[matched], year) <= voices[0].t.units
+    no_panel_beats(voices[1..], comparisons, witnesses, year, panel.without(matched), size - 1)
+  }
 }
