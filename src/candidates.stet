@@ -164,6 +164,7 @@ pub spec fn is_scored(comparisons: [Comparison], year: Int) -> Bool {
 // Returns each year that has a long enough overlap with some reference, in order.
 pub fn scored_years(comparisons: [Comparison]) -> List<Int> {
   claim every year: Int { result.has(year) == is_scored(comparisons, year) }
+  claim result.all_distinct(year => year)
 
   var years = Set<Int>()
   for at, comparison in comparisons {

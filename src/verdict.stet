@@ -83,6 +83,10 @@ pub fn judge(comparisons: [Comparison], rules: Rules) -> Finding {
     }
   }
 
+  // Nor is one made up, or ranked twice so that it's its own rival.
+  claim every ranked in result.ranking { candidates.is_scored(comparisons, ranked.year) }
+  claim result.ranking.all_distinct(ranked => ranked.year)
+
   claim result.witnesses == witnesses.group(comparisons.map(comparison => comparison.trees))
   claim every ranked in result.ranking {
     ranked

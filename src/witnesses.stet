@@ -27,6 +27,11 @@ pub fn group(trees: [List<Text>]) -> List<Size> {
     }
   }
 
+  // References stay apart if there's any way to divide them all that parts no tree.
+  claim every sides: List<Bool> {
+    if parts_no_tree(sides, trees) { parts_no_witness(sides, result) }
+  }
+
   var witnesses = List.filled_by(trees.size, at => Size(at))
   var first_user = Map<Text, Size>()
   for at, own_trees in trees {
@@ -34,6 +39,13 @@ pub fn group(trees: [List<Text>]) -> List<Size> {
       // Two references that share a tree are both joined to its first user, and so to each other.
       invariant every done in 0..at { is_joined(trees[done], done, first_user, witnesses) }
       invariant is_joined(own_trees[..position], at, first_user, witnesses)
+      invariant every tree_name, user in first_user {
+        user < trees.size and trees[user].has(tree_name)
+      }
+
+      invariant every sides: List<Bool> {
+        if parts_no_tree(sides, trees) { parts_no_witness(sides, witnesses) }
+      }
 
       ours = witnesses[at]
       theirs = witnesses[first_user.get_or_insert(tree, at)]
@@ -48,5 +60,22 @@ pub fn group(trees: [List<Text>]) -> List<Size> {
 spec fn is_joined(trees: [Text], at: Int, first_user: Map<Text, Size>, witnesses: [Size]) -> Bool {
   every tree in trees {
     first_user.get(tree) is some(user) and witnesses.get(user) == witnesses.get(at)
+  }
+}
+
+// `sides` puts each reference on one side or the other of a dividing line.
+spec fn parts_no_tree(sides: [Bool], trees: [List<Text>]) -> Bool {
+  every a in 0..trees.size {
+    every b in 0..trees.size {
+      if share_a_tree(trees[a], trees[b]) { sides.get(a) == sides.get(b) }
+    }
+  }
+}
+
+spec fn parts_no_witness(sides: [Bool], witnesses: [Size]) -> Bool {
+  every a in 0..witnesses.size {
+    every b in 0..witnesses.size {
+      if witnesses[a] == witnesses[b] { sides.get(a) == sides.get(b) }
+    }
   }
 }
