@@ -115,7 +115,38 @@ fn plan_for(options: Options) -> Plan {
   }
 }
 
+spec fn follows_options(plan: Plan, options: Options) -> Bool {
+  identical(plan.building, Place { latitude: options.latitude, longitude: options.longitude })
+    and plan.first_radius == options.first_radius
+    and plan.max_radius == options.max_radius
+    and plan.excluded == options.exclude
+    and plan.min_overlap == options.min_overlap
+    and plan.rules.min_t == options.min_t
+    and plan.rules.quorum == options.witnesses
+    and plan.rules.min_lead == options.min_lead
+}
+
 fn run(options: Options) -> Exit fails BadInput | Unavailable {
+  // The search is for the sample that was read, by the user's own thresholds.
+  claim before search.search(sample, _, plan) {
+    follows_options(plan, options) and any prepare_sample(_, min_overlap) returned prepared {
+      min_overlap == options.min_overlap and identical(sample, prepared)
+    }
+  }
+
+  // A report is printed just when a search ends well, and the exit code says whether it has a date.
+  claim before Console.print(text) {
+    any search.search(sample, _, plan) returned outcome {
+      text == report.findings(sample, plan, outcome)
+    }
+  }
+
+  claim if succeeds {
+    Console.print called and any search.search returned outcome {
+      result.code == if outcome.finding.verdict is :dated(_) { 0 } else { 1 }
+    }
+  }
+
   from = connect(options)
   sample = read_sample(options)
   plan = plan_for(options)
@@ -132,6 +163,10 @@ fn give_up(exit: Exit, message: Str) -> Exit {
 }
 
 fn main() -> u8 {
+  claim every run returned exit { result == exit.code }
+  claim read_sample never failed or result == 2
+  claim search.search never failed or result == 3
+
   options = cli.read<Options>("ringdate") catch e { return cli.report(e) }
   exit = run(options) catch failure {
     match failure {
