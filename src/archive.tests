@@ -1,5 +1,7 @@
 import settings
-import server/scenarios { Behavior, Peers, peer_address, run_command, set_peer, set_peer_behavior }
+import server/scenarios {
+  Behavior, FakeResponse, Peers, peer_address, run_command, set_peer, set_peer_behavior,
+}
 import ./fake_archive { FakeArchive, Holding }
 import ./forest
 
@@ -60,6 +62,27 @@ test "the mirror supplies everything if the archive is down, slow or garbled" {
     Behavior { body: "<html>" },
   )
   expect sources(() => set_peer_behavior("archive", fault)) == "m mmmmmmmmmm"
+}
+
+test "downloads keep their order when the first is the last to arrive" {
+  late = FakeResponse { body: fake_archive.series(forest.site(0, 1, 5)), delay_ms: 5000 }
+  expect sources(() => Peers.answer("archive", "site-0", late)) == "p pppppppppp"
+}
+
+test "the archive has ten seconds to answer" {
+  (delay, expected) = each((9900ms, "p pppppppppp"), (10_100ms, "m mmmmmmmmmm"))
+  expect sources(() => Peers.slow_down("archive", delay)) == expected
+}
+
+test "a redirect isn't followed, and the mirror is asked instead" {
+  moved = FakeResponse { status: 302, headers: [("location", "/references/site-3.json")] }
+  expect sources(() => Peers.answer("archive", "site-2", moved)) == "p ppmppppppp"
+  expect Peers.requests.count(request => request == "archive site-3.json") == 1
+}
+
+test "the mirror supplies a reference that the archive sends without its gaps" {
+  body = `{"id":"site-6","trees":["tree-6"],"first_year":1,"last_year":5,"widths":[1,2,3,4]}`
+  expect sources(() => Peers.answer("archive", "site-6", FakeResponse { body })) == "p ppppppmppp"
 }
 
 test "the mirror supplies just the reference that the archive lacks" {

@@ -10,26 +10,28 @@ pub data Holding { reference: Reference, kilometers: Int }
 pub shared type FakeArchive {
   pub holdings: List<Holding> = [],
   pub requests: List<Text> = [],  // such as "mirror site-1.json" or "archive within 50"
-  pub withheld: List<Text> = [],  // downloads that get a 404, in the same form
-  pub is_static: Bool = false,    // whether it lists everything, as a folder of files would
+  pub replaced: Map<Text, FakeResponse> = Map(),  // downloads that go wrong, in the same form
+  pub delays: Map<Text, Duration> = Map(),  // by peer
+  pub is_static: Bool = false,  // whether it lists everything, as a folder of files would
 }
 
 pub FakeArchive is Peers {
   fn respond(edit self, request: PeerRequest) -> FakeResponse {
+    delay_ms = @delays.get(request.peer)?.ms() else 0
     match request.route {
       ["GET", "references.json"] => {
         expect request.query.get("latitude") == "52" and request.query.get("longitude") == "-1"
         radius = request.query.get("radius_km")?.to_int() else return FakeResponse { status: 400 }
         @requests.push("{request.peer} within {radius}")
         listed = @holdings.filter(holding => @is_static or holding.kilometers <= radius)
-        FakeResponse { body: catalog(listed) }
+        FakeResponse { body: catalog(listed), delay_ms }
       }
       ["GET", "references", name] => {
         @requests.push("{request.peer} {name}")
-        if @withheld.has("{request.peer} {name}") { return FakeResponse { status: 404 } }
+        if @replaced.get("{request.peer} {name}") is some(response) { return response }
         holding = @holdings.first_where(holding => "{holding.reference.id}.json" == name)
           else return FakeResponse { status: 404 }
-        FakeResponse { body: series(holding.reference) }
+        FakeResponse { body: series(holding.reference), delay_ms }
       }
       else => FakeResponse { status: 404 }
     }
@@ -55,6 +57,14 @@ pub fn series(reference: Reference) -> Text {
     .finish()
 }
 
-pub fn FakeArchive.withhold(edit self, peer: Str, id: Str) { @withheld.push("{peer} {id}.json") }
+pub fn FakeArchive.answer(edit self, peer: Str, id: Str, take response: FakeResponse) {
+  @replaced["{peer} {id}.json"] = response
+}
+
+pub fn FakeArchive.withhold(edit self, peer: Str, id: Str) {
+  @answer(peer, id, FakeResponse { status: 404 })
+}
+
+pub fn FakeArchive.slow_down(edit self, peer: Str, delay: Duration) { @delays[peer] = delay }
 
 pub fn FakeArchive.ignore_radius(edit self) { @is_static = true }

@@ -58,6 +58,7 @@ test "a damaged reference is refused" {
     oak.replace("1.5", "-999"),
     oak.replace("1.5", "1e999"),
     oak.replace("-1", "-9999999999"),
+    oak.replace(`"first_year"`, `"trees":["t3"],"first_year"`),
   )
   expect download_oak(body) fails Failure { .. }
 }
@@ -72,6 +73,41 @@ test "a list is asked for by place and radius, and again if the server is busy" 
 
   expect http.sent[1].url
     == "https://archive.example/v1/references.json?latitude=52.25&longitude=-1&radius_km=50"
+}
+
+test "a damaged list is refused, and isn't taken for a shorter one" {
+  body = each(
+    `{}`,
+    `[]`,
+    `{"references":null}`,
+    `{"error":"try later"}`,
+    `{"references":[{"id":"oak","latitude":52,"longitude":-1}`,
+    `{"references":[{"id":"oak","latitude":52,"longitude":-1},null]}`,
+    `{"references":[{"id":"oak","latitude":52}]}`,
+    `{"references":[{"id":"oak","latitude":520,"longitude":-1}]}`,
+    `{"references":[{"id":"oak","latitude":52,"longitude":-1}],"references":[]}`,
+  )
+  var http = web.FakeHttp { replies: [web.reply(200, body)] }
+  with Http = edit http {
+    building = Place { latitude: 52.0, longitude: -1.0 }
+    expect at("https://archive.example").list(building, 50) fails Failure { .. }
+  }
+}
+
+test "a server that's busy or silent gets three tries, and no more" {
+  failures = each(2, 3)
+  trouble = each(web.reply(503), web.reply(429), :timed_out)
+  var http = web.FakeHttp { replies: List.filled(failures, trouble) }
+  http.by_url["https://archive.example/references/oak.json"] = web.reply(200, oak)
+  with Http = edit http {
+    if failures == 2 {
+      expect at("https://archive.example").download("oak").id == "oak"
+    } else {
+      expect at("https://archive.example").download("oak") fails Failure { .. }
+    }
+  }
+
+  expect http.sent.size == 3
 }
 
 test "an id can't lead to another path" {
