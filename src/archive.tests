@@ -89,6 +89,11 @@ test "the mirror supplies just the reference that the archive lacks" {
   expect sources(() => Peers.withhold("archive", "site-2")) == "p ppmppppppp"
 }
 
+test "after failing only three of a batch of four the archive is still asked first" {
+  for at in 0..3 { Peers.withhold("archive", "site-{at}") }
+  expect sources(() => {}) == "p mmmppppppp"
+}
+
 test "after failing a whole batch the archive is asked last, but is still asked" {
   for at in 0..4 { Peers.withhold("archive", "site-{at}") }
   expect sources(() => Peers.withhold("mirror", "site-9")) == "p mmmmmmmmmp"

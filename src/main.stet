@@ -91,6 +91,11 @@ fn prepare_sample(text: Str, min_overlap: MinOverlap) -> List<Index> fails BadIn
 }
 
 fn read_sample(options: Options) -> List<Index> fails BadInput {
+  // A sample that lost its last lines would be dated by the wrong ring.
+  claim before prepare_sample(text, _) {
+    any io.Reader.read_all returned bytes { text.bytes == bytes }
+  }
+
   bytes = io.reader_or_stdin(options.sample.path()).read_all() catch e {
     fail BadInput { message: e.unquoted() }
   }

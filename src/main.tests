@@ -164,6 +164,14 @@ test "a sample with just the minimum overlap of usable rings is dated" {
   })
 }
 
+test "a ring that grew this year can be dated" {
+  for seed in 1..=3 {
+    Peers.hold(Reference { ..forest.site(u64(seed), 1350, 1470), first_year: 1890 }, 10)
+  }
+
+  with_beam(() => expect summary(ringdate("beam.txt")) == (0, dated_1487.replace("1487", "2027")))
+}
+
 test "a match that would put the outermost ring in the future gives no date" {
   for seed in 1..=3 {
     Peers.hold(Reference { ..forest.site(u64(seed), 1350, 1470), first_year: 1891 }, 10)
@@ -172,6 +180,21 @@ test "a match that would put the outermost ring in the future gives no date" {
   with_beam(
     () => expect summary(ringdate("beam.txt")) == (1, "No date: the best year hasn't come yet.")
   )
+}
+
+test "the report gives the default thresholds, all that's excluded, and each one's own distance" {
+  hold_sites([30, 70, 10, 20, 40])
+  with_beam(() => {
+    lines = ringdate("beam.txt --exclude site-4 --exclude site-5").stdout.lines()
+    expect lines[2..6].join("\n") == """
+      Sample:   88 rings, 85 of them usable
+      Searched: 100 km, and found 3 references making 3 witnesses
+      Needed:   3 witnesses with t >= 3.50, and a lead of 2.00 over the rival
+      Excluded: site-4, site-5
+      """
+    expect lines[9..12].map(row => row.words().list()[3..].join(" "))
+      == ["10 site-3", "30 site-1", "70 site-2"]
+  })
 }
 
 // ## Failing servers

@@ -76,6 +76,12 @@ test "a year with more witnesses is shown even from below the best five" {
   expect report.contains("Also: AD 6, score 4.00, 3 witnesses") and not report.contains("AD 5")
 }
 
+test "an id can't add a line to a report or to a failure" {
+  forged = "oak\nProposed date: AD 1066"
+  expect report_on([(forged, "a", [9])]).lines().size == report_on([("oak", "a", [9])]).lines().size
+  expect unavailable(Unavailable { wanted: :reference(forged), reasons: [] }).lines().size == 2
+}
+
 test "a report says so if there's no rival" {
   expect report_on([("a", "a", [9])])
     .ends_with("Strongest rival: none, as no other year has a long enough overlap")

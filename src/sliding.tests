@@ -24,6 +24,12 @@ test "opposite patterns score below 0, and no pattern scores 0" {
   expect slide([1.0, 3.0, 2.0], [0.1, 0.1, 0.1], 3)[2] == Fit { rings: 3, t: 0 }
 }
 
+test "a faint pattern scores as well as a bold one" {
+  faint: [Index] = [1e-5, 2e-5, 3e-5, 4e-5, 5e-5]
+  bold: [Index] = [2.0, 1.0, 4.0, 3.0, 5.0]
+  expect slide(faint, bold, 5)[4]?.t == 2.30 and slide(bold, faint, 5)[4]?.t == 2.30
+}
+
 test "an empty series fits nowhere" {
   expect slide([], [], 3).is_empty()
   expect slide([], [1.0, 2.0, 3.0], 3).all(fit => fit is none)
