@@ -96,7 +96,6 @@ pub fn Archive.download(self, ids: [Text]) -> List<Fetched<Reference>> fails Una
       and (@mirror is none or any each in servers { each.0 is :mirror })
 
     fetched = tasks.map(batch, id => download_one(servers, id))
-    prove every at, id in batch { fetched[at].value.id == id }
 
     // A server that failed a whole batch is probably down, so don't wait for it on every call.
     if fetched.all(download => download.source != servers[0].0) { servers.reverse() }

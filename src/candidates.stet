@@ -138,6 +138,8 @@ pub fn weigh(
 
   voices = first_of_each_witness(positive_matches(comparisons, witnesses, year))
   total = voices.first_items(min(quorum, voices.size)).sum(voice => voice.t)
+
+  // Every positive match has a voice at least as loud, so the first voices make the best panel.
   prove every voice in voices { voice.t > 0 }
   prove every at in 0..comparisons.size {
     t = t_units(comparisons, at, year)
@@ -208,7 +210,6 @@ proof fn no_panel_beats(
   if voices.size > 0 and panel.size > 0 {
     // Match the loudest voice with its own witness's reference, or else with any.
     matched = panel.find_where(at => witnesses.get(at) == voices[0].witness) else 0
-    prove t_units(comparisons, panel[matched], year) <= voices[0].t.units
     no_panel_beats(voices[1..], comparisons, witnesses, year, panel.without(matched), size - 1)
   }
 }

@@ -39,6 +39,9 @@ pub fn group(trees: [List<Text>]) -> List<Size> {
       // Two references that share a tree are both joined to its first user, and so to each other.
       invariant every done in 0..at { is_joined(trees[done], done, first_user, witnesses) }
       invariant is_joined(own_trees[..position], at, first_user, witnesses)
+
+      // Only references that share a tree are merged, so no merge crosses a line that parts no
+      // tree.
       invariant every tree_name, user in first_user {
         user < trees.size and trees[user].has(tree_name)
       }
