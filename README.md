@@ -58,16 +58,31 @@ A proposed date is statistical evidence, and is the year of the last ring, which
 
 ## What's proved
 
+The proofs cover every input on which the program doesn't panic. That it never panics, and that it finishes, are only tested.
+
+**The date**
 - A proposed year has the required number of supporting references, which all reach the threshold in that very year, and no two of which list the same tree.
-- It leads every other scored year by the required margin, so it never wins a tie. No other year has more witnesses, and it isn't in the future. A year that meets all the conditions is proposed.
-- A missing measurement keeps its year as the sample's lines are read, as trends are removed, and as rings are counted against a reference's. A reference is refused unless its widths fill its years.
-- A year is scored against a reference just when they share enough usable rings.
+- References are one witness just when they share a tree, directly or through others.
+- A year's score is the best mean t that the required number of different witnesses can give it, rounded down. One that's lacking or negative counts as 0.
+- The proposed year leads every other scored year by the required margin, so it never wins a tie. No other year has more witnesses, and it isn't after the current year. A year that meets all the conditions is proposed. Reading the year from the clock is only tested.
+
+**The rings**
+- Each line of the sample but a comment takes one year, with that line's width, or a gap for a `?`. A sample's text is refused just when a line isn't a ring, or it has fewer usable rings than the minimum overlap.
+- A reference keeps every tree that the server named, and every width in its year. Once its JSON is read, it's refused just when it has another id, its widths don't fill its years, or it names no tree or a blank one. Which spellings make the same tree is only tested.
+- A ring gets an index just when it and two others within five years have widths above 0. The index comes from its own width and the 11 years around it. That the formula removes a trend is only tested.
+- A year is scored against a reference just when they share enough usable rings, and its t comes from the totals of just those pairs. The formula that turns the totals into t is only tested.
+
+**The search**
+- The references that are judged are just those that a list put within its circle and that aren't excluded, each once and as it was downloaded. Measuring the distance is only tested.
 - The search doesn't end without a date before its largest radius, and has no result if a list or a download failed.
+- A list or a download only fails with a reason from the archive and from any mirror. That each call goes to the right server and address is only tested.
+- The search uses the place, radii, exclusions and thresholds in the options. It exits with 0 if it ends with a date and with 1 if it ends without. If it fails, the exit code is 3 and no report is printed.
 
 ## What's only tested
 
-- The arithmetic of trends, t-values, scores and distances. The first three are also compared with a plain model.
-- That references which are linked only through others are one witness, that unlinked ones stay apart, and that trees' names are compared without regard to case.
-- Choosing which references to download, reading the servers' JSON, retrying, and turning to the mirror. That includes simulated faults.
-- The options and the report.
-- Size: a 300-ring sample against 1,000 references of 1,000 years each takes about a second of computing, and 40 MB.
+Besides what's named above:
+- The figures in the demo's report, which are compared with a plain model of trends, t-values and scores.
+- That the circles start at the first radius, double, and stop at the first date.
+- Reading the servers' JSON, the retries, time limits and size limit, and which server is asked first. That includes simulated faults.
+- Reading the options and their defaults, and all of the report's wording and tables, including the year that it prints.
+- Size: a 300-ring sample against 1,000 references of 1,000 years each takes about a second of computing, and 40 MB. The tests run that, and one reference of 16 MiB, but don't check time or memory.

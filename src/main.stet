@@ -168,6 +168,7 @@ fn give_up(exit: Exit, message: Str) -> Exit {
 }
 
 fn main() -> u8 {
+  claim run called or cli.read failed _
   claim every run returned exit { result == exit.code }
   claim read_sample never failed or result == 2
   claim search.search never failed or result == 3

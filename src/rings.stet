@@ -70,6 +70,7 @@ fn parse_lines(lines: [Str]) -> List<Ring> fails BadLine {
 // Reads a sample, which has a line for each ring from the innermost to the outermost.
 pub fn parse_sample(text: Str) -> List<Ring> fails BadLine {
   spec lines = text.trim_prefix("\u{feff}").lines()
+  claim succeeds == every line in ring_lines(lines) { is_ring(line) }
   claim if succeeds { are_read_as(lines, result) }
 
   parse_lines(text.trim_prefix("\u{feff}").lines())
