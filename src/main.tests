@@ -298,6 +298,17 @@ test "a bad sample is refused before any call is made" {
   expect Peers.requests.is_empty()
 }
 
+test "a spreadsheet's #N/A near the bark is refused, and doesn't make the date a year early" {
+  hold_sites([10, 20, 30])
+  with_gap = sample_text(forest.tree(99, 1400, 1479) + [none] + forest.tree(99, 1481, 1487))
+  with_beam(() => {
+    expect summary(ringdate("-", with_gap)) == (0, dated_1487)
+    run = ringdate("-", with_gap.replace("?", "#N/A"))
+    expect summary(run) == (2, "")
+    expect run.stderr.starts_with("ringdate: line 81 of the sample: ")
+  })
+}
+
 test "a setting that makes no sense is refused" {
   option = each(
     "--witnesses 1",
