@@ -16,8 +16,15 @@ pub data BadLine { number: Int, problem: Problem }
 
 fn is_comment(line: Str) -> Bool { line.trim().starts_with("#") }
 
-// The lines that stand for a year each. This doesn't call is_comment, so that it checks it.
-spec fn ring_lines(lines: [Str]) -> [Str] { lines.filter(line => line.trim().get(0) != '#') }
+// The lines that stand for a year each: all but those that could neither be a ring nor hide one.
+// This doesn't call is_comment, so that it checks it.
+spec fn ring_lines(lines: [Str]) -> [Str] {
+  lines.filter(line => {
+    text = line.trim()
+    is_attached = text.size > 1 and text[1] != ' ' and text[1] != '\t'
+    text.get(0) != '#' or is_attached or text.has('\r')
+  })
+}
 
 spec fn is_ring(line: Str) -> Bool {
   line.trim() == "?"

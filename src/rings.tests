@@ -21,6 +21,21 @@ test "a line that isn't one width is refused and not skipped" {
   expect parse_sample("1\n{line}\n2") fails BadLine { number: 2, problem: :not_a_width }
 }
 
+// Whether the line between two rings either takes a year, or has the sample refused at that line.
+fn is_noticed(line: Str) -> Bool {
+  series = parse_sample("1\n{line}\n2") catch bad { return bad.number == 2 }
+  series.size == 3
+}
+
+test "no value in a ring's place is skipped, whatever it begins with" (start: u8, rest: Text) {
+  mark = each("#", " #", "{Char(start % 94 + 33)}")
+  for word in rest.words() { expect is_noticed("{mark}{word}") }
+}
+
+test "no comment hides a ring behind a lone carriage return" (comment: Text, width: u16) {
+  expect is_noticed("# {comment.replace("\n", "")}\r{width}")
+}
+
 test "what a laboratory writes reads back the same" (widths: List<u16?>) {
   lines = widths.map(width => if width is some(hundredths) { "{hundredths}\n" } else { "?\n" })
   expect parse_sample(lines.join("")) == widths.map(width => width.map(each => Width(F64(each))))
