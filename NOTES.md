@@ -15,7 +15,7 @@
 6. A failing server never changes my answer unnoticed: the mirror steps in, or I am told that the search failed.
 
 ## Other rules that a user would notice
-- A blank line in a sample is refused, even at the end, since it may be a spreadsheet's empty cell for a ring.
+- A blank line in a sample is refused, even at the end, since it may be a spreadsheet's empty cell for a ring. So is a `#` with text attached, such as `#N/A`, and a line with a lone carriage return inside it.
 - A width of 0 is a ring that's absent on the measured radius. It keeps its year, but isn't usable. Nor is a ring with fewer than two other widths above 0 within five years of it.
 - A `?` at the end of the sample counts as the outermost ring, so the date is that ring's.
 - A sample with fewer usable rings than the minimum overlap is refused before any server is called.

@@ -31,7 +31,7 @@ Once the server has started, that prints the following, and then three weaker ca
             3   3.50     83    70  water-mill
             4   3.92     67    74  guildhall
 
-The sample has one width on each line, innermost ring first, in any unit. Write `?` for a ring that wasn't measured, and begin a comment line with `#`. `--mirror URL` names a copy of the archive, `--exclude ID` leaves a reference out, and `--help` lists the thresholds.
+The sample has one width on each line, innermost ring first, in any unit. Write `?` for a ring that wasn't measured, and begin a comment line with `#` and a space. `--mirror URL` names a copy of the archive, `--exclude ID` leaves a reference out, and `--help` lists the thresholds.
 
 It exits with 0 if it proposes a date, 1 if it doesn't, 2 for a bad sample or option, and 3 if neither server could supply something.
 

@@ -10,11 +10,17 @@ pub type Ring = Width?
 pub table Problem | message: LogLine {
   blank           | "a blank line could hide a ring, so remove it, or write ? if one wasn't measured"
   not_a_width     | "expected one width of 0 or more, such as 1.25, or ? if it wasn't measured"
+  attached_mark   | "write ? if this ring wasn't measured, or put a space after the # of a comment"
+  lone_return     | "a carriage return could hide a ring, so end each line with LF or CR LF"
 }
 
 pub data BadLine { number: Int, problem: Problem }
 
-fn is_comment(line: Str) -> Bool { line.trim().starts_with("#") }
+// The space tells a comment from what a spreadsheet writes for a missing value, such as #N/A.
+fn is_comment(line: Str) -> Bool {
+  text = line.trim()
+  text.get(0) == '#' and (text.size == 1 or text[1] is ' ' | '\t') and not text.has('\r')
+}
 
 // The lines that stand for a year each: all but those that could neither be a ring nor hide one.
 // This doesn't call is_comment, so that it checks it.
@@ -45,14 +51,19 @@ spec fn are_read_as(lines: [Str], rings: [Ring]) -> Bool {
     and every at, line in ring_lines(lines) { is_read_as(line, rings[at]) }
 }
 
+fn why_not_a_number(word: Str) -> Problem {
+  if word.is_empty() { return :blank }
+  if word.has('\r') { return :lone_return }
+  if word.starts_with("#") { :attached_mark } else { :not_a_width }
+}
+
 fn parse_ring(line: Str) -> Ring fails Problem {
   claim succeeds == is_ring(line)
   claim if succeeds { is_read_as(line, result) }
 
   word = line.trim()
   if word == "?" { return none }
-  if word.is_empty() { fail Problem.blank }
-  number = word.to_float() else fail Problem.not_a_width
+  number = word.to_float() else fail why_not_a_number(word)
   width = Width.of(number) else fail Problem.not_a_width
   width
 }

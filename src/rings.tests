@@ -21,6 +21,19 @@ test "a line that isn't one width is refused and not skipped" {
   expect parse_sample("1\n{line}\n2") fails BadLine { number: 2, problem: :not_a_width }
 }
 
+test "a comment's # is followed by a space, a tab or nothing, unlike a spreadsheet's errors" {
+  expect parse_sample("#\n1\n#\tknot\r\n# \r\r\n2") == [1.0, 2.0]
+  cell = each("#N/A", "#DIV/0!", "#¡VALOR!", "####", "#1.25")
+  expect parse_sample("1\n{cell}\n2") fails BadLine { number: 2, problem: :attached_mark }
+}
+
+test "a file whose lines end in lone carriage returns is refused as such" {
+  expect parse_sample(each("1\r2\r", "# Beam\r1\r2\r")) fails BadLine {
+    number: 1,
+    problem: :lone_return,
+  }
+}
+
 // Whether the line between two rings either takes a year, or has the sample refused at that line.
 fn is_noticed(line: Str) -> Bool {
   series = parse_sample("1\n{line}\n2") catch bad { return bad.number == 2 }
