@@ -116,6 +116,14 @@ test "two references that share only the last of many trees are one witness" {
   })
 }
 
+test "a tree doesn't vouch twice under a Turkish capital or an invisible mark" {
+  (first, second) = each(("KIZILÇAM-1", "kızılçam-1"), ("\u{feff}oak-1", "oak-1"))
+  hold_sites([10])
+  Peers.hold(Reference { ..forest.site(2, 1350, 1520), trees: [first] }, 20)
+  Peers.hold(Reference { ..forest.site(3, 1350, 1520), trees: [second] }, 30)
+  with_beam(() => expect summary(ringdate("beam.txt")) == (1, too_few))
+}
+
 test "misdated references make a rival, until they're excluded" {
   hold_sites([10, 20, 30])
   for seed in 4..=6 {
