@@ -24,8 +24,50 @@ test "a tree's name is the same in any case, and however its accents were typed"
   expect trees_read_from(first) == trees_read_from(second)
 }
 
+fn chars_where(is_wanted: fn(Char) -> Bool) -> List<Char> {
+  var found = List<Char>()
+  for code in 0..0x110000 {
+    if Char.of(u32(code)) is some(c) and is_wanted(c) { found.push(c) }
+  }
+
+  found
+}
+
+test "no letter makes another tree by its case, in any language" {
+  for letter in chars_where(c => unicode.is_upper(c) or unicode.is_lower(c)) {
+    name = "oak-{letter}1"
+    expect tree_key(unicode.upper(name)) == tree_key(name)
+    expect tree_key(unicode.lower(name)) == tree_key(name)
+  }
+
+  // Unicode's default rules leave out this pair, which Turkish has.
+  expect tree_key("İZMİR-1") == tree_key("izmir-1")
+}
+
+test "no character that can't be seen makes another tree, or names one" {
+  for mark in chars_where(c => unicode.is_default_ignorable(c)) {
+    expect tree_key("{mark} che{mark}\u{302}ne {mark} 1{mark}") == tree_key("chêne 1")
+    expect tree_key("{mark}") == ""
+  }
+}
+
+test "no kind or number of spaces makes another tree" {
+  for space in chars_where(c => c.is_space()) {
+    expect tree_key("{space}oak{space}{space}1{space}") == tree_key("oak 1")
+  }
+}
+
+test "no other form of a character, such as a full-width one, makes another tree" {
+  for letter in chars_where(c => unicode.is_printable(c)) {
+    name = "oak-{letter}1"
+    plain = unicode.nfkc(name)
+    if plain != name { expect tree_key(plain) == tree_key(name) }
+  }
+}
+
 test "names that differ in more than that are different trees" {
-  (first, second) = each(("oak-1", "oak-2"), ("oak-1", "oak-10"), ("chêne-1", "chene-1"))
+  (first, second) =
+    each(("oak-1", "oak-2"), ("oak-1", "oak-10"), ("chêne-1", "chene-1"), ("oak 1 1", "oak 11"))
   expect trees_read_from(first) != trees_read_from(second)
 }
 
