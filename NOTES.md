@@ -22,7 +22,7 @@
 - t-values and scores are rounded down to two places before they're compared, and t stops at 99.99. An overlap with no variation has a t of 0.
 - The report shows the best five years, with the earlier first in a tie, and also any year that its first line names.
 - References beyond the circle that gave a date are never seen. To hear them all, set `--first-radius` to `--max-radius`.
-- Trees' names are compared without regard to case, to spaces around them, or to whether an accented letter was typed as one character or two. A reference that names no tree counts as damaged.
+- Trees' names are compared without regard to case (so I, i, İ and ı are one letter), to invisible characters, to spaces around them, to the kind or number of spaces between words, or to how a character was typed, such as an accented letter in two parts or a full-width digit. A reference that names no tree counts as damaged.
 - A server gets three tries of 10 s each if it's busy or silent. Any failure or damaged answer sends the call on to the other server. Redirects aren't followed, and an answer may be up to 16 MiB.
 - Four references are downloaded at a time. If a server fails all of a batch, the other is asked first for the rest of that circle.
 - A mirror is trusted to be up to date. The report says how much came from it.

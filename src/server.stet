@@ -46,7 +46,16 @@ data Series is Json {
 }
 
 // Taking two spellings for two trees could count a witness twice.
-fn tree_key(name: Str) -> Text { unicode.name_key(name) }
+fn tree_key(name: Str) -> Text {
+  var visible = ""
+  for c in unicode.nfkd(name).chars {
+    if not unicode.is_default_ignorable(c) { visible.push_char(c) }
+  }
+
+  // Turkish pairs I with ı and İ with i, and a name doesn't say its language, so all four are one.
+  dotless = unicode.lower(visible).replace("ı", "i").replace("i\u{307}", "i")
+  unicode.name_key(unicode.words(dotless).join(" "))
+}
 
 spec fn is_sound(series: Series, id: Str) -> Bool {
   series.id == id
