@@ -10,7 +10,7 @@ pub data Holding { reference: Reference, kilometers: Int }
 pub shared type FakeArchive {
   pub holdings: List<Holding> = [],
   pub requests: List<Text> = [],  // such as "mirror site-1.json" or "archive within 50"
-  pub replaced: Map<Text, FakeResponse> = Map(),  // downloads that go wrong, in the same form
+  pub replaced: Map<Text, FakeResponse> = Map(),  // calls that go wrong, in the same form
   pub delays: Map<Text, Duration> = Map(),  // by peer
   pub is_static: Bool = false,  // whether it lists everything, as a folder of files would
 }
@@ -23,6 +23,7 @@ pub FakeArchive is Peers {
         expect request.query.get("latitude") == "52" and request.query.get("longitude") == "-1"
         radius = request.query.get("radius_km")?.to_int() else return FakeResponse { status: 400 }
         @requests.push("{request.peer} within {radius}")
+        if @replaced.get("{request.peer} within {radius}") is some(response) { return response }
         listed = @holdings.filter(holding => @is_static or holding.kilometers <= radius)
         FakeResponse { body: catalog(listed), delay_ms }
       }
@@ -59,6 +60,10 @@ pub fn series(reference: Reference) -> Text {
 
 pub fn FakeArchive.answer(edit self, peer: Str, id: Str, take response: FakeResponse) {
   @replaced["{peer} {id}.json"] = response
+}
+
+pub fn FakeArchive.answer_list(edit self, peer: Str, radius: Int, take response: FakeResponse) {
+  @replaced["{peer} within {radius}"] = response
 }
 
 pub fn FakeArchive.withhold(edit self, peer: Str, id: Str) {

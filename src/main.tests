@@ -1,5 +1,5 @@
 // These run the real main against a fake archive and mirror, in the year 2027.
-import server/scenarios { CommandResult, Peers, peer_address, run_command, set_peer }
+import server/scenarios { CommandResult, FakeResponse, Peers, peer_address, run_command, set_peer }
 import ./fake_archive { FakeArchive, Holding }
 import ./forest
 import ./references { Reference }
@@ -245,6 +245,28 @@ test "the report says what was excluded, and what came from the mirror" {
     set_peer("archive", :drop)
     expect with_mirror("beam.txt").stdout
       .contains("\nMirror:   supplied the list and 4 references\n")
+  })
+}
+
+// The archive has struck site-9 off its list, but has kept the file, and the mirror still lists it.
+fn leave_mirror_stale() {
+  struck = Holding { reference: forest.site(9, 1350, 1520), kilometers: 20 }
+  Peers.answer("archive", "site-9", FakeResponse { body: fake_archive.series(struck.reference) })
+  for radius in [50, 100, 200, 400] {
+    body = fake_archive.catalog(Peers.holdings + [struck])
+    Peers.answer_list("mirror", radius, FakeResponse { body })
+  }
+}
+
+test "the report names the mirror if a date rests on its list for an earlier circle" {
+  hold_sites([10, 70])
+  leave_mirror_stale()
+  with_beam(() => {
+    expect summary(with_mirror("beam.txt")) == (1, too_few)
+    Peers.answer_list("archive", 50, FakeResponse { status: 500 })
+    run = with_mirror("beam.txt")
+    expect summary(run) == (0, dated_1487)
+    expect run.stdout.contains("\nMirror:   supplied the list\n")
   })
 }
 
