@@ -270,6 +270,26 @@ test "the report names the mirror if a date rests on its list for an earlier cir
   })
 }
 
+test "whichever calls the archive fails, the report names the mirror just if it was used" {
+  hold_sites([10, 70, 150])
+  for radius in [50, 100, 200] {
+    if each(false, true) {
+      Peers.answer_list("archive", radius, FakeResponse { status: 500 })
+    }
+  }
+
+  for id in ["site-1", "site-3"] {
+    if each(false, true) { Peers.withhold("archive", id) }
+  }
+
+  with_beam(() => {
+    run = with_mirror("beam.txt")
+    expect summary(run) == (0, dated_1487)
+    expect run.stdout.contains("\nMirror: ")
+      == Peers.requests.any(request => request.starts_with("mirror"))
+  })
+}
+
 fn without_mirror_line(report: Str) -> List<Text> {
   report.lines().filter(line => not line.starts_with("Mirror:")).map(line => Text(line))
 }

@@ -108,6 +108,10 @@ spec fn have_just_these_origins(comparisons: [Comparison], origins: Map<Text, Or
   }
 }
 
+spec fn did_mirror_list() -> Bool {
+  any Archive.list returned listed { listed.source is :mirror }
+}
+
 pub fn search(sample: [Index], from: Archive, plan: Plan) -> Outcome fails archive.Unavailable {
   // There's no outcome from partial evidence, and no giving up before the limit.
   claim if succeeds { Archive.list never failed and Archive.download never failed }
@@ -131,6 +135,9 @@ pub fn search(sample: [Index], from: Archive, plan: Plan) -> Outcome fails archi
   claim if succeeds {
     every Archive.list(_, _, radius) returned _ { radius <= result.radius }
   }
+
+  // Any circle's list can add a reference, so the outcome owns up to each that the mirror supplied.
+  claim if succeeds { (result.list_source is :mirror) == did_mirror_list() }
 
   claim if succeeds { are_just_those_wanted(result.comparisons, plan) }
   claim if succeeds { were_downloaded(result.comparisons, sample, plan) }
