@@ -21,7 +21,7 @@ pub data Origin { kilometers: F64, source: Source }
 
 pub data Outcome {
   radius: Radius,
-  list_source: Source,
+  list_source: Source,  // the mirror, if it supplied the list for any circle
   comparisons: List<Comparison>,
   origins: Map<Text, Origin>,  // by reference id
   finding: Finding,
@@ -145,14 +145,17 @@ pub fn search(sample: [Index], from: Archive, plan: Plan) -> Outcome fails archi
 
   var comparisons = List<Comparison>(), origins = Map<Text, Origin>()
   var radius = Radius(min(plan.first_radius, plan.max_radius))
+  var list_source = Source.primary
   loop {
     invariant radius <= plan.max_radius
     invariant every Archive.list(_, _, earlier) returned _ { earlier <= radius }
+    invariant (list_source is :mirror) == did_mirror_list()
     invariant are_just_those_wanted(comparisons, plan)
     invariant were_downloaded(comparisons, sample, plan)
     invariant have_just_these_origins(comparisons, origins)
 
     listed = from.list(plan.building, radius)
+    if listed.source is :mirror { list_source = :mirror }
     added = nearby(listed.value, plan, radius).filter(each => not origins.has(each.id))
     spec known = comparisons
     for at, download in from.download(added.map(each => each.id)) {
@@ -172,6 +175,6 @@ pub fn search(sample: [Index], from: Archive, plan: Plan) -> Outcome fails archi
       continue
     }
 
-    return Outcome { radius, list_source: listed.source, comparisons, origins, finding }
+    return Outcome { radius, list_source, comparisons, origins, finding }
   }
 }
