@@ -12,6 +12,7 @@ pub shared type FakeArchive {
   pub requests: List<Text> = [],  // such as "mirror site-1.json" or "archive within 50"
   pub replaced: Map<Text, FakeResponse> = Map(),  // calls that go wrong, in the same form
   pub delays: Map<Text, Duration> = Map(),  // by peer
+  pub busy_tries: Int = 0,  // how many tries of each download are turned away
   pub is_static: Bool = false,  // whether it lists everything, as a folder of files would
 }
 
@@ -29,6 +30,10 @@ pub FakeArchive is Peers {
       }
       ["GET", "references", name] => {
         @requests.push("{request.peer} {name}")
+        if @requests.count(made => made == "{request.peer} {name}") <= @busy_tries {
+          return FakeResponse { status: 503, delay_ms }
+        }
+
         if @replaced.get("{request.peer} {name}") is some(response) { return response }
         holding = @holdings.first_where(holding => "{holding.reference.id}.json" == name)
           else return FakeResponse { status: 404 }
@@ -73,3 +78,5 @@ pub fn FakeArchive.withhold(edit self, peer: Str, id: Str) {
 pub fn FakeArchive.slow_down(edit self, peer: Str, delay: Duration) { @delays[peer] = delay }
 
 pub fn FakeArchive.ignore_radius(edit self) { @is_static = true }
+
+pub fn FakeArchive.be_busy(edit self, tries: Int) { @busy_tries = tries }

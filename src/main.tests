@@ -236,6 +236,19 @@ test "one reference that can't be had stops a date, however good the rest are" {
   })
 }
 
+// Adds references that take a call each to fetch, but are too short to be scored.
+fn hold_short_sites(count: Int) {
+  for seed in 100..100 + count { Peers.hold(forest.site(u64(seed), 1, 5), 40) }
+}
+
+test "an archive that's busy once for each reference is still retried after half a minute" {
+  hold_sites([10, 20, 30])
+  hold_short_sites(100)
+  Peers.slow_down("archive", 600ms)
+  Peers.be_busy(1)
+  with_beam(() => expect summary(ringdate("beam.txt")) == (0, dated_1487))
+}
+
 test "the report says what was excluded, and what came from the mirror" {
   hold_sites([10, 20, 30, 40])
   Peers.withhold("archive", "site-2")
