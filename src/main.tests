@@ -249,6 +249,18 @@ test "an archive that's busy once for each reference is still retried after half
   with_beam(() => expect summary(ringdate("beam.txt")) == (0, dated_1487))
 }
 
+test "every download gets its three tries at the archive, however long the search has run" {
+  busy_tries = each(1, 2)
+  hold_short_sites(100)
+  Peers.slow_down("archive", each(300ms, 1s, 9s))
+  Peers.be_busy(busy_tries)
+  with_beam(() => expect with_mirror("beam.txt --max-radius 50").exit_code == 1)
+  for holding in Peers.holdings {
+    download = "archive {holding.reference.id}.json"
+    expect Peers.requests.count(request => request == download) == busy_tries + 1
+  }
+}
+
 test "the report says what was excluded, and what came from the mirror" {
   hold_sites([10, 20, 30, 40])
   Peers.withhold("archive", "site-2")
