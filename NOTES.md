@@ -23,6 +23,6 @@
 - The report shows the best five years, with the earlier first in a tie, and also any year that its first line names.
 - References beyond the circle that gave a date are never seen. To hear them all, set `--first-radius` to `--max-radius`.
 - Trees' names are compared without regard to case (so I, i, İ and ı are one letter), to invisible characters, to spaces around them, to the kind or number of spaces between words, or to how a character was typed, such as an accented letter in two parts or a full-width digit. A reference that names no tree counts as damaged.
-- A server gets three tries of 10 s each if it's busy or silent. Any failure or damaged answer sends the call on to the other server. Redirects aren't followed, and an answer may be up to 16 MiB.
+- A server gets three tries of 10 s each for every call if it's busy or silent, or fewer if it asks for more than about half a minute of waiting in all. Any failure or damaged answer sends the call on to the other server. Redirects aren't followed, and an answer may be up to 16 MiB.
 - Four references are downloaded at a time. If a server fails all of a batch, the other is asked first for the rest of that circle.
 - A mirror is trusted to be up to date. The report says how many references came from it, and whether it supplied the list for any circle.

@@ -13,7 +13,10 @@ pub data Failure { reason: Text }
 
 // Every call only reads, so one that fails can simply be made again.
 pub fn at(url: Url) -> Server {
-  Server { api: web.Client { site: web.site(url), retry: web.Retry { max_attempts: 3 } } }
+  // A budget would stop the retries partway through a long search, where one lost call ends it all.
+  // The load stays low without one, since only a few calls are made at a time.
+  retry = web.Retry { max_attempts: 3, budget: false }
+  Server { api: web.Client { site: web.site(url), retry } }
 }
 
 fn Server.get<T: Json + Owned>(self, path: Url) -> T fails Failure {
