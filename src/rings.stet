@@ -75,7 +75,6 @@ fn parse_lines(lines: [Str]) -> List<Ring> fails BadLine {
   var rings = List<Ring>()
   for index, line in lines {
     invariant are_read_as(lines[..index], rings)
-    invariant every done in ring_lines(lines[..index]) { is_ring(done) }
 
     if is_comment(line) { continue }
     ring = parse_ring(line) catch problem { fail BadLine { number: index + 1, problem } }

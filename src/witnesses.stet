@@ -40,12 +40,12 @@ pub fn group(trees: [List<Text>]) -> List<Size> {
       invariant every done in 0..at { is_joined(trees[done], done, first_user, witnesses) }
       invariant is_joined(own_trees[..position], at, first_user, witnesses)
 
-      // Only references that share a tree are merged, so no merge crosses a line that parts no
-      // tree.
+      // Only references that share a tree are merged.
       invariant every tree_name, user in first_user {
         user < trees.size and trees[user].has(tree_name)
       }
 
+      // So no merge crosses a line that parts no tree.
       invariant every sides: List<Bool> {
         if parts_no_tree(sides, trees) { parts_no_witness(sides, witnesses) }
       }
