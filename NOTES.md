@@ -1,6 +1,7 @@
 # Notes
 
 ## Open questions about the spec
+- **Should one ring be able to carry a date?** Today it can: a single very narrow ring that falls on a very bad year gives a high t with every witness, even for an unrelated beam. REVIEWS.md has the figures, and seven more choices for the owner.
 - **Which archive?** SPEC.md names none, so the command speaks a small JSON protocol of its own, which a folder of static files can serve. A real archive would need an adapter.
 - **Does sharing trees chain?** If A and B share no tree, but C was built from the trees of both, all three count as one witness. That is the cautious reading, but a regional master chronology then swallows its sites, unless the user excludes it.
 - **How many witnesses are enough, and what is a clear win?** By default three witnesses have to reach t = 3.5 over 50 rings or more, and the year has to score 2 above every other. The user can change each number.
