@@ -31,7 +31,7 @@ Once the server has started, that prints the following, and then three weaker ca
             3   3.50     83    70  water-mill
             4   3.92     67    74  guildhall
 
-The sample has one width on each line, innermost ring first, in any unit. Write `?` for a ring that wasn't measured, and begin a comment line with `#` and a space. `--mirror URL` names a copy of the archive, `--exclude ID` leaves a reference out, and `--help` lists the thresholds.
+The sample has one width on each line, innermost ring first, in any unit. Write `?` for a ring that wasn't measured, and begin a comment line with `#` and a space. A file holds one beam, with no end mark. `--mirror URL` names a copy of the archive, `--exclude ID` leaves a reference out, and `--help` lists the thresholds.
 
 It exits with 0 if it proposes a date, 1 if it doesn't, 2 for a bad sample or option, and 3 if neither server could supply something.
 
@@ -44,7 +44,7 @@ It exits with 0 if it proposes a date, 1 if it doesn't, 2 for a bad sample or op
 5. A year's score is the mean t of its three best witnesses (or as many as `--witnesses` asks for), counting 0 for one that's lacking or negative.
 6. The best year is proposed if three witnesses agree on it, it scores at least 2 above every other year, no other year has more witnesses, and it isn't in the future.
 
-A proposed date is statistical evidence, and is the year of the last ring, which may be well before the felling. In trials on made-up data, about one unrelated beam in 2,000 got a date. It hasn't been tried on real timber.
+A proposed date is statistical evidence, and is the year of the last ring, which may be well before the felling. In trials on made-up data, about one unrelated beam in 1,500 got a date from 3 references, and one in 250 from 60. A single very narrow ring makes a false date far likelier, so run such a sample again with `?` for that ring. The command hasn't been tried on real timber.
 
 ## The archive's protocol
 
@@ -64,10 +64,10 @@ The proofs cover every input on which the program doesn't panic. That it never p
 - A proposed year has the required number of supporting references, which all reach the threshold in that very year, and no two of which list the same tree.
 - References are one witness just when they share a tree, directly or through others.
 - A year's score is the best mean t that the required number of different witnesses can give it, rounded down. One that's lacking or negative counts as 0.
-- The proposed year leads every other scored year by the required margin, so it never wins a tie. No other year has more witnesses, and it isn't after the current year. A year that meets all the conditions is proposed. Reading the year from the clock is only tested.
+- The proposed year leads every other scored year by the required margin, so it never wins a tie. No other year has more witnesses, and it isn't after the current year. A year that meets all the conditions is proposed. Reading the year from the clock, and the reason that's given for no date, are only tested.
 
 **The rings**
-- Each line of the sample but a comment takes one year, with that line's width, or a gap for a `?`. A sample's text is refused just when a line isn't a ring, or it has fewer usable rings than the minimum overlap.
+- Each line of the sample but a comment takes one year, with that line's width, or a gap for a `?`. A value such as `#N/A` is never taken for a comment. A sample's text is refused just when a line isn't a ring, or it has fewer usable rings than the minimum overlap.
 - A reference keeps every tree that the server named, and every width in its year. Once its JSON is read, it's refused just when it has another id, its widths don't fill its years, or it names no tree or a blank one. Which spellings make the same tree is only tested.
 - A ring gets an index just when it and two others within five years have widths above 0. The index comes from its own width and the 11 years around it. That the formula removes a trend is only tested.
 - A year is scored against a reference just when they share enough usable rings, and its t comes from the totals of just those pairs. The formula that turns the totals into t is only tested.
@@ -75,8 +75,8 @@ The proofs cover every input on which the program doesn't panic. That it never p
 **The search**
 - The references that are judged are just those that a list put within its circle and that aren't excluded, each once and as it was downloaded. Measuring the distance is only tested.
 - The search doesn't end without a date before its largest radius, and has no result if a list or a download failed.
-- A list or a download only fails with a reason from the archive and from any mirror. That each call goes to the right server and address is only tested.
-- The search uses the place, radii, exclusions and thresholds in the options. It exits with 0 if it ends with a date and with 1 if it ends without. If it fails, the exit code is 3 and no report is printed.
+- A list or a download only fails with a reason from the archive and from any mirror. If the mirror supplied any circle's list, the search's result says so. That each call goes to the right server and address, and is credited to that server, is only tested.
+- The search uses the place, largest radius, exclusions and thresholds in the options. It exits with 0 if it ends with a date and with 1 if it ends without. If it fails, the exit code is 3 and no report is printed.
 
 ## What's only tested
 
