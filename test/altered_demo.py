@@ -1,0 +1,62 @@
+#!/usr/bin/env python3
+# Runs the built program on the demo, with its beam or its archive altered in ways that could give a
+# false date or lose a true one.
+import http.server
+import json
+import os
+import pathlib
+import subprocess
+import threading
+
+demo = pathlib.Path(__file__).resolve().parent.parent / "demo"
+bodies = {}
+
+
+class Archive(http.server.BaseHTTPRequestHandler):
+    def do_GET(self):
+        body = json.dumps(bodies[self.path.partition("?")[0]]).encode()
+        self.send_response(200)
+        self.send_header("Content-Length", str(len(body)))
+        self.end_headers()
+        self.wfile.write(body)
+
+    def log_message(self, *_):
+        pass
+
+
+server = http.server.ThreadingHTTPServer(("127.0.0.1", int(os.environ["PORT"])), Archive)
+threading.Thread(target=server.serve_forever, daemon=True).start()
+
+
+# Returns the beam's rings, and each reference's entry in the list and its series, by id.
+def load_demo():
+    beam = (demo / "beam.txt").read_text().splitlines()[1:]
+    entries = {entry["id"]: entry for entry in json.loads((demo / "archive/references.json").read_text())["references"]}
+    series = {name: json.loads((demo / f"archive/references/{name}.json").read_text()) for name in entries}
+    return beam, entries, series
+
+
+def ringdate(beam, entries, series, *options):
+    bodies.clear()
+    bodies["/references.json"] = {"references": list(entries.values())}
+    bodies.update({f"/references/{name}.json": body for name, body in series.items()})
+    command = [os.environ["PROGRAM"], "-", "--latitude", "52.19", "--longitude", "-1.71", "--archive", os.environ["URL"]]
+    run = subprocess.run([*command, *options], input="\n".join(beam), capture_output=True, text=True, timeout=60)
+    assert run.stderr == "", run
+    return run.returncode, run.stdout
+
+
+def one_narrow_ring_does_not_date_an_unrelated_beam():
+    beam, entries, series = load_demo()
+    beam.reverse()
+    beam[39] = str(float(beam[39]) / 20)
+    for each in series.values():
+        each["widths"][1450 - each["first_year"]] /= 20
+
+    exit_code, report = ringdate(beam, entries, series)
+    assert exit_code == 1, report
+    assert report.startswith("No date: too few independent witnesses agree on the best year.\n"), report
+    assert "\nBest year: AD 1496, score 3.04, 0 witnesses\n" in report, report
+
+
+one_narrow_ring_does_not_date_an_unrelated_beam()
