@@ -43,3 +43,13 @@ test "a ring needs two measured neighbors" {
 test "any widths give finite indexes" (series: List<Ring>) {
   expect detrend(series).all(index => index is none or (index is some(value) and value.is_finite()))
 }
+
+// Whether no index is farther from 0 than three times the median of their distances from 0.
+fn has_no_outlier(indexes: [Index]) -> Bool {
+  sizes = indexes.filter_map(index => index?.abs()).sorted()
+  sizes.all(size => size <= 1.5 * (sizes[(sizes.size - 1) / 2] + sizes[sizes.size / 2]))
+}
+
+test "whatever the widths are, no ring counts for more than the limit" (series: List<Ring>) {
+  expect has_no_outlier(detrend(series))
+}

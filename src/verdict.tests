@@ -1,5 +1,6 @@
 import ./forest
 import ./growth
+import ./rings { Ring, Width }
 import ./sliding { Fit, Score }
 
 const example_rules = Rules { min_t: 3.5, quorum: 3, min_lead: 1.5, this_year: 2027 }
@@ -78,4 +79,22 @@ test "a beam from the forest is dated, and one from before the references isn't"
   at = each(0..20)
   expect date_in_forest(u64(100 + at), 1300 + 10 * at, 1400 + 10 * at) == :dated(1400 + 10 * at)
   expect date_in_forest(u64(100 + at), -1000 + 100 * at, -900 + 100 * at) is not :dated(_)
+}
+
+fn with_ring_scaled(take series: List<Ring>, at: Int, factor: F64) -> List<Ring> {
+  series[at] = series[at].map(width => Width(width * factor))
+  series
+}
+
+test "no one ring dates an unrelated beam, however narrow or wide it and a year of the region are" {
+  factor = each(1e-100, 0.001, 0.05, 20.0, 1000.0, 1e100)
+  at = each(0, 17, 39, 70, 87)
+  stranger = growth.detrend(with_ring_scaled(forest.tree(u64(at), 5000, 5087), at, factor))
+  comparisons = List.filled_by(5, seed => {
+    site = forest.site(u64(seed), 1300, 1600)
+    rings = with_ring_scaled(site.rings, 150, factor)
+    references.compare(stranger, references.Reference { ..site, rings }, 50)
+  })
+
+  expect verdict_of(comparisons) is not :dated(_)
 }
