@@ -17,19 +17,19 @@ Once the server has started, that prints the following, and then three weaker ca
     Searched: 100 km, and found 5 references making 4 witnesses
     Needed:   3 witnesses with t >= 3.50, and a lead of 2.00 over the rival
 
-    Best year: AD 1487, score 7.19, 4 witnesses
+    Best year: AD 1487, score 7.33, 4 witnesses
       witness      t  rings    km  reference
-            1   6.31     86    13  abbey-nave
-            1   8.63     86    13  abbey-roofs
-            2   7.01     84    32  tithe-barn
-            3   5.72     76    70  water-mill
-            4   5.94     74    74  guildhall
+            1   6.28     86    13  abbey-nave
+            1   9.00     86    13  abbey-roofs
+            2   7.04     84    32  tithe-barn
+            3   5.77     76    70  water-mill
+            4   5.95     74    74  guildhall
 
-    Strongest rival: AD 1494, score 3.69, 3 witnesses
+    Strongest rival: AD 1494, score 3.71, 3 witnesses
       witness      t  rings    km  reference
-            1   3.66     86    13  abbey-roofs
-            3   3.50     83    70  water-mill
-            4   3.92     67    74  guildhall
+            1   3.67     86    13  abbey-roofs
+            3   3.57     83    70  water-mill
+            4   3.90     67    74  guildhall
 
 The sample has one width on each line, innermost ring first, in any unit. Write `?` for a ring that wasn't measured, and begin a comment line with `#` and a space. A file holds one beam, with no end mark. `--mirror URL` names a copy of the archive, `--exclude ID` leaves a reference out, and `--help` lists the thresholds.
 
@@ -38,13 +38,13 @@ It exits with 0 if it proposes a date, 1 if it doesn't, 2 for a bad sample or op
 ## The method
 
 1. The search starts at 50 km, and doubles until there's a date or it has covered 400 km.
-2. In every series, each ring's log width is measured from a straight line that's fitted to the 11 years around it. That removes the slow trends.
+2. In every series, each ring's log width is measured from a straight line that's fitted to the 11 years around it. That removes the slow trends, and gives the ring's index. An index farther from 0 than the series' limit counts as the limit, with its own sign. The limit is three times the median of the absolute indexes of all the series' usable rings.
 3. Each position where the sample and a reference share 50 usable rings or more gets a t-value, from their correlation.
 4. References that share a tree, directly or through others, are one witness, which speaks through its best reference. It agrees on a year if its t reaches 3.5.
 5. A year's score is the mean t of its three best witnesses (or as many as `--witnesses` asks for), counting 0 for one that's lacking or negative.
 6. The best year is proposed if three witnesses agree on it, it scores at least 2 above every other year, no other year has more witnesses, and it isn't in the future.
 
-A proposed date is statistical evidence, and is the year of the last ring, which may be well before the felling. In trials on made-up data, about one unrelated beam in 1,500 got a date from 3 references, and one in 250 from 60. A single very narrow ring makes a false date far likelier, so run such a sample again with `?` for that ring. The command hasn't been tried on real timber.
+A proposed date is statistical evidence, and is the year of the last ring, which may be well before the felling. In trials on made-up data, about one unrelated beam in 1,500 got a date from 3 references, and one in 250 from 60. A ring that's 100 times narrower or wider than usual still makes a false date likelier, since it bends its neighbors' trends, so run such a sample again with `?` for that ring. The command hasn't been tried on real timber.
 
 ## The archive's protocol
 
@@ -69,7 +69,7 @@ The proofs cover every input on which the program doesn't panic. That it never p
 **The rings**
 - Each line of the sample but a comment takes one year, with that line's width, or a gap for a `?`. A value such as `#N/A` is never taken for a comment. A sample's text is refused just when a line isn't a ring, or it has fewer usable rings than the minimum overlap.
 - A reference keeps every tree that the server named, and every width in its year. Once its JSON is read, it's refused just when it has another id, its widths don't fill its years, or it names no tree or a blank one. Which spellings make the same tree is only tested.
-- A ring gets an index just when it and two others within five years have widths above 0. The index comes from its own width and the 11 years around it. That the formula removes a trend is only tested.
+- A ring gets an index just when it and two others within five years have widths above 0. The index comes from its own width and the 11 years around it, and is cut back to the series' limit just if it's beyond it. That the formula removes a trend, and that the limit is three times the median, are only tested.
 - A year is scored against a reference just when they share enough usable rings, and its t comes from the totals of just those pairs. The formula that turns the totals into t is only tested.
 
 **The search**

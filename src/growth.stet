@@ -2,8 +2,8 @@
 // year to year, which the weather makes alike across a region.
 import ./rings { Ring }
 
-// How much wider than its trend a ring is, as the natural logarithm of their ratio. It's none for a
-// year that can't be compared.
+// How much wider than its trend a ring is, as the natural logarithm of their ratio, up to the
+// series' limit. It's none for a year that can't be compared.
 pub type Index = F64?
 
 // A ring's trend is fitted to the rings within this many years of it, so to 11 years in all.
@@ -11,6 +11,9 @@ const reach = 5
 
 // A line passes through any two points, which would leave nothing to compare.
 const min_rings_in_trend = 3
+
+// A series' limit is this many times the median of its absolute indexes.
+const limit_in_medians = 3.0
 
 // A width of 0 marks a ring that's absent on the measured radius, and has no logarithm.
 fn log_width(ring: Ring) -> F64? {
@@ -56,14 +59,9 @@ fn trend(logs: [F64?], center: Size) -> F64? {
 
 fn index_at(logs: [F64?], at: Size) -> Index { (try logs[at]) - (try trend(logs, at)) }
 
-pub fn detrend(series: [Ring]) -> List<Index> {
-  // Every ring keeps its year, and no value is made up for one that wasn't measured.
-  claim result.size == series.size
-  claim every at, ring in series {
-    if ring is none { result[at] is none }
-  }
-
+fn unlimited_indexes(series: [Ring]) -> List<Index> {
   // Each usable ring gets an index, from its own width and the line through the 11 years around it.
+  claim result.size == series.size
   claim every at, index in result { (index is not none) == is_usable(series, at) }
   claim every at, index in result {
     if index is some(value) { is_index_of(series, at, value) }
@@ -71,6 +69,41 @@ pub fn detrend(series: [Ring]) -> List<Index> {
 
   logs = series.map(log_width)
   List.filled_by(logs.size, at => index_at(logs, at))
+}
+
+// How far from 0 an index of this series may be. It's none if no ring is usable.
+fn limit_of(indexes: [Index]) -> F64? {
+  claim (result is none) == every index in indexes { index is none }
+
+  sizes = indexes.filter_map(index => index?.abs()).sorted()
+  if sizes.is_empty() { return none }
+  median = (sizes[(sizes.size - 1) / 2] + sizes[sizes.size / 2]) / 2.0
+  limit_in_medians * median
+}
+
+// Without a limit, one extreme ring would outweigh all the others, and would match any extreme
+// year.
+pub fn detrend(series: [Ring]) -> List<Index> {
+  // Every ring keeps its year, and no value is made up for one that wasn't measured.
+  claim result.size == series.size
+  claim every at, ring in series {
+    if ring is none { result[at] is none }
+  }
+
+  // Each usable ring gets an index, which only differs from its own if that's beyond the limit.
+  claim every at, index in result { (index is not none) == is_usable(series, at) }
+  claim every at, index in result {
+    unlimited = unlimited_indexes(series)
+    if index is some(value) {
+      unlimited[at] is some(own)
+        and limit_of(unlimited) is some(limit)
+        and is_limited(value, own, limit)
+    }
+  }
+
+  indexes = unlimited_indexes(series)
+  limit = limit_of(indexes) else return indexes
+  indexes.map(index => index?.clamp(-limit, limit))
 }
 
 // ## What the claims mean
@@ -87,6 +120,12 @@ spec fn is_usable(series: [Ring], at: Int) -> Bool {
 spec fn is_index_of(series: [Ring], at: Int, value: F64) -> Bool {
   near = points(series.map(log_width), at, at + 6)
   series.get(at) is some(some(width)) and identical(value, width.ln() - near.height_at_center())
+}
+
+spec fn is_limited(value: F64, own: F64, limit: F64) -> Bool {
+  (if own.abs() <= limit { value == own })
+    and (if own > limit >= 0.0 { value == limit })
+    and (if own < -limit <= 0.0 { value == -limit })
 }
 
 // The totals that fix a least-squares line, where x is a ring's distance in years from the line's

@@ -140,7 +140,7 @@ test "misdated references make a rival, until they're excluded" {
 
 test "an unrelated beam that leads by 1.5 through chance isn't dated by default" {
   for seed in 0..5 { Peers.hold(forest.site(u64(seed), 1300, 1600), 10) }
-  stranger = sample_text(forest.tree(174, 10_400, 10_487))
+  stranger = sample_text(forest.tree(1057, 10_400, 10_487))
   with_beam(() => {
     expect ringdate("- --min-lead 1.5", stranger).exit_code == 0
     expect summary(ringdate("-", stranger))

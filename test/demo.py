@@ -33,7 +33,8 @@ def indexes_by_year(widths, last_year):
         near = [other for other in logs if abs(other - year) <= 5]
         slope, intercept = statistics.linear_regression(near, [logs[other] for other in near])
         indexes[year] = log - (slope * year + intercept)
-    return indexes
+    limit = 3 * statistics.median(abs(index) for index in indexes.values())
+    return {year: math.copysign(min(abs(index), limit), index) for year, index in indexes.items()}
 
 
 lines = (demo / "beam.txt").read_text().splitlines()[1:]

@@ -57,7 +57,7 @@ def check(options, exit_code, headline):
     assert (run.returncode, run.stderr) == (exit_code, ""), run
     assert run.stdout.startswith(headline), run.stdout
     assert "Searched: 400 km, and found 1,000 references making 750 witnesses\n" in run.stdout, run.stdout
-    assert "Best year: 44 BC, score 10.33, 3 witnesses\n" in run.stdout, run.stdout
+    assert "Best year: 44 BC, score 10.40, 3 witnesses\n" in run.stdout, run.stdout
 
 
 # Among so many, dozens reach the usual threshold by chance in some year, which outnumbers the three.
