@@ -384,6 +384,29 @@ test "a spreadsheet's #N/A near the bark is refused, and doesn't make the date a
   })
 }
 
+test "a ring that's commented out is refused, and doesn't make the date a year early" {
+  hold_sites([10, 20, 30])
+  text =
+    sample_text(forest.tree(99, 1400, 1479)) + "# 0.94\n" + sample_text(forest.tree(99, 1481, 1487))
+  with_beam(() => {
+    run = ringdate("-", text)
+    expect summary(run) == (2, "")
+    expect run.stderr.starts_with("ringdate: line 81 of the sample: ")
+  })
+
+  expect Peers.requests.is_empty()
+}
+
+test "two beams in one file are refused, and aren't dated as one" {
+  hold_sites([10, 20, 30])
+  text = "# beam 1\n{beam()}# beam 2\n{sample_text(forest.tree(98, 1300, 1330))}"
+  with_beam(() => {
+    run = ringdate("-", text)
+    expect summary(run) == (2, "")
+    expect run.stderr.starts_with("ringdate: line 90 of the sample: ")
+  })
+}
+
 test "a setting that makes no sense is refused" {
   option = each(
     "--witnesses 1",
