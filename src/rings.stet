@@ -22,14 +22,17 @@ fn is_comment(line: Str) -> Bool {
   text.get(0) == '#' and (text.size == 1 or text[1] is ' ' | '\t') and not text.has('\r')
 }
 
-// The lines that stand for a year each: all but those that could neither be a ring nor hide one.
 // This doesn't call is_comment, so that it checks it.
+spec fn could_be_ring(line: Str) -> Bool {
+  text = line.trim()
+  is_attached = text.size > 1 and text[1] != ' ' and text[1] != '\t'
+  text.get(0) != '#' or is_attached or text.has('\r')
+}
+
+// The lines that stand for a year each: the first that could be a ring, and all that follow it.
 spec fn ring_lines(lines: [Str]) -> [Str] {
-  lines.filter(line => {
-    text = line.trim()
-    is_attached = text.size > 1 and text[1] != ' ' and text[1] != '\t'
-    text.get(0) != '#' or is_attached or text.has('\r')
-  })
+  first = lines.find_where(line => could_be_ring(line)) else lines.size
+  lines[first..]
 }
 
 spec fn is_ring(line: Str) -> Bool {
@@ -45,7 +48,7 @@ spec fn is_read_as(line: Str, ring: Ring) -> Bool {
   }
 }
 
-// Every line but a comment takes one year, which has that line's width, or a gap for a "?".
+// Each of those lines takes one year, which has that line's width, or a gap for a "?".
 spec fn are_read_as(lines: [Str], rings: [Ring]) -> Bool {
   rings.size == ring_lines(lines).size
     and every at, line in ring_lines(lines) { is_read_as(line, rings[at]) }

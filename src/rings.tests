@@ -49,6 +49,17 @@ test "no comment hides a ring behind a lone carriage return" (comment: Text, wid
   expect is_noticed("# {comment.replace("\n", "")}\r{width}")
 }
 
+test "no line after the first ring is skipped, whatever it says" (rest: Text, later_rings: u8) {
+  line = each("", "#", "# ", " #\t") + rest.replace("\n", "")
+  after = "2\n".repeat(later_rings % 3)
+  series = parse_sample("# Beam\n{each("1", "0", "?")}\n{line}\n{after}") catch bad {
+    expect bad.number == 3
+    return
+  }
+
+  expect series.size == 2 + later_rings % 3
+}
+
 test "what a laboratory writes reads back the same" (widths: List<u16?>) {
   lines = widths.map(width => if width is some(hundredths) { "{hundredths}\n" } else { "?\n" })
   expect parse_sample(lines.join("")) == widths.map(width => width.map(each => Width(F64(each))))
