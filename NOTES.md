@@ -15,6 +15,7 @@
 5. Every long enough overlap is scored and no shorter one is, on year-to-year changes and not on slow growth trends.
 6. A failing server never changes my answer unnoticed: the mirror steps in, or I am told that the search failed.
 7. No ring, however narrow or wide, counts for more than its series' limit.
+8. No comment can hide a ring between my first and my last.
 
 ## Other rules that a user would notice
 - A blank line in a sample is refused, even at the end, since it may be a spreadsheet's empty cell for a ring. So is a `#` with text attached, such as `#N/A`, and a line with a lone carriage return inside it.

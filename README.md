@@ -31,7 +31,7 @@ Once the server has started, that prints the following, and then three weaker ca
             3   3.57     83    70  water-mill
             4   3.90     67    74  guildhall
 
-The sample has one width on each line, innermost ring first, in any unit. Write `?` for a ring that wasn't measured, and begin a comment line with `#` and a space. A file holds one beam, with no end mark. `--mirror URL` names a copy of the archive, `--exclude ID` leaves a reference out, and `--help` lists the thresholds.
+The sample has one width on each line, innermost ring first, in any unit. Write `?` for a ring that wasn't measured. A comment line begins with `#` and a space, and may only stand above the first ring, where a `?` is a ring too. A file holds one beam, with no end mark. `--mirror URL` names a copy of the archive, `--exclude ID` leaves a reference out, and `--help` lists the thresholds.
 
 It exits with 0 if it proposes a date, 1 if it doesn't, 2 for a bad sample or option, and 3 if neither server could supply something.
 
@@ -67,7 +67,7 @@ The proofs cover every input on which the program doesn't panic. That it never p
 - The proposed year leads every other scored year by the required margin, so it never wins a tie. No other year has more witnesses, and it isn't after the current year. A year that meets all the conditions is proposed. Reading the year from the clock, and the reason that's given for no date, are only tested.
 
 **The rings**
-- Each line of the sample but a comment takes one year, with that line's width, or a gap for a `?`. A value such as `#N/A` is never taken for a comment. A sample's text is refused just when a line isn't a ring, or it has fewer usable rings than the minimum overlap.
+- Each line of the sample from the first ring on takes one year, with that line's width, or a gap for a `?`, so no comment can hide a ring there. A value such as `#N/A` is never taken for a comment. A sample's text is refused just when a line below the opening comments isn't a ring, or it has fewer usable rings than the minimum overlap.
 - A reference keeps every tree that the server named, and every width in its year. Once its JSON is read, it's refused just when it has another id, its widths don't fill its years, or it names no tree or a blank one. Which spellings make the same tree is only tested.
 - A ring gets an index just when it and two others within five years have widths above 0. The index comes from its own width and the 11 years around it, and is cut back to the series' limit just if it's beyond it. That the formula removes a trend, and that the limit is three times the median, are only tested.
 - A year is scored against a reference just when they share enough usable rings, and its t comes from the totals of just those pairs. The formula that turns the totals into t is only tested.

@@ -397,6 +397,15 @@ test "a ring that's commented out is refused, and doesn't make the date a year e
   expect Peers.requests.is_empty()
 }
 
+test "comments above the first ring are accepted, and the search begins" {
+  text = "# tie beam\n#\n# widths in mm\n1.2\n1.4\n?\n0.9\n1.1\n1.7\n"
+  with_beam(() => {
+    set_peer("archive", :drop)
+    run = ringdate("- --min-overlap 5", text)
+    expect summary(run) == (3, "") and run.stderr.contains("can't get the list")
+  })
+}
+
 test "two beams in one file are refused, and aren't dated as one" {
   hold_sites([10, 20, 30])
   text = "# beam 1\n{beam()}# beam 2\n{sample_text(forest.tree(98, 1300, 1330))}"

@@ -10,7 +10,8 @@ pub type Ring = Width?
 pub table Problem | message: LogLine {
   blank           | "a blank line could hide a ring, so remove it, or write ? if one wasn't measured"
   not_a_width     | "expected one width of 0 or more, such as 1.25, or ? if it wasn't measured"
-  attached_mark   | "write ? if this ring wasn't measured, or put a space after the # of a comment"
+  attached_mark   | "write ? if this ring wasn't measured, or put a space after the # of a comment, above the first ring"
+  late_comment    | "a comment below the first ring could hide a ring, so write the ring's width or ?, move a note to the top, or give each beam its own file"
   lone_return     | "a carriage return could hide a ring, so end each line with LF or CR LF"
 }
 
@@ -57,6 +58,7 @@ spec fn are_read_as(lines: [Str], rings: [Ring]) -> Bool {
 fn why_not_a_number(word: Str) -> Problem {
   if word.is_empty() { return :blank }
   if word.has('\r') { return :lone_return }
+  if is_comment(word) { return :late_comment }
   if word.starts_with("#") { :attached_mark } else { :not_a_width }
 }
 
@@ -75,19 +77,18 @@ fn parse_lines(lines: [Str]) -> List<Ring> fails BadLine {
   claim succeeds == every line in ring_lines(lines) { is_ring(line) }
   claim if succeeds { are_read_as(lines, result) }
 
+  first_ring = lines.find_where(line => not is_comment(line)) else lines.size
   var rings = List<Ring>()
-  for index, line in lines {
-    invariant are_read_as(lines[..index], rings)
-
-    if is_comment(line) { continue }
-    ring = parse_ring(line) catch problem { fail BadLine { number: index + 1, problem } }
+  for index in first_ring..lines.size {
+    ring = parse_ring(lines[index]) catch problem { fail BadLine { number: index + 1, problem } }
     rings.push(ring)
   }
 
   rings
 }
 
-// Reads a sample, which has a line for each ring from the innermost to the outermost.
+// Reads a sample, which has any comments, and then a line for each ring from the innermost to the
+// outermost.
 pub fn parse_sample(text: Str) -> List<Ring> fails BadLine {
   spec lines = text.trim_prefix("\u{feff}").lines()
   claim succeeds == every line in ring_lines(lines) { is_ring(line) }

@@ -1,6 +1,16 @@
-test "a sample has a ring for each line that isn't a comment" {
-  expect parse_sample("# Tie beam\n1.25\n 0.8 \n  # bark edge lost\n2\n") == [1.25, 0.8, 2.0]
-  expect parse_sample("").is_empty()
+test "a sample has a ring for each line below its comments" {
+  expect parse_sample("# Tie beam\n  # bark edge lost\n1.25\n 0.8 \n2\n") == [1.25, 0.8, 2.0]
+  expect parse_sample("").is_empty() and parse_sample("# Tie beam\n").is_empty()
+}
+
+test "a comment below the first ring is refused, even after a ? or the last ring" {
+  (text, number) = each(
+    ("# tie beam\n1.2\n1.4\n# 1.25\n0.9\n1.1\n1.7\n1.3\n", 4),
+    ("1.2\n1.4\n0.9\n1.1\n1.7\n1.3\n# 0.8\n", 7),
+    ("?\n# worn at the pith\n1.2\n1.4\n0.9\n1.1\n1.7\n1.3\n", 2),
+    ("0\r\n  #\r\n1.2\r\n", 2),
+  )
+  expect parse_sample(text) fails BadLine { number, problem: :late_comment }
 }
 
 test "a missing measurement keeps its place, even at either end" {
@@ -22,7 +32,7 @@ test "a line that isn't one width is refused and not skipped" {
 }
 
 test "a comment's # is followed by a space, a tab or nothing, unlike a spreadsheet's errors" {
-  expect parse_sample("#\n1\n#\tknot\r\n# \r\r\n2") == [1.0, 2.0]
+  expect parse_sample("#\n#\tknot\r\n# \r\r\n1\n2") == [1.0, 2.0]
   cell = each("#N/A", "#DIV/0!", "#¡VALOR!", "####", "#1.25")
   expect parse_sample("1\n{cell}\n2") fails BadLine { number: 2, problem: :attached_mark }
 }
@@ -34,10 +44,13 @@ test "a file whose lines end in lone carriage returns is refused as such" {
   }
 }
 
-// Whether the line between two rings either takes a year, or has the sample refused at that line.
+// Whether the line either takes a year, or has the sample refused at that line, both where a
+// comment may stand and between two rings.
 fn is_noticed(line: Str) -> Bool {
-  series = parse_sample("1\n{line}\n2") catch bad { return bad.number == 2 }
-  series.size == 3
+  ["# Beam\n{line}\n1\n2", "1\n{line}\n2"].all(text => {
+    series = parse_sample(text) catch bad { return bad.number == 2 }
+    series.size == 3
+  })
 }
 
 test "no value in a ring's place is skipped, whatever it begins with" (start: u8, rest: Text) {
