@@ -59,4 +59,16 @@ def one_narrow_ring_does_not_date_an_unrelated_beam():
     assert "\nBest year: AD 1496, score 3.04, 0 witnesses\n" in report, report
 
 
+def copies_of_one_series_are_one_witness():
+    beam, entries, series = load_demo()
+    trees = {"tithe-barn": series["tithe-barn"]["trees"], "copy-a": ["a"], "copy-b": ["b"]}
+    entries = {name: {**entries["tithe-barn"], "id": name} for name in trees}
+    series = {name: {**series["tithe-barn"], "id": name, "trees": trees[name]} for name in trees}
+
+    exit_code, report = ringdate(beam, entries, series)
+    assert exit_code == 1, report
+    assert "\nSearched: 400 km, and found 3 references making 1 witness\n" in report, report
+
+
 one_narrow_ring_does_not_date_an_unrelated_beam()
+copies_of_one_series_are_one_witness()
