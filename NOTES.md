@@ -9,7 +9,7 @@
 
 ## Rules that must always hold
 1. I am never given a date unless enough independent witnesses agree on that very year.
-2. The same trees never vouch for my beam twice, however many references they are in.
+2. The same trees never vouch for my beam twice, however many references they are in. No two witnesses have a tree in common, or references with the same widths.
 3. I am never given a date while another year fits about as well, or has more witnesses.
 4. A missing measurement keeps its year, in my sample and in a reference, so later rings never shift.
 5. Every long enough overlap is scored and no shorter one is, on year-to-year changes and not on slow growth trends.

@@ -40,7 +40,7 @@ It exits with 0 if it proposes a date, 1 if it doesn't, 2 for a bad sample or op
 1. The search starts at 50 km, and doubles until there's a date or it has covered 400 km.
 2. In every series, each ring's log width is measured from a straight line that's fitted to the 11 years around it. That removes the slow trends, and gives the ring's index. An index farther from 0 than the series' limit counts as the limit, with its own sign. The limit is three times the median of the absolute indexes of all the series' usable rings.
 3. Each position where the sample and a reference share 50 usable rings or more gets a t-value, from their correlation.
-4. References that share a tree, directly or through others, are one witness, which speaks through its best reference. It agrees on a year if its t reaches 3.5.
+4. References whose lists of widths are equal, gaps included and whatever their years, each count as having all of one another's trees. References that share a tree, directly or through others, are one witness, which speaks through its best reference. It agrees on a year if its t reaches 3.5.
 5. A year's score is the mean t of its three best witnesses (or as many as `--witnesses` asks for), counting 0 for one that's lacking or negative.
 6. The best year is proposed if three witnesses agree on it, it scores at least 2 above every other year, no other year has more witnesses, and it isn't in the future.
 
@@ -61,8 +61,8 @@ A proposed date is statistical evidence, and is the year of the last ring, which
 The proofs cover every input on which the program doesn't panic. That it never panics, and that it finishes, are only tested.
 
 **The date**
-- A proposed year has the required number of supporting references, which all reach the threshold in that very year, and no two of which list the same tree.
-- References are one witness just when they share a tree, directly or through others.
+- A proposed year has the required number of supporting references, which all reach the threshold in that very year, and no two of which list the same tree or have the same widths.
+- References are one witness if they share a tree or have the same widths, directly or through others.
 - A year's score is the best mean t that the required number of different witnesses can give it, rounded down. One that's lacking or negative counts as 0.
 - The proposed year leads every other scored year by the required margin, so it never wins a tie. No other year has more witnesses, and it isn't after the current year. A year that meets all the conditions is proposed. Reading the year from the clock, and the reason that's given for no date, are only tested.
 

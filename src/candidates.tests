@@ -3,7 +3,7 @@ import ./sliding { Fit }
 // Each reference has one fit, in the year 1500.
 fn weigh_1500(t_values: [Score], witnesses: [Size]) -> Candidate {
   comparisons = t_values.map(t => {
-    Comparison { id: "", trees: [], first_year: 1500, fits: [Fit { rings: 50, t }] }
+    Comparison { id: "", trees: [], widths: [], first_year: 1500, fits: [Fit { rings: 50, t }] }
   })
 
   weigh(comparisons, witnesses, 1500, 3.5, 3)
@@ -32,7 +32,7 @@ test "a witness that disagrees counts as one that's lacking" {
 test "only the years with a long enough overlap are candidates, and each is listed once" {
   fit = Fit { rings: 50, t: -1 }
   expect scored_years([
-    Comparison { id: "a", trees: [], first_year: 10, fits: [none, fit, none, fit] },
-    Comparison { id: "b", trees: [], first_year: 9, fits: [fit, none, fit] },
+    Comparison { id: "a", trees: [], widths: [], first_year: 10, fits: [none, fit, none, fit] },
+    Comparison { id: "b", trees: [], widths: [], first_year: 9, fits: [fit, none, fit] },
   ]) == [9, 11, 13]
 }

@@ -6,7 +6,24 @@ import ./sliding { Fit, MinOverlap }
 // Years are numbered as astronomers do, so that there's no gap between eras: 0 is 1 BC.
 pub data Reference { id: Text, trees: List<Text>, first_year: i32, rings: List<Ring> }
 
-pub data Comparison { id: Text, trees: List<Text>, first_year: i32, fits: List<Fit?> }
+// A series' widths and gaps without their years, in a form that can be a Map's key, as floats
+// can't.
+pub type WidthsKey = List<u64?>
+
+// JSON can write 0 as -0, which has other bits.
+pub fn widths_key(rings: [Ring]) -> WidthsKey { rings.map(ring => ring?.abs().bits()) }
+
+pub proof fn keys_are_equal_just_when_widths_are(first: [Ring], second: [Ring]) {
+  claim (widths_key(first) == widths_key(second)) == (first == second)
+}
+
+pub data Comparison {
+  id: Text,
+  trees: List<Text>,
+  widths: WidthsKey,
+  first_year: i32,
+  fits: List<Fit?>,
+}
 
 // How well the sample fits if its outermost ring grew in this year. It's none if the overlap would
 // be too short.
@@ -16,6 +33,7 @@ pub fn Comparison.fit(self, year: Int) -> Fit? {
 
 pub fn compare(sample: [Index], reference: Reference, min_overlap: MinOverlap) -> Comparison {
   claim result.id == reference.id and result.trees == reference.trees
+  claim result.widths == widths_key(reference.rings)
 
   // If the outermost ring grew in `year`, each ring is paired with the reference's for its own
   // year. The year is scored just when there are enough such pairs, and its t comes from those.
@@ -34,6 +52,7 @@ pub fn compare(sample: [Index], reference: Reference, min_overlap: MinOverlap) -
   Comparison {
     id: reference.id,
     trees: reference.trees,
+    widths: widths_key(reference.rings),
     first_year: reference.first_year,
     fits: sliding.slide(sample, growth.detrend(reference.rings), min_overlap),
   }

@@ -22,7 +22,7 @@ fn report_on(references: [(Str, Str, List<Score>)]) -> Text {
   var comparisons = List<Comparison>(), origins = Map<Text, Origin>()
   for at, (id, tree, t_values) in references {
     fits = t_values.map(t => some(Fit { rings: 50 + at, t }))
-    comparisons.push(Comparison { id, trees: [tree], first_year: 0, fits })
+    comparisons.push(Comparison { id, trees: [tree], widths: [u64(at)], first_year: 0, fits })
     origins[id] = Origin { kilometers: 10.0 * F64(at), source: :primary }
   }
 

@@ -57,7 +57,8 @@ fn decide(ranking: [Candidate], rules: Rules) -> Verdict {
   :dated(best.year)
 }
 
-// Whether each of these references matches the sample in this year, and no two share a tree.
+// Whether each of these references matches the sample in this year, and no two share a tree or
+// have the same widths.
 spec fn agree_independently(
   comparisons: [Comparison],
   chosen: [Size],
@@ -70,6 +71,7 @@ spec fn agree_independently(
     and every b in 0..chosen.size {
       every a in 0..b {
         not witnesses.share_a_tree(comparisons[chosen[a]].trees, comparisons[chosen[b]].trees)
+          and comparisons[chosen[a]].widths != comparisons[chosen[b]].widths
       }
     }
 }
@@ -87,7 +89,7 @@ pub fn judge(comparisons: [Comparison], rules: Rules) -> Finding {
   claim every ranked in result.ranking { candidates.is_scored(comparisons, ranked.year) }
   claim result.ranking.all_distinct(ranked => ranked.year)
 
-  claim result.witnesses == witnesses.group(comparisons.map(comparison => comparison.trees))
+  claim result.witnesses == witnesses.assign(comparisons)
   claim every ranked in result.ranking {
     ranked
       == candidates.weigh(comparisons, result.witnesses, ranked.year, rules.min_t, rules.quorum)
@@ -113,7 +115,7 @@ pub fn judge(comparisons: [Comparison], rules: Rules) -> Finding {
     every other in result.ranking { other.year == year or other.score < result.ranking[0].score }
   }
 
-  witness_of = witnesses.group(comparisons.map(comparison => comparison.trees))
+  witness_of = witnesses.assign(comparisons)
   var ranking = candidates.scored_years(comparisons).map(year => {
     candidates.weigh(comparisons, witness_of, year, rules.min_t, rules.quorum)
   })

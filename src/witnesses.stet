@@ -1,8 +1,43 @@
 // Groups references into witnesses. Two references that share a tree would agree with each other
 // about a wrong date as readily as about a right one, so they get one voice between them.
+import ./references { Comparison, WidthsKey }
 
 pub spec fn share_a_tree(first: [Text], second: [Text]) -> Bool {
   any tree in first { second.has(tree) }
+}
+
+// Returns each reference's witness. Copies of a series count as having all of one another's trees,
+// so they're grouped as one.
+pub fn assign(comparisons: [Comparison]) -> List<Size> {
+  claim result.size == comparisons.size
+  claim every a, first in comparisons {
+    every b, second in comparisons {
+      if first.widths == second.widths or share_a_tree(first.trees, second.trees) {
+        result[a] == result[b]
+      }
+    }
+  }
+
+  pools = pool_trees(comparisons)
+  witnesses = group(pools.values())
+  comparisons.map(comparison => {
+    witnesses[pools.position(comparison.widths) else panic("every series has a pool")]
+  })
+}
+
+// Returns the trees of each different series, from all the references that have its widths.
+fn pool_trees(comparisons: [Comparison]) -> Map<WidthsKey, List<Text>> {
+  claim every comparison in comparisons {
+    result.get(comparison.widths) is some(pool)
+      and every tree in comparison.trees { pool.has(tree) }
+  }
+
+  var pools = Map<WidthsKey, List<Text>>()
+  for comparison in comparisons {
+    pools.get_or_insert(comparison.widths, []).extend(comparison.trees)
+  }
+
+  pools
 }
 
 // Moves every reference in the witness `absorbed` to the witness `kept`.
@@ -17,9 +52,9 @@ fn merge(edit witnesses: List<Size>, absorbed: Size, kept: Size) {
   }
 }
 
-// Takes each reference's trees, and returns each reference's witness, which is named by the
-// position of its first reference. References that are linked through others are one witness too.
-pub fn group(trees: [List<Text>]) -> List<Size> {
+// Takes the trees of each series, and returns each one's witness, which is named by the position of
+// its first series. Series that are linked through others are one witness too.
+fn group(trees: [List<Text>]) -> List<Size> {
   claim result.size == trees.size
   claim every a in 0..trees.size {
     every b in 0..trees.size {
