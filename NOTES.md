@@ -2,17 +2,13 @@
 
 ## Open questions about the spec
 - **Should a wildly extreme ring be kept out of its neighbors' trends?** Its own index is limited, but trends are fitted before that, so it can push up to ten neighbors to the limit too, and that pattern matches a year as extreme in the references. With such a ring and such a year, 1,000 made-up unrelated beams got no date at 1/20 of the usual width, 17 dates at 1/100, and 139 at 1/1,000. The owner asked that trends be fitted as before, so README.md only warns of it.
-- **Which archive?** SPEC.md names none, so the command speaks a small JSON protocol of its own, which a folder of static files can serve. A real archive would need an adapter.
-- **Does sharing trees chain?** If A and B share no tree, but C was built from the trees of both, all three count as one witness. That is the cautious reading, but a regional master chronology then swallows its sites, unless the user excludes it.
-- **How many witnesses are enough, and what is a clear win?** By default three witnesses have to reach t = 3.5 over 50 rings or more, and the year has to score 2 above every other. The user can change each number.
-- **May a date stand if a reference couldn't be fetched?** No, since that reference might have supported a rival. The user can exclude it by name.
 
 ## Rules that must always hold
 1. I am never given a date unless enough independent witnesses agree on that very year.
-2. The same trees never vouch for my beam twice, however many references they are in. No two witnesses have a tree in common, or references with the same widths.
+2. The same trees never vouch for my beam twice, however many references they are in. No two witnesses have a tree in common, or references with the same widths, and every reference that's found but not used is named.
 3. I am never given a date while another year fits about as well, or has more witnesses.
 4. A missing measurement keeps its year, in my sample and in a reference, so later rings never shift.
-5. Every long enough overlap is scored and no shorter one is, on year-to-year changes and not on slow growth trends.
+5. Every long enough overlap is scored and no shorter one is, on year-to-year changes and not on slow growth trends. Only a reference that's named as not used is left out of the ranking.
 6. A failing server never changes my answer unnoticed: the mirror steps in, or I am told that the search failed.
 7. No ring, however narrow or wide, counts for more than its series' limit.
 8. No comment can hide a ring between my first and my last.
@@ -23,6 +19,10 @@
 - A `?` at the end of the sample counts as the outermost ring, so the date is that ring's.
 - A sample with fewer usable rings than the minimum overlap is refused before any server is called.
 - t-values and scores are rounded down to two places before they're compared, and t stops at 99.99. An overlap with no variation has a t of 0. So does any with a series in which most rings lie right on their trend, since its limit is 0.
+- A year that only an unused reference overlaps isn't ranked. If that leaves no year, the report says that no reference has a long enough overlap.
+- "Nearest" goes by distance and then by id, even if a reference was first listed for a wider circle than it needed.
+- An excluded reference isn't downloaded, so it lends no trees to its copies. It counts as found if any circle's list placed it within that circle.
+- No date is proposed while a reference can't be fetched, since it might have supported a rival. The user can exclude it by name.
 - The report shows the best five years, with the earlier first in a tie, and also any year that its first line names.
 - References beyond the circle that gave a date are never seen. To hear them all, set `--first-radius` to `--max-radius`.
 - Trees' names are compared without regard to case (so I, i, İ and ı are one letter), to invisible characters, to spaces around them, to the kind or number of spaces between words, or to how a character was typed, such as an accented letter in two parts or a full-width digit. A reference that names no tree counts as damaged.
