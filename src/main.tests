@@ -205,6 +205,15 @@ test "the report gives the default thresholds, all that's excluded, and each one
   })
 }
 
+test "a near reference that's only listed for a wider circle is still the first witness" {
+  hold_sites([10, 20, 70])
+  Peers.answer_list("archive", 50, FakeResponse { body: fake_archive.catalog(Peers.holdings[1..]) })
+  with_beam(() => {
+    rows = ringdate("beam.txt").stdout.lines()[8..11].map(row => row.words().list())
+    expect rows.map(row => "{row[0]} {row[4]}") == ["1 site-1", "2 site-2", "3 site-3"]
+  })
+}
+
 // ## Failing servers
 
 test "the mirror stands in for an archive that's down" {

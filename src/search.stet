@@ -21,9 +21,9 @@ pub data Origin { kilometers: F64, source: Source }
 
 pub data Outcome {
   radius: Radius,
-  list_source: Source,  // the mirror, if it supplied the list for any circle
-  comparisons: List<Comparison>,
-  origins: Map<Text, Origin>,  // by reference id
+  list_source: Source,            // the mirror, if it supplied the list for any circle
+  comparisons: List<Comparison>,  // nearest first, and then by id
+  origins: Map<Text, Origin>,     // by reference id
   finding: Finding,
 }
 
@@ -167,6 +167,9 @@ pub fn search(sample: [Index], from: Archive, plan: Plan) -> Outcome fails archi
       comparisons.push(references.compare(sample, download.value, plan.min_overlap))
       origins[added[at].id] = Origin { kilometers: added[at].kilometers, source: download.source }
     }
+
+    // A wider circle's list can add a nearer reference, if the archive has changed since the last.
+    comparisons.sort_by(each => (origins[each.id].kilometers, each.id[..]))
 
     // Everything found so far is judged together, since a whole circle may hold a rival.
     finding = verdict.judge(comparisons, plan.rules)
