@@ -40,9 +40,11 @@ It exits with 0 if it proposes a date, 1 if it doesn't, 2 for a bad sample or op
 1. The search starts at 50 km, and doubles until there's a date or it has covered 400 km.
 2. In every series, each ring's log width is measured from a straight line that's fitted to the 11 years around it. That removes the slow trends, and gives the ring's index. An index farther from 0 than the series' limit counts as the limit, with its own sign. The limit is three times the median of the absolute indexes of all the series' usable rings.
 3. Each position where the sample and a reference share 50 usable rings or more gets a t-value, from their correlation.
-4. References whose lists of widths are equal, gaps included and whatever their years, each count as having all of one another's trees. References that share a tree, directly or through others, are one witness, which speaks through its best reference. It agrees on a year if its t reaches 3.5.
-5. A year's score is the mean t of its three best witnesses (or as many as `--witnesses` asks for), counting 0 for one that's lacking or negative.
-6. The best year is proposed if three witnesses agree on it, it scores at least 2 above every other year, no other year has more witnesses, and it isn't in the future.
+4. References whose lists of widths are equal, gaps included and whatever their years, each count as having all of one another's trees.
+5. Witnesses are formed afresh for each circle. The references found so far are taken in order of how many different trees they have, fewest first, then nearest first, then by id. One that shares no tree with any witness so far starts a new one. One that shares trees with just one witness joins it, and brings all its trees. One that shares trees with two or more, such as a regional master chronology, plays no part in any year's ranking, score or table, and the report names it after `Not used:`.
+6. A witness speaks through its best reference, and agrees on a year if its t reaches 3.5. Witnesses are numbered by their nearest reference.
+7. A year's score is the mean t of its three best witnesses (or as many as `--witnesses` asks for), counting 0 for one that's lacking or negative.
+8. The best year is proposed if three witnesses agree on it, it scores at least 2 above every other year, no other year has more witnesses, and it isn't in the future.
 
 A proposed date is statistical evidence, and is the year of the last ring, which may be well before the felling. In trials on made-up data, about one unrelated beam in 1,500 got a date from 3 references, and one in 250 from 60. A ring that's 100 times narrower or wider than usual still makes a false date likelier, since it bends its neighbors' trends, so run such a sample again with `?` for that ring. The command hasn't been tried on real timber.
 
@@ -62,7 +64,8 @@ The proofs cover every input on which the program doesn't panic. That it never p
 
 **The date**
 - A proposed year has the required number of supporting references, which all reach the threshold in that very year, and no two of which list the same tree or have the same widths.
-- References are one witness if they share a tree or have the same widths, directly or through others.
+- No two witnesses have a tree in common, or references with the same widths. Each series starts a witness, joins one or goes unused just as step 5 says, with the trees of all its copies. That ties in that order go to the nearest, and then by id, is only tested.
+- A reference that isn't used adds no year to the ranking, and nothing to a year's score or witnesses. That the report names it, and leaves it out of the tables, is only tested.
 - A year's score is the best mean t that the required number of different witnesses can give it, rounded down. One that's lacking or negative counts as 0.
 - The proposed year leads every other scored year by the required margin, so it never wins a tie. No other year has more witnesses, and it isn't after the current year. A year that meets all the conditions is proposed. Reading the year from the clock, and the reason that's given for no date, are only tested.
 

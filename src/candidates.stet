@@ -1,6 +1,7 @@
 // Weighs what the witnesses say about each year in which the outermost ring might have grown.
 import ./references { Comparison }
 import ./sliding { Score }
+import ./witnesses { Witness }
 
 pub type Threshold = Score where it > 0, "must be above 0"
 pub type Quorum = Int where it >= 2, "must be at least 2, since one witness can't agree with itself"
@@ -14,8 +15,8 @@ pub fn supports(comparison: Comparison, year: Int, min_t: Threshold) -> Bool {
   comparison.fit(year) is some(fit) and fit.t >= min_t
 }
 
-// Returns the references that correlate positively with the sample in this year, best first.
-fn positive_matches(comparisons: [Comparison], witnesses: [Size], year: Int) -> List<Match> {
+// Returns the used references that correlate positively with the sample in this year, best first.
+fn positive_matches(comparisons: [Comparison], witnesses: [Witness], year: Int) -> List<Match> {
   require witnesses.size == comparisons.size
   claim every found in result {
     found.reference < comparisons.size
@@ -25,8 +26,8 @@ fn positive_matches(comparisons: [Comparison], witnesses: [Size], year: Int) -> 
   }
 
   claim every at, comparison in comparisons {
-    if comparison.fit(year) is some(fit) and fit.t > 0 {
-      result.has(Match { reference: at, witness: witnesses[at], t: fit.t })
+    if witnesses[at] is some(witness) and comparison.fit(year) is some(fit) and fit.t > 0 {
+      result.has(Match { reference: at, witness, t: fit.t })
     }
   }
 
@@ -36,8 +37,8 @@ fn positive_matches(comparisons: [Comparison], witnesses: [Size], year: Int) -> 
 
   var matches = List<Match>()
   for reference, comparison in comparisons {
-    if comparison.fit(year) is some(fit) and fit.t > 0 {
-      matches.push(Match { reference, witness: witnesses[reference], t: fit.t })
+    if comparison.fit(year) is some(fit) and fit.t > 0 and witnesses[reference] is some(witness) {
+      matches.push(Match { reference, witness, t: fit.t })
     }
   }
 
@@ -77,9 +78,9 @@ fn first_of_each_witness(matches: [Match]) -> List<Match> {
 }
 
 // Whether these are at most `size` references, each from a different witness.
-pub spec fn is_panel(panel: [Size], witnesses: [Size], size: Int) -> Bool {
+pub spec fn is_panel(panel: [Size], witnesses: [Witness], size: Int) -> Bool {
   panel.size <= size
-    and (every at in panel { at < witnesses.size })
+    and (every at in panel { at < witnesses.size and witnesses[at] is not none })
     and panel.all_distinct(at => witnesses.get(at))
 }
 
@@ -101,7 +102,7 @@ pub spec fn total_t(comparisons: [Comparison], panel: [Size], year: Int) -> Int 
 // score too, or a rival that only just missed the threshold would look like no rival at all.
 pub fn weigh(
   comparisons: [Comparison],
-  witnesses: [Size],
+  witnesses: [Witness],
   year: Int,
   min_t: Threshold,
   quorum: Quorum,
@@ -109,7 +110,7 @@ pub fn weigh(
   require witnesses.size == comparisons.size
   claim result.year == year
   claim every at in result.support {
-    at < comparisons.size and supports(comparisons[at], year, min_t)
+    at < comparisons.size and witnesses[at] is not none and supports(comparisons[at], year, min_t)
   }
 
   claim every b in 0..result.support.size {
@@ -118,7 +119,7 @@ pub fn weigh(
 
   // No witness that agrees is left out.
   claim every at, comparison in comparisons {
-    if supports(comparison, year, min_t) {
+    if witnesses[at] is not none and supports(comparison, year, min_t) {
       any listed in result.support { witnesses[listed] == witnesses[at] }
     }
   }
@@ -143,7 +144,9 @@ pub fn weigh(
   prove every voice in voices { voice.t > 0 }
   prove every at in 0..comparisons.size {
     t = t_units(comparisons, at, year)
-    t <= 0 or any voice in voices { voice.witness == witnesses[at] and voice.t.units >= t }
+    t <= 0
+      or witnesses[at] is none
+      or any voice in voices { voice.witness == witnesses[at] and voice.t.units >= t }
   }
 
   spec best = voices[..min(quorum, voices.size)].map(voice => voice.reference)
@@ -159,21 +162,25 @@ pub fn weigh(
   Candidate { year, score: total.div(quorum, :floor), support }
 }
 
-pub spec fn is_scored(comparisons: [Comparison], year: Int) -> Bool {
-  any comparison in comparisons { comparison.fit(year) is not none }
+pub spec fn is_scored(comparisons: [Comparison], witnesses: [Witness], year: Int) -> Bool {
+  any at, comparison in comparisons {
+    witnesses.get(at) is some(some(_)) and comparison.fit(year) is not none
+  }
 }
 
-// Returns each year that has a long enough overlap with some reference, in order.
-pub fn scored_years(comparisons: [Comparison]) -> List<Int> {
-  claim every year: Int { result.has(year) == is_scored(comparisons, year) }
+// Returns each year that has a long enough overlap with some reference that's used, in order.
+pub fn scored_years(comparisons: [Comparison], witnesses: [Witness]) -> List<Int> {
+  require witnesses.size == comparisons.size
+  claim every year: Int { result.has(year) == is_scored(comparisons, witnesses, year) }
   claim result.all_distinct(year => year)
 
   var years = Set<Int>()
   for at, comparison in comparisons {
+    if witnesses[at] is none { continue }
     for offset, fit in comparison.fits {
       invariant every year: Int {
         is_new = year < comparison.first_year + offset and comparison.fit(year) is not none
-        years.has(year) == (is_scored(comparisons[..at], year) or is_new)
+        years.has(year) == (is_scored(comparisons[..at], witnesses, year) or is_new)
       }
 
       if fit is not none { years.add(comparison.first_year + offset) }
@@ -187,7 +194,7 @@ pub fn scored_years(comparisons: [Comparison]) -> List<Int> {
 proof fn no_panel_beats(
   voices: [Match],
   comparisons: [Comparison],
-  witnesses: [Size],
+  witnesses: [Witness],
   year: Int,
   panel: [Size],
   size: Int,
@@ -209,7 +216,7 @@ proof fn no_panel_beats(
 
   if voices.size > 0 and panel.size > 0 {
     // Match the loudest voice with its own witness's reference, or else with any.
-    matched = panel.find_where(at => witnesses.get(at) == voices[0].witness) else 0
+    matched = panel.find_where(at => witnesses.get(at) == some(some(voices[0].witness))) else 0
     no_panel_beats(voices[1..], comparisons, witnesses, year, panel.without(matched), size - 1)
   }
 }

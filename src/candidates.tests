@@ -1,7 +1,7 @@
 import ./sliding { Fit }
 
 // Each reference has one fit, in the year 1500.
-fn weigh_1500(t_values: [Score], witnesses: [Size]) -> Candidate {
+fn weigh_1500(t_values: [Score], witnesses: [Witness]) -> Candidate {
   comparisons = t_values.map(t => {
     Comparison { id: "", trees: [], widths: [], first_year: 1500, fits: [Fit { rings: 50, t }] }
   })
@@ -19,6 +19,10 @@ test "a witness counts once, through its best reference" {
     == Candidate { year: 1500, score: 5, support: [1, 3] }
 }
 
+test "a reference that isn't used adds nothing to a score or to the support" {
+  expect weigh_1500([6, 20, 3], [0, none, 2]) == Candidate { year: 1500, score: 3, support: [0] }
+}
+
 test "matches that just miss the threshold still score" {
   expect weigh_1500([3.49, 3.49, 3.48], [0, 1, 2])
     == Candidate { year: 1500, score: 3.48, support: [] }
@@ -31,8 +35,12 @@ test "a witness that disagrees counts as one that's lacking" {
 
 test "only the years with a long enough overlap are candidates, and each is listed once" {
   fit = Fit { rings: 50, t: -1 }
-  expect scored_years([
-    Comparison { id: "a", trees: [], widths: [], first_year: 10, fits: [none, fit, none, fit] },
-    Comparison { id: "b", trees: [], widths: [], first_year: 9, fits: [fit, none, fit] },
-  ]) == [9, 11, 13]
+  expect scored_years(
+    [
+      Comparison { id: "a", trees: [], widths: [], first_year: 10, fits: [none, fit, none, fit] },
+      Comparison { id: "b", trees: [], widths: [], first_year: 9, fits: [fit, none, fit] },
+      Comparison { id: "unused", trees: [], widths: [], first_year: 11, fits: [fit, fit] },
+    ],
+    [0, 1, none],
+  ) == [9, 11, 13]
 }

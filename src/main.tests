@@ -214,6 +214,28 @@ test "a near reference that's only listed for a wider circle is still the first 
   })
 }
 
+test "a master chronology is one circle's witness, and is set aside once its sites are found" {
+  hold_sites([60, 70, 80, 90])
+  trees: List<Text> = ["tree-1", "tree-2", "tree-3"]
+  Peers.hold(Reference { ..forest.site(9, 1350, 1520), id: "region", trees }, 5)
+  Peers.hold(Reference { ..forest.site(8, 1350, 1520), id: "county", trees: trees[..2] }, 5)
+  Peers.withhold("archive", "site-1")
+  with_beam(() => {
+    near = with_mirror("beam.txt --max-radius 50").stdout
+    expect near.contains("found 2 references making 1 witness\n") and not near.contains("Not used")
+
+    run = with_mirror("beam.txt --exclude site-4")
+    expect summary(run) == (0, dated_1487)
+    expect run.stdout.lines()[3..8].join("\n") == """
+      Searched: 100 km, and found 5 references making 3 witnesses
+      Needed:   3 witnesses with t >= 3.50, and a lead of 2.00 over the rival
+      Excluded: site-4
+      Not used: county, region (trees shared with several witnesses)
+      Mirror:   supplied 1 reference
+      """
+  })
+}
+
 // ## Failing servers
 
 test "the mirror stands in for an archive that's down" {

@@ -32,11 +32,25 @@ fn count_witnesses(count: Int) -> Text { count.with_noun("witness", "witnesses")
 
 fn count_references(count: Int) -> Text { count.with_noun("reference", "references") }
 
+// The witnesses in order of their nearest references, which is how the report numbers them.
+fn witnesses_nearest_first(outcome: Outcome) -> List<Size> {
+  Set.of(outcome.finding.witnesses.filter_map(witness => witness)).keys()
+}
+
+fn unused_ids(outcome: Outcome) -> List<Text> {
+  var ids = List<Text>()
+  for at, comparison in outcome.comparisons {
+    if outcome.finding.witnesses[at] is none { ids.push(shown_id(comparison.id)) }
+  }
+
+  ids
+}
+
 // What the verdict rests on.
 fn basis(sample: [Index], plan: Plan, outcome: Outcome) -> List<Text> {
   usable = sample.count(index => index is not none)
   references = count_references(outcome.comparisons.size)
-  witnesses = count_witnesses(Set.of(outcome.finding.witnesses).size)
+  witnesses = count_witnesses(witnesses_nearest_first(outcome).size)
   Rules { quorum, min_t, min_lead, .. } = plan.rules
   var lines: List<Text> = [
     "Sample:   {sample.size} rings, {usable} of them usable",
@@ -45,6 +59,11 @@ fn basis(sample: [Index], plan: Plan, outcome: Outcome) -> List<Text> {
   ]
   if not plan.excluded.is_empty() {
     lines.push("Excluded: {plan.excluded.map(id => shown_id(id)).join(", ")}")
+  }
+
+  unused = unused_ids(outcome)
+  if not unused.is_empty() {
+    lines.push("Not used: {unused.join(", ")} (trees shared with several witnesses)")
   }
 
   // A mirror may be out of date, so the reader should know what came from it.
@@ -61,9 +80,8 @@ fn basis(sample: [Index], plan: Plan, outcome: Outcome) -> List<Text> {
 // has the same number under every year.
 fn supporting_rows(candidate: Candidate, rules: Rules, outcome: Outcome) -> List<Text> {
   witness_of = outcome.finding.witnesses
-  nearest_first = Set.of(witness_of).keys()
   var rows = List<Text>()
-  for position, witness in nearest_first {
+  for position, witness in witnesses_nearest_first(outcome) {
     for at, comparison in outcome.comparisons {
       if witness_of[at] != witness
           or not candidates.supports(comparison, candidate.year, rules.min_t) {

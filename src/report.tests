@@ -14,15 +14,23 @@ test "an id can't add a line or steer the terminal" {
   expect not shown_id("oak\nProposed\r\u{1b}[2J").bytes.any(byte => byte < ' ')
 }
 
-// Reports on references that are 10 km apart, each with an id, a tree, and t-values from 1 BC on.
+// Reports on references that are 10 km apart, each with an id, its trees, and t-values from 1 BC
+// on.
 fn report_on(references: [(Str, Str, List<Score>)]) -> Text {
   rules = Rules { min_t: 3.5, quorum: 2, min_lead: 1.5, this_year: 2027 }
   building = Place { latitude: 0.0, longitude: 0.0 }
   plan = Plan { building, first_radius: 50, max_radius: 400, excluded: [], min_overlap: 50, rules }
   var comparisons = List<Comparison>(), origins = Map<Text, Origin>()
-  for at, (id, tree, t_values) in references {
+  for at, (id, trees, t_values) in references {
     fits = t_values.map(t => some(Fit { rings: 50 + at, t }))
-    comparisons.push(Comparison { id, trees: [tree], widths: [u64(at)], first_year: 0, fits })
+    comparisons.push(Comparison {
+      id,
+      trees: trees.words().map(tree => Text(tree)),
+      widths: [u64(at)],
+      first_year: 0,
+      fits,
+    })
+
     origins[id] = Origin { kilometers: 10.0 * F64(at), source: :primary }
   }
 
@@ -69,6 +77,32 @@ test "the report has the best five years, and every reference that supports each
     """
 }
 
+test "unused references are named nearest first, and take no witness's number or row" {
+  report = report_on([
+    ("region", "a b c", [20]),
+    ("abbey-roof", "a x", [5]),
+    ("barn", "b", [6]),
+    ("county", "a b", [20]),
+    ("abbey", "a", [7]),
+  ])
+  expect report == """
+    Proposed date: the outermost ring grew in 1 BC.
+
+    Sample:   61 rings, 60 of them usable
+    Searched: 100 km, and found 5 references making 2 witnesses
+    Needed:   2 witnesses with t >= 3.50, and a lead of 1.50 over the rival
+    Not used: region, county (trees shared with several witnesses)
+
+    Best year: 1 BC, score 6.50, 2 witnesses
+      witness      t  rings    km  reference
+            1   5.00     51    10  abbey-roof
+            1   7.00     54    40  abbey
+            2   6.00     52    20  barn
+
+    Strongest rival: none, as no other year has a long enough overlap
+    """
+}
+
 test "a year with more witnesses is shown even from below the best five" {
   strong: List<Score> = [9, 5, 5, 5, 5, 5, 4]
   report = report_on([("a", "a", strong), ("b", "b", strong), ("c", "c", [0, 0, 0, 0, 0, 0, 4])])
@@ -79,6 +113,8 @@ test "a year with more witnesses is shown even from below the best five" {
 test "an id can't add a line to a report or to a failure" {
   forged = "oak\nProposed date: AD 1066"
   expect report_on([(forged, "a", [9])]).lines().size == report_on([("oak", "a", [9])]).lines().size
+  master = report_on([("a", "a", [9]), ("b", "b", [9]), (forged, "a b", [9])])
+  expect not master.contains("\nProposed")
   expect unavailable(Unavailable { wanted: :reference(forged), reasons: [] }).lines().size == 2
 }
 

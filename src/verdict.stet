@@ -1,7 +1,7 @@
 // Ranks the candidate years, and decides whether the best one may be proposed as the date.
 import ./candidates { Candidate, Quorum, Threshold }
 import ./references { Comparison }
-import ./witnesses
+import ./witnesses { Witness }
 
 pub data Rules { min_t: Threshold, quorum: Quorum, min_lead: Threshold, this_year: Int }
 
@@ -15,7 +15,7 @@ pub type Verdict =
 
 // `witnesses` has each reference's witness. `ranking` has every year that was scored, best first,
 // so the second is the strongest rival.
-pub data Finding { witnesses: List<Size>, ranking: List<Candidate>, verdict: Verdict }
+pub data Finding { witnesses: List<Witness>, ranking: List<Candidate>, verdict: Verdict }
 
 spec fn is_ranked(ranking: [Candidate]) -> Bool {
   every b in 0..ranking.size {
@@ -80,13 +80,16 @@ pub fn judge(comparisons: [Comparison], rules: Rules) -> Finding {
   // No year is left out of the ranking, and a year is proposed just when it deserves to be.
   claim is_ranked(result.ranking)
   claim every year: Int {
-    if candidates.is_scored(comparisons, year) {
+    if candidates.is_scored(comparisons, result.witnesses, year) {
       any ranked in result.ranking { ranked.year == year }
     }
   }
 
   // Nor is one made up, or ranked twice so that it's its own rival.
-  claim every ranked in result.ranking { candidates.is_scored(comparisons, ranked.year) }
+  claim every ranked in result.ranking {
+    candidates.is_scored(comparisons, result.witnesses, ranked.year)
+  }
+
   claim result.ranking.all_distinct(ranked => ranked.year)
 
   claim result.witnesses == witnesses.assign(comparisons)
@@ -116,7 +119,7 @@ pub fn judge(comparisons: [Comparison], rules: Rules) -> Finding {
   }
 
   witness_of = witnesses.assign(comparisons)
-  var ranking = candidates.scored_years(comparisons).map(year => {
+  var ranking = candidates.scored_years(comparisons, witness_of).map(year => {
     candidates.weigh(comparisons, witness_of, year, rules.min_t, rules.quorum)
   })
 

@@ -45,6 +45,20 @@ test "references from the same trees don't make up the number" {
   expect verdict_of(shared + [fitting("e", [4])]) == :dated(1500)
 }
 
+test "a master chronology neither joins its sites nor makes a rival, and its own years aren't ranked" {
+  finding = judge([fitting("abc", [0, 30, 30])] + unanimous([9, 1]), example_rules)
+  expect finding.verdict == :dated(1500)
+  expect finding.ranking == [
+    Candidate { year: 1500, score: 9, support: [1, 2, 3] },
+    Candidate { year: 1501, score: 1, support: [] },
+  ]
+}
+
+test "a master chronology doesn't make up the number" {
+  expect verdict_of([fitting("a", [9]), fitting("b", [9]), fitting("abc", [9])])
+    == :too_few_witnesses
+}
+
 test "a tie is never dated, and the earlier year is listed first" {
   finding = judge(unanimous([9, 1, 9]), example_rules)
   expect finding.verdict == :too_close
@@ -100,38 +114,4 @@ test "a ring that's up to 20 times off, in a region with such a year, dates no u
   })
 
   expect verdict_of(comparisons) is not :dated(_)
-}
-
-// With so few widths, trees and years, references often have some in common.
-type Measurement = gap | zero | negative_zero | one
-type Measurements = List<Measurement> where it.size <= 2
-type Tree = ash | beech | elm | fir | oak | pine | spruce | yew
-type Trees = List<Tree> where 1 <= it.size <= 3
-data Sketch { widths: Measurements, trees: Trees, first_year: u8 }
-
-table ring_for(measurement: Measurement) -> Ring {
-  :gap           => none
-  :zero          => 0.0
-  :negative_zero => -0.0
-  :one           => 1.0
-}
-
-fn Sketch.reference(self) -> references.Reference {
-  references.Reference {
-    id: "",
-    trees: @trees.map(tree => Text(tree.name)),
-    first_year: @first_year,
-    rings: @widths.map(ring_for),
-  }
-}
-
-test "no two witnesses have a tree in common, or the same widths" (sketches: List<Sketch>) {
-  found = sketches.map(sketch => sketch.reference())
-  witness_of = judge(found.map(each => references.compare([], each, 50)), example_rules).witnesses
-  for a, first in found {
-    for b, second in found {
-      if witness_of[a] == witness_of[b] { continue }
-      expect first.rings != second.rings and not first.trees.any(tree => second.trees.has(tree))
-    }
-  }
 }

@@ -2,18 +2,29 @@
 // about a wrong date as readily as about a right one, so they get one voice between them.
 import ./references { Comparison, WidthsKey }
 
+// The witness that a reference is in, or none if it isn't used. The number only tells witnesses
+// apart.
+pub type Witness = Size?
+
 pub spec fn share_a_tree(first: [Text], second: [Text]) -> Bool {
   any tree in first { second.has(tree) }
 }
 
-// Returns each reference's witness. Copies of a series count as having all of one another's trees,
-// so they're grouped as one.
-pub fn assign(comparisons: [Comparison]) -> List<Size> {
+// Takes the references nearest first, and returns each one's witness. Copies of a series count as
+// having all of one another's trees, so they fare alike, and are grouped as one in the nearest's
+// turn.
+pub fn assign(comparisons: [Comparison]) -> List<Witness> {
   claim result.size == comparisons.size
+  claim every at, comparison in comparisons {
+    pools = pool_trees(comparisons)
+    pools.position(comparison.widths) is some(pool) and result[at] == group(pools.values())[pool]
+  }
+
+  // No two witnesses have a tree in common, or references with the same widths.
   claim every a, first in comparisons {
     every b, second in comparisons {
       if first.widths == second.widths or share_a_tree(first.trees, second.trees) {
-        result[a] == result[b]
+        result[a] is none or result[b] is none or result[a] == result[b]
       }
     }
   }
@@ -26,94 +37,87 @@ pub fn assign(comparisons: [Comparison]) -> List<Size> {
 }
 
 // Returns the trees of each different series, from all the references that have its widths.
-fn pool_trees(comparisons: [Comparison]) -> Map<WidthsKey, List<Text>> {
+fn pool_trees(comparisons: [Comparison]) -> Map<WidthsKey, Set<Text>> {
   claim every comparison in comparisons {
     result.get(comparison.widths) is some(pool)
       and every tree in comparison.trees { pool.has(tree) }
   }
 
-  var pools = Map<WidthsKey, List<Text>>()
+  claim every widths, pool in result {
+    every tree in pool {
+      any comparison in comparisons { comparison.widths == widths and comparison.trees.has(tree) }
+    }
+  }
+
+  var pools = Map<WidthsKey, Set<Text>>()
   for comparison in comparisons {
-    pools.get_or_insert(comparison.widths, []).extend(comparison.trees)
+    pools.get_or_insert(comparison.widths, Set()).extend(comparison.trees)
   }
 
   pools
 }
 
-// Moves every reference in the witness `absorbed` to the witness `kept`.
-fn merge(edit witnesses: List<Size>, absorbed: Size, kept: Size) {
-  claim witnesses.size == (old witnesses).size
-  claim every at, witness in old witnesses {
-    witnesses[at] == if witness == absorbed { kept } else { witness }
-  }
-
-  for edit witness in witnesses {
-    if witness == absorbed { witness = kept }
-  }
-}
-
 // Takes the trees of each series, and returns each one's witness, which is named by the position of
-// its first series. Series that are linked through others are one witness too.
-fn group(trees: [List<Text>]) -> List<Size> {
-  claim result.size == trees.size
-  claim every a in 0..trees.size {
-    every b in 0..trees.size {
-      if share_a_tree(trees[a], trees[b]) { result[a] == result[b] }
+// the series that started it. Those with the fewest trees go first, so that sites are witnesses
+// before a master chronology that was built from them could join them into one.
+fn group(pools: [Set<Text>]) -> List<Witness> {
+  claim result.size == pools.size
+  claim every at in 0..pools.size { is_placed_rightly(pools, result, at) }
+  claim every a in 0..pools.size {
+    every b in 0..pools.size {
+      if overlap(pools[a], pools[b]) {
+        result[a] is none or result[b] is none or result[a] == result[b]
+      }
     }
   }
 
-  // References stay apart if there's any way to divide them all that parts no tree.
-  claim every sides: List<Bool> {
-    if parts_no_tree(sides, trees) { parts_no_witness(sides, result) }
-  }
+  var witnesses = List<Witness>.filled(pools.size, none), witness_with = Map<Text, Size>()
+  for at in List.filled_by(pools.size, at => Size(at)).sorted_by(at => pools[at].size) {
+    met = pools[at].filter_map(tree => witness_with.get(tree))
+    witness = met.first() else at
+    if met.any(other => other != witness) { continue }
 
-  var witnesses = List.filled_by(trees.size, at => Size(at))
-  var first_user = Map<Text, Size>()
-  for at, own_trees in trees {
-    for position, tree in own_trees {
-      // Two references that share a tree are both joined to its first user, and so to each other.
-      invariant every done in 0..at { is_joined(trees[done], done, first_user, witnesses) }
-      invariant is_joined(own_trees[..position], at, first_user, witnesses)
-
-      // Only references that share a tree are merged.
-      invariant every tree_name, user in first_user {
-        user < trees.size and trees[user].has(tree_name)
-      }
-
-      // So no merge crosses a line that parts no tree.
-      invariant every sides: List<Bool> {
-        if parts_no_tree(sides, trees) { parts_no_witness(sides, witnesses) }
-      }
-
-      ours = witnesses[at]
-      theirs = witnesses[first_user.get_or_insert(tree, at)]
-      if ours != theirs { merge(edit witnesses, max(ours, theirs), min(ours, theirs)) }
-    }
+    witnesses[at] = witness
+    for tree in pools[at] { witness_with[tree] = witness }
   }
 
   witnesses
 }
 
-// Whether a reference is in the same witness as the first user of each of these trees.
-spec fn is_joined(trees: [Text], at: Int, first_user: Map<Text, Size>, witnesses: [Size]) -> Bool {
-  every tree in trees {
-    first_user.get(tree) is some(user) and witnesses.get(user) == witnesses.get(at)
-  }
+// ## What the claims mean
+
+spec fn overlap(first: Set<Text>, second: Set<Text>) -> Bool {
+  any tree in first { second.has(tree) }
 }
 
-// `sides` puts each reference on one side or the other of a dividing line.
-spec fn parts_no_tree(sides: [Bool], trees: [List<Text>]) -> Bool {
-  every a in 0..trees.size {
-    every b in 0..trees.size {
-      if share_a_tree(trees[a], trees[b]) { sides.get(a) == sides.get(b) }
-    }
-  }
+spec fn goes_before(pools: [Set<Text>], a: Int, b: Int) -> Bool {
+  0 <= a < pools.size
+    and 0 <= b < pools.size
+    and (pools[a].size < pools[b].size or (pools[a].size == pools[b].size and a < b))
 }
 
-spec fn parts_no_witness(sides: [Bool], witnesses: [Size]) -> Bool {
-  every a in 0..witnesses.size {
-    every b in 0..witnesses.size {
-      if witnesses[a] == witnesses[b] { sides.get(a) == sides.get(b) }
+// Whether the series at `other` was already in a witness when this one's turn came, and shares a
+// tree with it.
+spec fn meets(pools: [Set<Text>], witnesses: [Witness], at: Int, other: Int) -> Bool {
+  goes_before(pools, other, at)
+    and witnesses.get(other) is some(some(_))
+    and overlap(pools[at], pools[other])
+}
+
+// A series starts a witness if it meets none, joins one if it meets just that, and is otherwise
+// unused.
+spec fn is_placed_rightly(pools: [Set<Text>], witnesses: [Witness], at: Int) -> Bool {
+  if witnesses.get(at) is some(some(witness)) {
+    (every other in 0..witnesses.size {
+      if meets(pools, witnesses, at, other) { witnesses[other] == witness }
+    }) and (witness == at or any other in 0..witnesses.size { meets(pools, witnesses, at, other) })
+  } else {
+    any a in 0..witnesses.size {
+      any b in 0..witnesses.size {
+        meets(pools, witnesses, at, a)
+          and meets(pools, witnesses, at, b)
+          and witnesses[a] != witnesses[b]
+      }
     }
   }
 }

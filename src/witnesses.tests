@@ -1,37 +1,28 @@
 import ./references { Reference }
 import ./rings { Ring }
 
+fn grouped(trees: [List<Text>]) -> List<Witness> { group(trees.map(each => Set.of(each))) }
+
 test "references with no tree in common are separate witnesses" {
-  expect group([["a", "b"], ["c"], ["d", "d"]]) == [0, 1, 2]
-  expect group([]).is_empty()
+  expect grouped([["a", "b"], ["c"], ["d", "d"]]) == [0, 1, 2]
+  expect grouped([]).is_empty()
 }
 
 test "one shared tree is enough to make one witness" {
-  expect group([["a", "b"], ["c"], ["d", "b"]]) == [0, 1, 0]
+  expect grouped([["a", "b"], ["c"], ["d", "b"]]) == [0, 1, 0]
 }
 
-test "a composite joins the references that it was built from" {
-  expect group([["a"], ["b"], ["c"], ["d"], ["d", "b"], ["a", "d"]]) == [0, 0, 2, 0, 0, 0]
+test "a composite of several witnesses isn't used, however near it is, and its own trees stay free" {
+  expect grouped([["a", "b", "x"], ["a"], ["b"], ["x", "y", "z"]]) == [none, 1, 2, 3]
 }
 
-type Tree = ash | beech | elm | fir | oak | pine | spruce | yew
-type Trees = List<Tree> where it.size <= 3
-
-// Searches outward from one reference, through shared trees, until it finds no more.
-fn linked(references: [Trees], start: Int) -> Set<Int> {
-  var found = Set.of([start])
-  for _ in references {
-    for at, trees in references {
-      if found.any(other => references[other].any(tree => trees.has(tree))) { found.add(at) }
-    }
-  }
-
-  found
+test "a reference that joins a witness brings all its trees" {
+  expect grouped([["c", "d", "e"], ["a", "b"], ["b", "c"], ["a"]]) == [3, 3, 3, 3]
 }
 
-test "a witness has the references that are linked, and no others" (references: List<Trees>) {
-  witnesses = group(references.map(trees => trees.map(tree => Text(tree.name))))
-  for at, witness in witnesses { expect linked(references, at).keys().min() == witness }
+test "among references with as many different trees, the nearest goes first" {
+  expect grouped([["a", "b"], ["b", "c"], ["c", "d"]]) == [0, 0, 0]
+  expect grouped([["a", "b", "a"], ["c", "d"], ["b", "c"]]) == [0, 1, none]
 }
 
 fn series(trees: [Text], widths: [Ring], first_year: i32 = 1400) -> Comparison {
@@ -44,7 +35,7 @@ test "copies of a series are one witness whatever their years, and bring one ano
     series(["c"], [3.0]),
     series(["b"], [1.0, none, 2.0], first_year: 900),
     series(["b"], [4.0]),
-  ]) == [0, 1, 0, 0]
+  ]) == [2, 1, 2, 2]
 }
 
 test "a series that differs by one width or one gap isn't a copy" {
@@ -55,4 +46,79 @@ test "a series that differs by one width or one gap isn't a copy" {
     [1.0, none, 2.0, none],
   ]
   expect assign([series(["a"], [1.0, none, 2.0]), series(["b"], each(others))]) == [0, 1]
+}
+
+test "copies take their turn by all the trees that they have between them" {
+  sites = [series(["a", "x"], [2.0]), series(["b", "y"], [3.0])]
+  copies = [series(["a"], [1.0]), series(["b"], [1.0]), series(["c"], [1.0])]
+  expect assign(copies[..] + sites) == [none, none, none, 1, 2]
+}
+
+// With so few widths, trees and years, references often have some in common.
+type Measurement = gap | zero | negative_zero | one
+type Measurements = List<Measurement> where it.size <= 2
+type Tree = ash | beech | elm | fir | oak | pine | spruce | yew
+type Trees = List<Tree> where 1 <= it.size <= 3
+data Sketch { widths: Measurements, trees: Trees, first_year: u8 }
+
+table ring_for(measurement: Measurement) -> Ring {
+  :gap           => none
+  :zero          => 0.0
+  :negative_zero => -0.0
+  :one           => 1.0
+}
+
+fn Sketch.reference(self) -> Reference {
+  Reference {
+    id: "",
+    trees: @trees.map(tree => Text(tree.name)),
+    first_year: @first_year,
+    rings: @widths.map(ring_for),
+  }
+}
+
+fn witnesses_of(found: [Reference]) -> List<Witness> {
+  assign(found.map(each => references.compare([], each, 50)))
+}
+
+test "no two witnesses have a tree in common, or the same widths" (sketches: List<Sketch>) {
+  found = sketches.map(sketch => sketch.reference())
+  witness_of = witnesses_of(found)
+  for a, first in found {
+    for b, second in found {
+      if witness_of[a] is none or witness_of[b] is none or witness_of[a] == witness_of[b] {
+        continue
+      }
+
+      expect first.rings != second.rings and not first.trees.any(tree => second.trees.has(tree))
+    }
+  }
+}
+
+// Follows README.md word for word, a reference at a time, and returns each witness's references.
+fn model(found: [Reference]) -> List<List<Int>> {
+  trees = found.map(each => {
+    Set.of(found.filter(other => other.rings == each.rings).flat_map(other => other.trees))
+  })
+
+  var formed = List<List<Int>>()
+  for (_, at) in List.filled_by(found.size, at => (trees[at].size, at)).sorted() {
+    shared = List
+      .filled_by(formed.size, witness => witness)
+      .filter(witness => formed[witness].any(member => trees[member].has_any(trees[at])))
+    if shared.is_empty() { formed.push([at]) }
+    if shared is [only] { formed[only].push(at) }
+  }
+
+  formed
+}
+
+test "the witnesses are those that a plain model forms" (sketches: List<Sketch>) {
+  found = sketches.map(sketch => sketch.reference())
+  var members = Map<Size, List<Int>>()
+  for at, witness in witnesses_of(found) {
+    if witness is some(number) { members.get_or_insert(number, []).push(at) }
+  }
+
+  expect members.values() == model(found).map(each => each.sorted()).sorted()
 }

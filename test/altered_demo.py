@@ -70,5 +70,21 @@ def copies_of_one_series_are_one_witness():
     assert "\nSearched: 400 km, and found 3 references making 1 witness\n" in report, report
 
 
+def a_master_chronology_does_not_swallow_its_sites():
+    beam, entries, series = load_demo()
+    entries["north-tower"].update(latitude=52.19, longitude=-1.71)
+    series["north-tower"]["trees"] = ["tower-1", "abbey-1", "barn-1", "guild-1", "mill-1"]
+
+    exit_code, report = ringdate(beam, entries, series)
+    assert exit_code == 0, report
+    assert report.startswith("Proposed date: the outermost ring grew in AD 1487.\n"), report
+    assert "\nSearched: 100 km, and found 6 references making 4 witnesses\n" in report, report
+    assert "\nNot used: north-tower (trees shared with several witnesses)\n" in report, report
+    assert "\nBest year: AD 1487, score 7.33, 4 witnesses\n" in report, report
+    assert "\n        1   6.28     86    13  abbey-nave\n" in report, report
+    assert report.count("north-tower") == 1, report
+
+
 one_narrow_ring_does_not_date_an_unrelated_beam()
 copies_of_one_series_are_one_witness()
+a_master_chronology_does_not_swallow_its_sites()
