@@ -31,7 +31,7 @@ Once the server has started, that prints the following, and then three weaker ca
             3   3.57     83    70  water-mill
             4   3.90     67    74  guildhall
 
-The sample has one width on each line, innermost ring first, in any unit. Write `?` for a ring that wasn't measured. A comment line begins with `#` and a space, and may only stand above the first ring, where a `?` is a ring too. A file holds one beam, with no end mark. `--mirror URL` names a copy of the archive, `--exclude ID` leaves a reference out, and `--help` lists the thresholds.
+The sample has one width on each line, innermost ring first, in any unit. Write `?` for a ring that wasn't measured. A comment line begins with `#` and a space, and may only stand above the first ring, where a `?` is a ring too. A file holds one beam, with no end mark. `--mirror URL` names a copy of the archive, `--exclude ID` leaves a reference out, and `--help` lists the thresholds. The report puts `(not found)` after an excluded id that no list placed within its circle.
 
 It exits with 0 if it proposes a date, 1 if it doesn't, 2 for a bad sample or option, and 3 if neither server could supply something.
 
@@ -76,7 +76,7 @@ The proofs cover every input on which the program doesn't panic. That it never p
 - A year is scored against a reference just when they share enough usable rings, and its t comes from the totals of just those pairs. The formula that turns the totals into t is only tested.
 
 **The search**
-- The references that are judged are just those that a list put within its circle and that aren't excluded, each once and as it was downloaded. Measuring the distance is only tested.
+- The references that are judged are just those that a list put within its circle and that aren't excluded, each once and as it was downloaded. An excluded id counts as not found just when no list put it within its circle. Measuring the distance is only tested.
 - The search doesn't end without a date before its largest radius, and has no result if a list or a download failed.
 - A list or a download only fails with a reason from the archive and from any mirror. If the mirror supplied any circle's list, the search's result says so. That each call goes to the right server and address, and is credited to that server, is only tested.
 - The search uses the place, largest radius, exclusions and thresholds in the options. It exits with 0 if it ends with a date and with 1 if it ends without. If it fails, the exit code is 3 and no report is printed.

@@ -205,6 +205,31 @@ test "the report gives the default thresholds, all that's excluded, and each one
   })
 }
 
+test "an excluded id is marked each time it's given if no list placed it within its circle" {
+  hold_sites([10, 20, 70, 30, 90, 150])
+  if each(false, true) { Peers.ignore_radius() }
+  ids = ["site-6", "site-4", "Site-1", "site-5", "site-6", "site-4", "site-1,site-2"]
+  with_beam(() => {
+    run = ringdate("beam.txt --exclude {ids.join(" --exclude ")}")
+    expect summary(run) == (0, dated_1487)
+    expect run.stdout.lines()[5]
+      == "Excluded: site-6 (not found), site-4, Site-1 (not found), site-5, site-6 (not found), site-4, site-1,site-2 (not found)"
+  })
+}
+
+test "an excluded id that only an earlier list had is found, if it was within that list's circle" {
+  hold_sites([10, 20, 70])
+  gone = [(8, 40), (9, 60)].map(((seed, kilometers)) => {
+    Holding { reference: forest.site(u64(seed), 1350, 1520), kilometers }
+  })
+
+  Peers.answer_list("archive", 50, FakeResponse { body: fake_archive.catalog(gone) })
+  with_beam(() => {
+    expect ringdate("beam.txt --exclude site-8 --exclude site-9").stdout.lines()[5]
+      == "Excluded: site-8, site-9 (not found)"
+  })
+}
+
 test "a near reference that's only listed for a wider circle is still the first witness" {
   hold_sites([10, 20, 70])
   Peers.answer_list("archive", 50, FakeResponse { body: fake_archive.catalog(Peers.holdings[1..]) })

@@ -58,7 +58,11 @@ fn basis(sample: [Index], plan: Plan, outcome: Outcome) -> List<Text> {
     "Needed:   {quorum} witnesses with t >= {min_t}, and a lead of {min_lead} over the rival",
   ]
   if not plan.excluded.is_empty() {
-    lines.push("Excluded: {plan.excluded.map(id => shown_id(id)).join(", ")}")
+    excluded = plan.excluded.map(id => {
+      if outcome.not_found.has(id) { "{shown_id(id)} (not found)" } else { shown_id(id) }
+    })
+
+    lines.push("Excluded: {excluded.join(", ")}")
   }
 
   unused = unused_ids(outcome)

@@ -41,6 +41,7 @@ fn report_on(references: [(Str, Str, List<Score>)]) -> Text {
     list_source: :primary,
     comparisons,
     origins,
+    not_found: [],
     finding,
   })
 }

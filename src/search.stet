@@ -24,6 +24,7 @@ pub data Outcome {
   list_source: Source,            // the mirror, if it supplied the list for any circle
   comparisons: List<Comparison>,  // nearest first, and then by id
   origins: Map<Text, Origin>,     // by reference id
+  not_found: List<Text>,          // the excluded ids that no list placed within its circle
   finding: Finding,
 }
 
@@ -33,10 +34,28 @@ spec fn distance_km(entry: Entry, plan: Plan) -> F64 {
   plan.building.kilometers_to(Place { latitude: entry.latitude, longitude: entry.longitude })
 }
 
+spec fn is_in_circle(id: Text, entries: [Entry], plan: Plan, radius: Radius) -> Bool {
+  any entry in entries { entry.id == id and distance_km(entry, plan) <= F64(radius) }
+}
+
 // Whether the list puts this reference within the circle, and the user hasn't excluded it.
 spec fn is_wanted(id: Text, entries: [Entry], plan: Plan, radius: Radius) -> Bool {
-  not plan.excluded.has(id)
-    and any entry in entries { entry.id == id and distance_km(entry, plan) <= F64(radius) }
+  not plan.excluded.has(id) and is_in_circle(id, entries, plan, radius)
+}
+
+fn kilometers_away(entry: Entry, plan: Plan) -> F64 {
+  plan.building.kilometers_to(Place { latitude: entry.latitude, longitude: entry.longitude })
+}
+
+// Returns the ids that the list doesn't put within the circle.
+fn not_in_circle(ids: [Text], entries: [Entry], plan: Plan, radius: Radius) -> List<Text> {
+  claim every id: Text {
+    result.has(id) == (ids.has(id) and not is_in_circle(id, entries, plan, radius))
+  }
+
+  ids.filter(id => {
+    not entries.any(entry => entry.id == id and kilometers_away(entry, plan) <= F64(radius))
+  })
 }
 
 // Returns the entries that are within the radius and not excluded, nearest first and each once.
@@ -66,8 +85,7 @@ fn nearby(entries: [Entry], plan: Plan, radius: Radius) -> List<Nearby> {
       if distance_km(done, plan) <= F64(radius) { listed.has(done.id) }
     }
 
-    place = Place { latitude: entry.latitude, longitude: entry.longitude }
-    kilometers = plan.building.kilometers_to(place)
+    kilometers = kilometers_away(entry, plan)
     if kilometers <= F64(radius) and listed.add(entry.id) {
       found.push(Nearby { id: entry.id, kilometers })
     }
@@ -112,6 +130,16 @@ spec fn did_mirror_list() -> Bool {
   any Archive.list returned listed { listed.source is :mirror }
 }
 
+// Whether these are just the excluded ids that no list so far has put within its circle.
+spec fn are_just_those_not_found(ids: [Text], plan: Plan) -> Bool {
+  (every id in ids { plan.excluded.has(id) }) and every id in plan.excluded {
+    ids.has(id)
+      != any Archive.list(_, _, radius) returned listed {
+        is_in_circle(id, listed.value, plan, radius)
+      }
+  }
+}
+
 pub fn search(sample: [Index], from: Archive, plan: Plan) -> Outcome fails archive.Unavailable {
   // There's no outcome from partial evidence, and no giving up before the limit.
   claim if succeeds { Archive.list never failed and Archive.download never failed }
@@ -142,20 +170,23 @@ pub fn search(sample: [Index], from: Archive, plan: Plan) -> Outcome fails archi
   claim if succeeds { are_just_those_wanted(result.comparisons, plan) }
   claim if succeeds { were_downloaded(result.comparisons, sample, plan) }
   claim if succeeds { have_just_these_origins(result.comparisons, result.origins) }
+  claim if succeeds { are_just_those_not_found(result.not_found, plan) }
 
   var comparisons = List<Comparison>(), origins = Map<Text, Origin>()
   var radius = Radius(min(plan.first_radius, plan.max_radius))
-  var list_source = Source.primary
+  var list_source = Source.primary, not_found = plan.excluded
   loop {
     invariant radius <= plan.max_radius
     invariant every Archive.list(_, _, earlier) returned _ { earlier <= radius }
     invariant (list_source is :mirror) == did_mirror_list()
+    invariant are_just_those_not_found(not_found, plan)
     invariant are_just_those_wanted(comparisons, plan)
     invariant were_downloaded(comparisons, sample, plan)
     invariant have_just_these_origins(comparisons, origins)
 
     listed = from.list(plan.building, radius)
     if listed.source is :mirror { list_source = :mirror }
+    not_found = not_in_circle(not_found, listed.value, plan, radius)
     added = nearby(listed.value, plan, radius).filter(each => not origins.has(each.id))
     spec known = comparisons
     for at, download in from.download(added.map(each => each.id)) {
@@ -178,6 +209,6 @@ pub fn search(sample: [Index], from: Archive, plan: Plan) -> Outcome fails archi
       continue
     }
 
-    return Outcome { radius, list_source, comparisons, origins, finding }
+    return Outcome { radius, list_source, comparisons, origins, not_found, finding }
   }
 }

@@ -1,6 +1,6 @@
 #!/usr/bin/env python3
-# Runs the built program on the demo, with its beam or its archive altered in ways that could give a
-# false date or lose a true one.
+# Runs the built program on the demo, with its beam, archive or options altered in ways that could
+# give a false date or lose a true one.
 import http.server
 import json
 import os
@@ -85,6 +85,18 @@ def a_master_chronology_does_not_swallow_its_sites():
     assert report.count("north-tower") == 1, report
 
 
+def an_exclusion_that_left_nothing_out_is_marked():
+    exit_code, report = ringdate(*load_demo(), "--exclude", "Guildhall", "--exclude", "north-tower")
+    assert exit_code == 0, report
+    headline, basis, best, rival = report.split("\n\n")[:4]
+    assert headline == "Proposed date: the outermost ring grew in AD 1487.", report
+    assert basis.endswith("\nExcluded: Guildhall (not found), north-tower (not found)"), report
+    assert best.startswith("Best year: AD 1487, score 7.33, "), report
+    assert [row.split()[1] for row in best.splitlines()[2:]] == ["6.28", "9.00", "7.04", "5.77", "5.95"], report
+    assert rival.startswith("Strongest rival: AD 1494, score 3.71, "), report
+
+
 one_narrow_ring_does_not_date_an_unrelated_beam()
 copies_of_one_series_are_one_witness()
 a_master_chronology_does_not_swallow_its_sites()
+an_exclusion_that_left_nothing_out_is_marked()
