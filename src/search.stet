@@ -94,6 +94,17 @@ fn nearby(entries: [Entry], plan: Plan, radius: Radius) -> List<Nearby> {
   found.sorted_by(each => (each.kilometers, each.id[..]))
 }
 
+fn sort_nearest_first(edit comparisons: List<Comparison>, origins: Map<Text, Origin>) {
+  claim is_permutation(comparisons, old comparisons)
+  claim every each in comparisons { (old comparisons).has(each) }
+  claim every each in old comparisons { comparisons.has(each) }
+  claim if (old comparisons).all_distinct(each => each.id) {
+    comparisons.all_distinct(each => each.id)
+  }
+
+  comparisons.sort_by(each => (origins[each.id].kilometers, each.id[..]))
+}
+
 // Whether each was downloaded, and is compared with the sample as it came.
 spec fn were_downloaded(comparisons: [Comparison], sample: [Index], plan: Plan) -> Bool {
   every comparison in comparisons {
@@ -200,7 +211,9 @@ pub fn search(sample: [Index], from: Archive, plan: Plan) -> Outcome fails archi
     }
 
     // A wider circle's list can add a nearer reference, if the archive has changed since the last.
-    comparisons.sort_by(each => (origins[each.id].kilometers, each.id[..]))
+    prove are_just_those_wanted(comparisons, plan)
+    sort_nearest_first(edit comparisons, origins)
+    prove are_just_those_wanted(comparisons, plan)
 
     // Everything found so far is judged together, since a whole circle may hold a rival.
     finding = verdict.judge(comparisons, plan.rules)

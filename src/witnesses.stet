@@ -72,16 +72,75 @@ fn group(pools: [Set<Text>]) -> List<Witness> {
   }
 
   var witnesses = List<Witness>.filled(pools.size, none), witness_with = Map<Text, Size>()
-  for at in List.filled_by(pools.size, at => Size(at)).sorted_by(at => pools[at].size) {
+  order = fewest_trees_first(pools)
+  for turn, at in order {
+    invariant witnesses.size == pools.size
+    invariant every later in turn..order.size { witnesses[order[later]] is none }
+    invariant has_just_their_trees(witness_with, pools, witnesses)
+    invariant every done in 0..turn { is_placed_rightly(pools, witnesses, order[done]) }
+
+    prove witnesses[at] is none
+    prove every other in 0..pools.size {
+      if witnesses[other] is not none { goes_before(pools, other, at) }
+    }
+
+    spec before = witnesses
     met = pools[at].filter_map(tree => witness_with.get(tree))
+    prove every other in 0..pools.size {
+      if meets(pools, witnesses, at, other) { witnesses[other] is some(w) and met.has(w) }
+    }
+
+    prove every w in met {
+      any tree in pools[at] { witness_with.get(tree) == w }
+    }
+
+    prove every tree in pools[at] {
+      if witness_with.has(tree) {
+        any other in 0..pools.size {
+          meets(pools, witnesses, at, other) and witnesses[other] == witness_with.get(tree)
+        }
+      }
+    }
+
+    prove every w in met {
+      any other in 0..pools.size { meets(pools, witnesses, at, other) and witnesses[other] == w }
+    }
+
     witness = met.first() else at
-    if met.any(other => other != witness) { continue }
+    if met.any(other => other != witness) {
+      prove is_placed_rightly(pools, witnesses, at)
+      continue
+    }
 
     witnesses[at] = witness
-    for tree in pools[at] { witness_with[tree] = witness }
+    bring_trees(edit witness_with, pools[at], witness)
+    prove is_placed_rightly(pools, witnesses, at)
+    prove every done in 0..turn { is_placed_rightly(pools, witnesses, order[done]) } by {
+      later_turn_changes_nothing(pools, before, witnesses, order[done], at)
+    }
   }
 
   witnesses
+}
+
+// Returns the positions of the series. The sort is stable, so a tie goes to the nearest.
+fn fewest_trees_first(pools: [Set<Text>]) -> List<Size> {
+  claim every at in result { at < pools.size }
+  claim every at in 0..pools.size { result.has(at) }
+  claim every b in 0..result.size {
+    every a in 0..b { goes_before(pools, result[a], result[b]) }
+  }
+
+  List.filled_by(pools.size, at => Size(at)).sorted_by(at => pools[at].size)
+}
+
+fn bring_trees(edit witness_with: Map<Text, Size>, trees: Set<Text>, witness: Size) {
+  claim every tree: Text {
+    witness_with.get(tree)
+      == if trees.has(tree) { some(witness) } else { (old witness_with).get(tree) }
+  }
+
+  for tree in trees { witness_with[tree] = witness }
 }
 
 // ## What the claims mean
@@ -119,5 +178,37 @@ spec fn is_placed_rightly(pools: [Set<Text>], witnesses: [Witness], at: Int) -> 
           and witnesses[a] != witnesses[b]
       }
     }
+  }
+}
+
+// Whether the map has the trees of the used series and no others, each with its series' witness.
+spec fn has_just_their_trees(
+  witness_with: Map<Text, Size>,
+  pools: [Set<Text>],
+  witnesses: [Witness],
+) -> Bool {
+  witnesses.size == pools.size
+    and (every at in 0..pools.size {
+      witnesses[at] is none or every tree in pools[at] { witness_with.get(tree) == witnesses[at] }
+    })
+    and every tree, _ in witness_with {
+      any at in 0..pools.size { witnesses[at] is not none and pools[at].has(tree) }
+    }
+}
+
+proof fn later_turn_changes_nothing(
+  pools: [Set<Text>],
+  before: [Witness],
+  after: [Witness],
+  done: Int,
+  at: Int,
+) {
+  require before.size == after.size == pools.size, goes_before(pools, done, at)
+  require every other in 0..pools.size { other == at or before[other] == after[other] }
+  require is_placed_rightly(pools, before, done)
+  claim is_placed_rightly(pools, after, done)
+
+  prove every other in 0..pools.size {
+    meets(pools, before, done, other) == meets(pools, after, done, other)
   }
 }
