@@ -207,8 +207,4 @@ proof fn later_turn_changes_nothing(
   require every other in 0..pools.size { other == at or before[other] == after[other] }
   require is_placed_rightly(pools, before, done)
   claim is_placed_rightly(pools, after, done)
-
-  prove every other in 0..pools.size {
-    meets(pools, before, done, other) == meets(pools, after, done, other)
-  }
 }
