@@ -94,6 +94,7 @@ fn nearby(entries: [Entry], plan: Plan, radius: Radius) -> List<Nearby> {
   found.sorted_by(each => (each.kilometers, each.id[..]))
 }
 
+// A wider circle's list can add a nearer reference, if the archive has changed since the last.
 fn sort_nearest_first(edit comparisons: List<Comparison>, origins: Map<Text, Origin>) {
   claim is_permutation(comparisons, old comparisons)
   claim every each in comparisons { (old comparisons).has(each) }
@@ -210,7 +211,6 @@ pub fn search(sample: [Index], from: Archive, plan: Plan) -> Outcome fails archi
       origins[added[at].id] = Origin { kilometers: added[at].kilometers, source: download.source }
     }
 
-    // A wider circle's list can add a nearer reference, if the archive has changed since the last.
     prove are_just_those_wanted(comparisons, plan)
     sort_nearest_first(edit comparisons, origins)
     prove are_just_those_wanted(comparisons, plan)

@@ -79,33 +79,14 @@ fn group(pools: [Set<Text>]) -> List<Witness> {
     invariant has_just_their_trees(witness_with, pools, witnesses)
     invariant every done in 0..turn { is_placed_rightly(pools, witnesses, order[done]) }
 
+    spec before = witnesses
     prove witnesses[at] is none
     prove every other in 0..pools.size {
       if witnesses[other] is not none { goes_before(pools, other, at) }
     }
 
-    spec before = witnesses
-    met = pools[at].filter_map(tree => witness_with.get(tree))
-    prove every other in 0..pools.size {
-      if meets(pools, witnesses, at, other) { witnesses[other] is some(w) and met.has(w) }
-    }
-
-    prove every w in met {
-      any tree in pools[at] { witness_with.get(tree) == w }
-    }
-
-    prove every tree in pools[at] {
-      if witness_with.has(tree) {
-        any other in 0..pools.size {
-          meets(pools, witnesses, at, other) and witnesses[other] == witness_with.get(tree)
-        }
-      }
-    }
-
-    prove every w in met {
-      any other in 0..pools.size { meets(pools, witnesses, at, other) and witnesses[other] == w }
-    }
-
+    met = witnesses_with_any(pools[at], witness_with)
+    proof shared_trees_lead_to_those_met(pools, witnesses, witness_with, at, met)
     witness = met.first() else at
     if met.any(other => other != witness) {
       prove is_placed_rightly(pools, witnesses, at)
@@ -132,6 +113,13 @@ fn fewest_trees_first(pools: [Set<Text>]) -> List<Size> {
   }
 
   List.filled_by(pools.size, at => Size(at)).sorted_by(at => pools[at].size)
+}
+
+// Returns the witness of each of these trees that's in one.
+fn witnesses_with_any(trees: Set<Text>, witness_with: Map<Text, Size>) -> List<Size> {
+  claim are_witnesses_of(result, trees, witness_with)
+
+  trees.filter_map(tree => witness_with.get(tree))
 }
 
 fn bring_trees(edit witness_with: Map<Text, Size>, trees: Set<Text>, witness: Size) {
@@ -194,6 +182,47 @@ spec fn has_just_their_trees(
     and every tree, _ in witness_with {
       any at in 0..pools.size { witnesses[at] is not none and pools[at].has(tree) }
     }
+}
+
+spec fn are_witnesses_of(met: [Size], trees: Set<Text>, witness_with: Map<Text, Size>) -> Bool {
+  (every tree in trees {
+    if witness_with.get(tree) is some(witness) { met.has(witness) }
+  })
+    and every witness in met {
+      any tree in trees { witness_with.get(tree) == witness }
+    }
+}
+
+proof fn shared_trees_lead_to_those_met(
+  pools: [Set<Text>],
+  witnesses: [Witness],
+  witness_with: Map<Text, Size>,
+  at: Size,
+  met: [Size],
+) {
+  require at < pools.size, has_just_their_trees(witness_with, pools, witnesses)
+  require are_witnesses_of(met, pools[at], witness_with)
+  require every other in 0..pools.size {
+    if witnesses[other] is not none { goes_before(pools, other, at) }
+  }
+
+  claim every other in 0..pools.size {
+    if meets(pools, witnesses, at, other) { witnesses[other] is some(witness) and met.has(witness) }
+  }
+
+  claim every witness in met {
+    any other in 0..pools.size {
+      meets(pools, witnesses, at, other) and witnesses[other] == witness
+    }
+  }
+
+  prove every tree in pools[at] {
+    if witness_with.has(tree) {
+      any other in 0..pools.size {
+        meets(pools, witnesses, at, other) and witnesses[other] == witness_with.get(tree)
+      }
+    }
+  }
 }
 
 proof fn later_turn_changes_nothing(
