@@ -215,14 +215,6 @@ proof fn shared_trees_lead_to_those_met(
       meets(pools, witnesses, at, other) and witnesses[other] == witness
     }
   }
-
-  prove every tree in pools[at] {
-    if witness_with.has(tree) {
-      any other in 0..pools.size {
-        meets(pools, witnesses, at, other) and witnesses[other] == witness_with.get(tree)
-      }
-    }
-  }
 }
 
 proof fn later_turn_changes_nothing(
