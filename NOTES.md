@@ -21,7 +21,7 @@
 - t-values and scores are rounded down to two places before they're compared, and t stops at 99.99. An overlap with no variation has a t of 0. So does any with a series in which most rings lie right on their trend, since its limit is 0.
 - A year that only an unused reference overlaps isn't ranked. If that leaves no year, the report says that no reference has a long enough overlap.
 - "Nearest" goes by distance and then by id, even if a reference was first listed for a wider circle than it needed.
-- An excluded reference isn't downloaded, so it lends no trees to its copies. It counts as found if any circle's list placed it within that circle.
+- An excluded reference isn't downloaded, so it lends no trees to its copies. It's marked `(not found)` unless some circle's list placed it within that circle, so one that lies beyond the last circle is marked too.
 - No date is proposed while a reference can't be fetched, since it might have supported a rival. The user can exclude it by name.
 - The report shows the best five years, with the earlier first in a tie, and also any year that its first line names.
 - References beyond the circle that gave a date are never seen. To hear them all, set `--first-radius` to `--max-radius`.

@@ -31,7 +31,7 @@ Once the server has started, that prints the following, and then three weaker ca
             3   3.57     83    70  water-mill
             4   3.90     67    74  guildhall
 
-The sample has one width on each line, innermost ring first, in any unit. Write `?` for a ring that wasn't measured. A comment line begins with `#` and a space, and may only stand above the first ring, where a `?` is a ring too. A file holds one beam, with no end mark. `--mirror URL` names a copy of the archive, `--exclude ID` leaves a reference out, and `--help` lists the thresholds. The report puts `(not found)` after an excluded id that no list placed within its circle.
+The sample has one width on each line, innermost ring first, in any unit. Write `?` for a ring that wasn't measured. A comment line begins with `#` and a space, and may only stand above the first ring, where a `?` is a ring too. A file holds one beam. `--mirror URL` names a copy of the archive, `--exclude ID` leaves a reference out, and `--help` lists the thresholds. The report puts `(not found)` after an excluded id that no list placed within its circle.
 
 It exits with 0 if it proposes a date, 1 if it doesn't, 2 for a bad sample or option, and 3 if neither server could supply something.
 
@@ -47,6 +47,10 @@ It exits with 0 if it proposes a date, 1 if it doesn't, 2 for a bad sample or op
 8. The best year is proposed if three witnesses agree on it, it scores at least 2 above every other year, no other year has more witnesses, and it isn't in the future.
 
 A proposed date is statistical evidence, and is the year of the last ring, which may be well before the felling. In trials on made-up data, about one unrelated beam in 1,500 got a date from 3 references, and one in 250 from 60. A ring that's 100 times narrower or wider than usual still makes a false date likelier, since it bends its neighbors' trends, so run such a sample again with `?` for that ring. The command hasn't been tried on real timber.
+
+Two mistakes in the data go unnoticed:
+- An end mark such as `9.99` is read as a width, and makes the date a year late, so take it off.
+- `oak-01` and `oak-1` are two trees, so references that spell one tree both ways can count as two witnesses.
 
 ## The archive's protocol
 
@@ -85,7 +89,8 @@ The proofs cover every input on which the program doesn't panic. That it never p
 
 Besides what's named above:
 - The figures in the demo's report, which are compared with a plain model of trends, t-values and scores.
+- How witnesses are formed from start to finish, which is compared with a plain model, and how they're numbered.
 - That the circles start at the first radius, double, and stop at the first date.
 - Reading the servers' JSON, the retries, time limits and size limit, and which server is asked first. That includes simulated faults.
 - Reading the options and their defaults, and all of the report's wording and tables, including the year that it prints.
-- Size: a 300-ring sample against 1,000 references of 1,000 years each takes about a second of computing, and 40 MB. The tests run that, and one reference of 16 MiB, but don't check time or memory.
+- Size: a 300-ring sample against 1,000 references of 1,000 years each takes about 1.5 s of computing, and 60 MB. The tests run that, and one reference of 16 MiB, but don't check time or memory.

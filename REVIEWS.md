@@ -10,8 +10,8 @@ I read the spec, the code and its claims, and ran the built program against made
 3. **The mirror changed the answer unnoticed.** The archive failed only the 50 km list, and the mirror's still had a reference that the archive had struck off. "No date" became a date, with no word of the mirror. The report now names it.
 4. **A long search stopped retrying.** With 1,000 references, and a third of the first tries answered 503, it exited with 3 after 23 s, having tried a call just once. It now finishes.
 
-### For the owner to decide
-The spec is silent on these, so the program is unchanged. The first four can give a wrong date.
+### Put to the owner, and now settled
+The spec was silent on these, and they're described as the review found them. The owner had 1, 6 and 7 mended, along with the comments in 4 and the equal widths in 5, and accepted the rest. README.md says what holds today.
 1. **One very narrow ring can date an unrelated beam.** I gave the region one bad year, and each unrelated beam one ring as narrow. At a twentieth of the usual width, all 100 beams got a date. At a seventh 36 did, and at a third none. Capping each ring's index, or correlating ranks, should curb that, but changes every t-value.
 2. **Chance dates grow with the archive.** Unrelated beams got a date 3 times in 5,000 with 3 references, 7 with 5, 14 with 20, and 8 times in 2,000 with 60. The thresholds could rise with the number of witnesses. Chance also works the other way: in test/large.py it outnumbers a true date.
 3. **The search stops at its first date.** Three near references that were all a year out gave 1488, and six right ones at 60 km were never seen. With `--first-radius 400` there was no date. It could always look one circle further.
