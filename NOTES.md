@@ -1,7 +1,7 @@
 # Notes
 
 ## Open questions about the spec
-- **Should a wildly extreme ring be kept out of its neighbors' trends?** Its own index is limited, but trends are fitted before that, so it can push up to ten neighbors to the limit too, and that pattern matches a year as extreme in the references. With such a ring and such a year, 1,000 made-up unrelated beams got no date at 1/20 of the usual width, 17 dates at 1/100, and 139 at 1/1,000. The owner asked that trends be fitted as before, so README.md only warns of it.
+None.
 
 ## Rules that must always hold
 1. I am never given a date unless enough independent witnesses agree on that very year.
@@ -12,6 +12,8 @@
 6. A failing server never changes my answer unnoticed: the mirror steps in, or I am told that the search failed.
 7. No ring, however narrow or wide, counts for more than its series' limit.
 8. No comment can hide a ring between my first and my last.
+9. I am never given a date while a recount that moves it gains `--min-gain` or more.
+10. A recount never gives me a date: only my sample as I wrote it can.
 
 ## Other rules that a user would notice
 - A blank line in a sample is refused, even at the end, since it may be a spreadsheet's empty cell for a ring. So is a `#` with text attached, such as `#N/A`, and a line with a lone carriage return inside it.
@@ -23,6 +25,9 @@
 - "Nearest" goes by distance and then by id, even if a reference was first listed for a wider circle than it needed.
 - An excluded reference isn't downloaded, so it lends no trees to its copies. It's marked `(not found)` unless some circle's list placed it within that circle, so one that lies beyond the last circle is marked too.
 - No date is proposed while a reference can't be fetched, since it might have supported a rival. The user can exclude it by name.
+- A recount keeps the circle's witnesses and their numbers, even if some of their references aren't scored in the best year.
+- The 5 usable rings on each side of a recount's change needn't overlap any reference, and the rings that it takes out needn't be usable.
+- A recount that moves the date can withhold it even if its own year is in the future, or it has fewer witnesses than a date needs.
 - The report shows the best five years, with the earlier first in a tie, and also any year that its first line names.
 - References beyond the circle that gave a date are never seen. To hear them all, set `--first-radius` to `--max-radius`.
 - Trees' names are compared without regard to case (so I, i, İ and ı are one letter), to invisible characters, to spaces around them, to the kind or number of spaces between words, or to how a character was typed, such as an accented letter in two parts or a full-width digit. A reference that names no tree counts as damaged.
