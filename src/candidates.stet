@@ -1,6 +1,6 @@
 // Weighs what the witnesses say about each year in which the outermost ring might have grown.
 import ./references { Comparison }
-import ./sliding { Score }
+import ./sliding { Fit, Score }
 import ./witnesses { Witness }
 
 pub type Threshold = Score where it > 0, "must be above 0"
@@ -11,22 +11,20 @@ pub data Candidate { year: Int, score: Score, support: List<Size> }
 
 data Match { reference: Size, witness: Size, t: Score }
 
-pub fn supports(comparison: Comparison, year: Int, min_t: Threshold) -> Bool {
-  comparison.fit(year) is some(fit) and fit.t >= min_t
-}
+pub fn supports(found: Fit?, min_t: Threshold) -> Bool { found is some(fit) and fit.t >= min_t }
 
-// Returns the used references that correlate positively with the sample in this year, best first.
-fn positive_matches(comparisons: [Comparison], witnesses: [Witness], year: Int) -> List<Match> {
-  require witnesses.size == comparisons.size
+// Returns the used references that correlate positively with the sample, best first.
+fn positive_matches(fits: [Fit?], witnesses: [Witness]) -> List<Match> {
+  require witnesses.size == fits.size
   claim every found in result {
-    found.reference < comparisons.size
+    found.reference < fits.size
       and found.t > 0
       and found.witness == witnesses[found.reference]
-      and comparisons[found.reference].fit(year)?.t == found.t
+      and fits[found.reference]?.t == found.t
   }
 
-  claim every at, comparison in comparisons {
-    if witnesses[at] is some(witness) and comparison.fit(year) is some(fit) and fit.t > 0 {
+  claim every at, found in fits {
+    if witnesses[at] is some(witness) and found is some(fit) and fit.t > 0 {
       result.has(Match { reference: at, witness, t: fit.t })
     }
   }
@@ -36,8 +34,8 @@ fn positive_matches(comparisons: [Comparison], witnesses: [Witness], year: Int) 
   }
 
   var matches = List<Match>()
-  for reference, comparison in comparisons {
-    if comparison.fit(year) is some(fit) and fit.t > 0 and witnesses[reference] is some(witness) {
+  for reference, found in fits {
+    if found is some(fit) and fit.t > 0 and witnesses[reference] is some(witness) {
       matches.push(Match { reference, witness, t: fit.t })
     }
   }
@@ -85,32 +83,27 @@ pub spec fn is_panel(panel: [Size], witnesses: [Witness], size: Int) -> Bool {
 }
 
 // A reference's t in hundredths, which is 0 if it doesn't overlap.
-pub spec fn t_units(comparisons: [Comparison], at: Int, year: Int) -> Int {
-  if comparisons.get(at) is some(comparison) and comparison.fit(year) is some(fit) {
-    fit.t.units
-  } else {
-    0
-  }
+pub spec fn t_units(fits: [Fit?], at: Int) -> Int {
+  if fits.get(at) is some(some(fit)) { fit.t.units } else { 0 }
 }
 
-pub spec fn total_t(comparisons: [Comparison], panel: [Size], year: Int) -> Int {
-  panel.sum(at => t_units(comparisons, at, year))
-}
+pub spec fn total_t(fits: [Fit?], panel: [Size]) -> Int { panel.sum(at => t_units(fits, at)) }
 
-// A witness speaks through its best reference, and a year's score is the mean t of its `quorum`
-// best witnesses, where one that's lacking counts as 0. Matches below `min_t` count toward the
-// score too, or a rival that only just missed the threshold would look like no rival at all.
+// Takes each reference's fit in this year. A witness speaks through its best reference, and the
+// score is the mean t of the `quorum` best witnesses, where one that's lacking counts as 0. Matches
+// below `min_t` count toward the score too, or a rival that only just missed the threshold would
+// look like no rival at all.
 pub fn weigh(
-  comparisons: [Comparison],
+  fits: [Fit?],
   witnesses: [Witness],
   year: Int,
   min_t: Threshold,
   quorum: Quorum,
 ) -> Candidate {
-  require witnesses.size == comparisons.size
+  require witnesses.size == fits.size
   claim result.year == year
   claim every at in result.support {
-    at < comparisons.size and witnesses[at] is not none and supports(comparisons[at], year, min_t)
+    at < fits.size and witnesses[at] is not none and supports(fits[at], min_t)
   }
 
   claim every b in 0..result.support.size {
@@ -118,8 +111,8 @@ pub fn weigh(
   }
 
   // No witness that agrees is left out.
-  claim every at, comparison in comparisons {
-    if witnesses[at] is not none and supports(comparison, year, min_t) {
+  claim every at, fit in fits {
+    if witnesses[at] is not none and supports(fit, min_t) {
       any listed in result.support { witnesses[listed] == witnesses[at] }
     }
   }
@@ -128,22 +121,21 @@ pub fn weigh(
   // well.
   claim every panel: List<Size> {
     if is_panel(panel, witnesses, quorum) {
-      total_t(comparisons, panel, year) < (result.score.units + 1) * quorum
+      total_t(fits, panel) < (result.score.units + 1) * quorum
     }
   }
 
   claim any panel: List<Size> {
-    is_panel(panel, witnesses, quorum)
-      and total_t(comparisons, panel, year) >= result.score.units * quorum
+    is_panel(panel, witnesses, quorum) and total_t(fits, panel) >= result.score.units * quorum
   }
 
-  voices = first_of_each_witness(positive_matches(comparisons, witnesses, year))
+  voices = first_of_each_witness(positive_matches(fits, witnesses))
   total = voices.first_items(min(quorum, voices.size)).sum(voice => voice.t)
 
   // Every positive match has a voice at least as loud, so the first voices make the best panel.
   prove every voice in voices { voice.t > 0 }
-  prove every at in 0..comparisons.size {
-    t = t_units(comparisons, at, year)
+  prove every at in 0..fits.size {
+    t = t_units(fits, at)
     t <= 0
       or witnesses[at] is none
       or any voice in voices { voice.witness == witnesses[at] and voice.t.units >= t }
@@ -151,11 +143,11 @@ pub fn weigh(
 
   spec best = voices[..min(quorum, voices.size)].map(voice => voice.reference)
   prove total.units == voices[..min(quorum, voices.size)].sum(voice => voice.t.units)
-  prove is_panel(best, witnesses, quorum) and total_t(comparisons, best, year) == total.units
+  prove is_panel(best, witnesses, quorum) and total_t(fits, best) == total.units
   prove every panel: List<Size> {
-    if is_panel(panel, witnesses, quorum) { total_t(comparisons, panel, year) <= total.units }
+    if is_panel(panel, witnesses, quorum) { total_t(fits, panel) <= total.units }
   } by {
-    no_panel_beats(voices, comparisons, witnesses, year, panel, quorum)
+    no_panel_beats(voices, fits, witnesses, panel, quorum)
   }
 
   support = voices.filter(voice => voice.t >= min_t).map(voice => voice.reference)
@@ -193,9 +185,8 @@ pub fn scored_years(comparisons: [Comparison], witnesses: [Witness]) -> List<Int
 // No panel adds up to more than as many of the loudest voices do.
 proof fn no_panel_beats(
   voices: [Match],
-  comparisons: [Comparison],
+  fits: [Fit?],
   witnesses: [Witness],
-  year: Int,
   panel: [Size],
   size: Int,
 ) {
@@ -206,17 +197,16 @@ proof fn no_panel_beats(
   }
 
   require every at in panel {
-    t = t_units(comparisons, at, year)
+    t = t_units(fits, at)
     t <= 0 or any voice in voices { voice.witness == witnesses[at] and voice.t.units >= t }
   }
 
   decreases voices.size
-  claim total_t(comparisons, panel, year)
-    <= voices[..min(size, voices.size)].sum(voice => voice.t.units)
+  claim total_t(fits, panel) <= voices[..min(size, voices.size)].sum(voice => voice.t.units)
 
   if voices.size > 0 and panel.size > 0 {
     // Match the loudest voice with its own witness's reference, or else with any.
     matched = panel.find_where(at => witnesses.get(at) == some(some(voices[0].witness))) else 0
-    no_panel_beats(voices[1..], comparisons, witnesses, year, panel.without(matched), size - 1)
+    no_panel_beats(voices[1..], fits, witnesses, panel.without(matched), size - 1)
   }
 }

@@ -1,12 +1,6 @@
-import ./sliding { Fit }
-
 // Each reference has one fit, in the year 1500.
 fn weigh_1500(t_values: [Score], witnesses: [Witness]) -> Candidate {
-  comparisons = t_values.map(t => {
-    Comparison { id: "", trees: [], widths: [], first_year: 1500, fits: [Fit { rings: 50, t }] }
-  })
-
-  weigh(comparisons, witnesses, 1500, 3.5, 3)
+  weigh(t_values.map(t => some(Fit { rings: 50, t })), witnesses, 1500, 3.5, 3)
 }
 
 test "the score is the mean of the three best witnesses, and the support has all who agree" {

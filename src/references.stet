@@ -31,6 +31,13 @@ pub fn Comparison.fit(self, year: Int) -> Fit? {
   if @first_year <= year < @first_year + @fits.size { @fits[year - @first_year] } else { none }
 }
 
+pub fn fits_in(comparisons: [Comparison], year: Int) -> List<Fit?> {
+  claim result.size == comparisons.size
+  claim every at, comparison in comparisons { result[at] == comparison.fit(year) }
+
+  comparisons.map(comparison => comparison.fit(year))
+}
+
 pub fn compare(sample: [Index], reference: Reference, min_overlap: MinOverlap) -> Comparison {
   claim result.id == reference.id and result.trees == reference.trees
   claim result.widths == widths_key(reference.rings)

@@ -1,9 +1,11 @@
 // Words the results for the person who ran the command.
 import printf
 import ./archive { Unavailable }
-import ./candidates { Candidate }
+import ./candidates
 import ./growth { Index }
+import ./references
 import ./search { Outcome, Plan }
+import ./sliding { Fit }
 import ./verdict { Rules, Verdict }
 
 const candidates_shown = 5
@@ -49,12 +51,12 @@ fn unused_ids(outcome: Outcome) -> List<Text> {
 // What the verdict rests on.
 fn basis(sample: [Index], plan: Plan, outcome: Outcome) -> List<Text> {
   usable = sample.count(index => index is not none)
-  references = count_references(outcome.comparisons.size)
+  found = count_references(outcome.comparisons.size)
   witnesses = count_witnesses(witnesses_nearest_first(outcome).size)
   Rules { quorum, min_t, min_lead, .. } = plan.rules
   var lines: List<Text> = [
     "Sample:   {sample.size} rings, {usable} of them usable",
-    "Searched: {outcome.radius} km, and found {references} making {witnesses}",
+    "Searched: {outcome.radius} km, and found {found} making {witnesses}",
     "Needed:   {quorum} witnesses with t >= {min_t}, and a lead of {min_lead} over the rival",
   ]
   if not plan.excluded.is_empty() {
@@ -82,17 +84,14 @@ fn basis(sample: [Index], plan: Plan, outcome: Outcome) -> List<Text> {
 
 // A row for each reference that supports the year, with those of one witness together. A witness
 // has the same number under every year.
-fn supporting_rows(candidate: Candidate, rules: Rules, outcome: Outcome) -> List<Text> {
+fn supporting_rows(fits: [Fit?], rules: Rules, outcome: Outcome) -> List<Text> {
   witness_of = outcome.finding.witnesses
   var rows = List<Text>()
   for position, witness in witnesses_nearest_first(outcome) {
     for at, comparison in outcome.comparisons {
-      if witness_of[at] != witness
-          or not candidates.supports(comparison, candidate.year, rules.min_t) {
-        continue
-      }
+      if witness_of[at] != witness or not candidates.supports(fits[at], rules.min_t) { continue }
 
-      fit = comparison.fit(candidate.year) else panic("a supporting reference overlaps")
+      fit = fits[at] else panic("a supporting reference overlaps")
       origin = outcome.origins.get(comparison.id) else panic("every reference has an origin")
       rows.push(
         row(
@@ -134,7 +133,13 @@ pub fn findings(sample: [Index], plan: Plan, outcome: Outcome) -> Text {
     lines.push("{rank_title(rank)}: {year}, score {candidate.score}, {witnesses}")
     if not candidate.support.is_empty() {
       lines.push(row("witness", "t", "rings", "km", "reference"))
-      lines.append(supporting_rows(candidate, plan.rules, outcome))
+      lines.append(
+        supporting_rows(
+          references.fits_in(outcome.comparisons, candidate.year),
+          plan.rules,
+          outcome,
+        )
+      )
     }
   }
 

@@ -94,8 +94,8 @@ pub fn judge(comparisons: [Comparison], rules: Rules) -> Finding {
 
   claim result.witnesses == witnesses.assign(comparisons)
   claim every ranked in result.ranking {
-    ranked
-      == candidates.weigh(comparisons, result.witnesses, ranked.year, rules.min_t, rules.quorum)
+    fits = references.fits_in(comparisons, ranked.year)
+    ranked == candidates.weigh(fits, result.witnesses, ranked.year, rules.min_t, rules.quorum)
   }
 
   claim every at, candidate in result.ranking {
@@ -120,7 +120,8 @@ pub fn judge(comparisons: [Comparison], rules: Rules) -> Finding {
 
   witness_of = witnesses.assign(comparisons)
   var ranking = candidates.scored_years(comparisons, witness_of).map(year => {
-    candidates.weigh(comparisons, witness_of, year, rules.min_t, rules.quorum)
+    fits = references.fits_in(comparisons, year)
+    candidates.weigh(fits, witness_of, year, rules.min_t, rules.quorum)
   })
 
   ranking.sort_with((a, b) => a.score > b.score)
