@@ -120,3 +120,67 @@ pub fn slide(sample: [Index], reference: [Index], min_overlap: MinOverlap) -> Li
     fit_at(sample, reference, outermost - (sample.size - 1), min_overlap)
   })
 }
+
+// ## A sample in two parts
+
+// How a sample lies on a reference once it's cut in two. Ring `at` lies on the reference's ring
+// `at + inner_shift` before the cut, and on `at + outer_shift` after it. The first `skipped` rings
+// after the cut are left out.
+pub data Split { inner_shift: Int, outer_shift: Int, skipped: Size }
+
+// The shared rings on one side of a cut.
+type Part { rings: Size = 0, sums: Sums = Sums {} }
+
+fn Part.add(edit self, index: Index, reference: [Index], position: Int) {
+  if index is some(x) and reference.get(position) is some(some(y)) {
+    @sums.add(x, y)
+    @rings += 1
+  }
+}
+
+fn joined_fit(inner: Part, outer: Part, min_overlap: MinOverlap) -> Fit? {
+  rings = inner.rings + outer.rings
+  if rings < min_overlap { return none }
+  sums = Sums {
+    x: inner.sums.x + outer.sums.x,
+    y: inner.sums.y + outer.sums.y,
+    xx: inner.sums.xx + outer.sums.xx,
+    yy: inner.sums.yy + outer.sums.yy,
+    xy: inner.sums.xy + outer.sums.xy,
+  }
+
+  Fit { rings, t: sums.t_value(rings) }
+}
+
+// Item n has the sample's rings from n on. They're added up from the outside, since taking the
+// inner ones away from a total would leave rounding errors that look like a pattern.
+fn outer_parts(sample: [Index], reference: [Index], shift: Int) -> List<Part> {
+  var parts = List.filled(sample.size + 1, Part {}), part = Part {}
+  for at in reverse 0..sample.size {
+    part.add(sample[at], reference, at + shift)
+    parts[at] = part
+  }
+
+  parts
+}
+
+// Returns the whole sample's fit for each place where it can be cut, or none where too few rings
+// are shared. Item n has n rings before the cut. Running totals make this as quick as a few fits.
+pub fn split_fits(
+  sample: [Index],
+  reference: [Index],
+  split: Split,
+  min_overlap: MinOverlap,
+) -> List<Fit?> {
+  outer = outer_parts(sample, reference, split.outer_shift)
+  var fits = List<Fit?>(), inner = Part {}
+  for cut in 0..outer.size - split.skipped {
+    if cut > 0 {
+      inner.add(sample[cut - 1], reference, cut - 1 + split.inner_shift)
+    }
+
+    fits.push(joined_fit(inner, outer[cut + split.skipped], min_overlap))
+  }
+
+  fits
+}

@@ -73,3 +73,29 @@ test "every position matches a plain model" (seed: u64) {
     }
   }
 }
+
+test "a cut in the right place mends a sample that lacks a ring, or has a false one" {
+  reference: [Index] = [1.0, 3.0, 2.0, 5.0, 4.0, 8.0, 6.0]
+  lacking: [Index] = [1.0, 3.0, 2.0, 4.0, 8.0, 6.0]
+  mended = split_fits(lacking, reference, Split { inner_shift: 0, outer_shift: 1, skipped: 0 }, 6)
+  expect mended[3] == Fit { rings: 6, t: 99.99 } and mended.count(fit => fit?.t == 99.99) == 1
+
+  doubled: [Index] = [1.0, 3.0, 9.0, 2.0, 5.0, 4.0, 8.0, 6.0]
+  split = Split { inner_shift: 0, outer_shift: -1, skipped: 1 }
+  expect split_fits(doubled, reference, split, 7)[2] == Fit { rings: 7, t: 99.99 }
+  expect split_fits(doubled, reference, split, 8).all(fit => fit is none)
+}
+
+test "every cut fits as the sample would if it were written out that way" (seed: u64) {
+  var rng = random.new(seed)
+  sample = noise_with_gaps(edit rng)
+  reference = noise_with_gaps(edit rng)
+  (added, skipped, shift) = (rng.below(3), rng.below(3), rng.below(30) - 15)
+  split = Split { inner_shift: shift, outer_shift: shift + added - skipped, skipped }
+  fits = split_fits(sample, reference, split, 6)
+  expect fits.size == max(sample.size - skipped + 1, 0)
+  for cut, fit in fits {
+    written = sample[..cut] + List<Index>.filled(added, none) + sample[cut + skipped..]
+    expect fit == fit_at(written, reference, shift, 6)
+  }
+}
