@@ -31,9 +31,30 @@ test "only the years with a long enough overlap are candidates, and each is list
   fit = Fit { rings: 50, t: -1 }
   expect scored_years(
     [
-      Comparison { id: "a", trees: [], widths: [], first_year: 10, fits: [none, fit, none, fit] },
-      Comparison { id: "b", trees: [], widths: [], first_year: 9, fits: [fit, none, fit] },
-      Comparison { id: "unused", trees: [], widths: [], first_year: 11, fits: [fit, fit] },
+      Comparison {
+        id: "a",
+        trees: [],
+        widths: [],
+        first_year: 10,
+        indexes: [],
+        fits: [none, fit, none, fit],
+      },
+      Comparison {
+        id: "b",
+        trees: [],
+        widths: [],
+        first_year: 9,
+        indexes: [],
+        fits: [fit, none, fit],
+      },
+      Comparison {
+        id: "unused",
+        trees: [],
+        widths: [],
+        first_year: 11,
+        indexes: [],
+        fits: [fit, fit],
+      },
     ],
     [0, 1, none],
   ) == [9, 11, 13]

@@ -22,6 +22,7 @@ pub data Comparison {
   trees: List<Text>,
   widths: WidthsKey,
   first_year: i32,
+  indexes: List<Index>,
   fits: List<Fit?>,
 }
 
@@ -41,6 +42,8 @@ pub fn fits_in(comparisons: [Comparison], year: Int) -> List<Fit?> {
 pub fn compare(sample: [Index], reference: Reference, min_overlap: MinOverlap) -> Comparison {
   claim result.id == reference.id and result.trees == reference.trees
   claim result.widths == widths_key(reference.rings)
+  claim result.first_year == reference.first_year
+  claim identical(result.indexes, growth.detrend(reference.rings))
 
   // If the outermost ring grew in `year`, each ring is paired with the reference's for its own
   // year. The year is scored just when there are enough such pairs, and its t comes from those.
@@ -56,11 +59,14 @@ pub fn compare(sample: [Index], reference: Reference, min_overlap: MinOverlap) -
     }
   }
 
+  indexes = growth.detrend(reference.rings)
+  fits = sliding.slide(sample, indexes, min_overlap)
   Comparison {
     id: reference.id,
     trees: reference.trees,
     widths: widths_key(reference.rings),
     first_year: reference.first_year,
-    fits: sliding.slide(sample, growth.detrend(reference.rings), min_overlap),
+    indexes,
+    fits,
   }
 }

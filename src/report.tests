@@ -28,6 +28,7 @@ fn report_on(references: [(Str, Str, List<Score>)]) -> Text {
       trees: trees.words().map(tree => Text(tree)),
       widths: [u64(at)],
       first_year: 0,
+      indexes: [],
       fits,
     })
 

@@ -13,6 +13,7 @@ fn fitting(trees: Str, t_values: [Score]) -> Comparison {
     trees: trees.char_list().map(letter => "{letter}"),
     widths: trees.bytes.map(letter => some(u64(letter))),
     first_year: 1500,
+    indexes: [],
     fits: t_values.map(t => some(Fit { rings: 50, t })),
   }
 }
