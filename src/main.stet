@@ -29,6 +29,7 @@ data Options {
   min_t: Threshold = 3.5,        // the t-value at which a reference supports a year
   witnesses: Quorum = 3,         // how many independent witnesses have to agree
   min_lead: Threshold = 2,       // how far a date has to score above its rival
+  min_gain: Threshold = 0.3,     // the gain at which a recount withholds the date
 }
 
 Options is cli.Cli {
@@ -43,6 +44,7 @@ Options is cli.Cli {
   min_overlap as "--min-overlap RINGS"
   min_t as "--min-t T"
   min_lead as "--min-lead T"
+  min_gain as "--min-gain T"
 }
 
 table Exit      | code: u8 {
@@ -115,6 +117,7 @@ fn plan_for(options: Options) -> Plan {
       min_t: options.min_t,
       quorum: options.witnesses,
       min_lead: options.min_lead,
+      min_gain: options.min_gain,
       this_year: time.date(Clock.now()).year,
     },
   }
@@ -129,6 +132,7 @@ spec fn follows_options(plan: Plan, options: Options) -> Bool {
     and plan.rules.min_t == options.min_t
     and plan.rules.quorum == options.witnesses
     and plan.rules.min_lead == options.min_lead
+    and plan.rules.min_gain == options.min_gain
 }
 
 fn run(options: Options) -> Exit fails BadInput | Unavailable {

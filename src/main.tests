@@ -142,7 +142,7 @@ test "an unrelated beam that leads by 1.5 through chance isn't dated by default"
   for seed in 0..5 { Peers.hold(forest.site(u64(seed), 1300, 1600), 10) }
   stranger = sample_text(forest.tree(1057, 10_400, 10_487))
   with_beam(() => {
-    expect ringdate("- --min-lead 1.5", stranger).exit_code == 0
+    expect ringdate("- --min-lead 1.5 --min-gain 1", stranger).exit_code == 0
     expect summary(ringdate("-", stranger))
       == (1, "No date: the best year doesn't clearly beat its rival.")
   })
@@ -194,13 +194,14 @@ test "the report gives the default thresholds, all that's excluded, and each one
   hold_sites([30, 70, 10, 20, 40])
   with_beam(() => {
     lines = ringdate("beam.txt --exclude site-4 --exclude site-5").stdout.lines()
-    expect lines[2..6].join("\n") == """
+    expect lines[2..7].join("\n") == """
       Sample:   88 rings, 85 of them usable
       Searched: 100 km, and found 3 references making 3 witnesses
       Needed:   3 witnesses with t >= 3.50, and a lead of 2.00 over the rival
+      Recounts: a gain of 0.30 withholds the date
       Excluded: site-4, site-5
       """
-    expect lines[9..12].map(row => row.words().list()[3..].join(" "))
+    expect lines[10..13].map(row => row.words().list()[3..].join(" "))
       == ["10 site-3", "30 site-1", "70 site-2"]
   })
 }
@@ -212,7 +213,7 @@ test "an excluded id is marked each time it's given if no list placed it within 
   with_beam(() => {
     run = ringdate("beam.txt --exclude {ids.join(" --exclude ")}")
     expect summary(run) == (0, dated_1487)
-    expect run.stdout.lines()[5]
+    expect run.stdout.lines()[6]
       == "Excluded: site-6 (not found), site-4, Site-1 (not found), site-5, site-6 (not found), site-4, site-1,site-2 (not found)"
   })
 }
@@ -225,7 +226,7 @@ test "an excluded id that only an earlier list had is found, if it was within th
 
   Peers.answer_list("archive", 50, FakeResponse { body: fake_archive.catalog(gone) })
   with_beam(() => {
-    expect ringdate("beam.txt --exclude site-8 --exclude site-9").stdout.lines()[5]
+    expect ringdate("beam.txt --exclude site-8 --exclude site-9").stdout.lines()[6]
       == "Excluded: site-8, site-9 (not found)"
   })
 }
@@ -234,7 +235,7 @@ test "a near reference that's only listed for a wider circle is still the first 
   hold_sites([10, 20, 70])
   Peers.answer_list("archive", 50, FakeResponse { body: fake_archive.catalog(Peers.holdings[1..]) })
   with_beam(() => {
-    rows = ringdate("beam.txt").stdout.lines()[8..11].map(row => row.words().list())
+    rows = ringdate("beam.txt").stdout.lines()[9..12].map(row => row.words().list())
     expect rows.map(row => "{row[0]} {row[4]}") == ["1 site-1", "2 site-2", "3 site-3"]
   })
 }
@@ -251,13 +252,61 @@ test "a master chronology is one circle's witness, and is set aside once its sit
 
     run = with_mirror("beam.txt --exclude site-4")
     expect summary(run) == (0, dated_1487)
-    expect run.stdout.lines()[3..8].join("\n") == """
+    expect run.stdout.lines()[3..9].join("\n") == """
       Searched: 100 km, and found 5 references making 3 witnesses
       Needed:   3 witnesses with t >= 3.50, and a lead of 2.00 over the rival
+      Recounts: a gain of 0.30 withholds the date
       Excluded: site-4
       Not used: county, region (trees shared with several witnesses)
       Mirror:   supplied 1 reference
       """
+  })
+}
+
+// ## Recounts
+
+// The beam's last ring grew in 1487, but the ring for 1475 was overlooked.
+fn miscounted_beam() -> Text {
+  series = forest.tree(99, 1400, 1487)
+  sample_text(series[..75] + series[76..])
+}
+
+test "a date that's withheld widens the search to its limit, unless the gain is raised" {
+  hold_sites([10, 20, 30])
+  with_beam(() => {
+    expect summary(ringdate("-", miscounted_beam()))
+      == (1, "No date: the sample may be miscounted.")
+    raised = ringdate("- --min-gain 9.5", miscounted_beam())
+    expect summary(raised) == (0, dated_1487.replace("1487", "1486"))
+    expect raised.stdout.lines()[5] == "Recounts: a gain of 9.50 withholds the date"
+  })
+
+  expect Peers.requests.filter(request => request.contains("within"))
+    == [50, 100, 200, 400, 50].map(radius => "archive within {radius}")
+}
+
+test "a wider circle is judged afresh, and can give a date that a nearer one withheld" {
+  hold_sites([10, 20, 30])
+  for seed in 4..=6 {
+    // These match the beam as it's written, and better than the near ones match any recount.
+    series = forest.tree(99, 1400, 1487)
+    rings = forest.tree(u64(seed), 1390, 1399) + series[..75] + series[76..]
+    Peers.hold(Reference { ..forest.site(u64(seed), 1390, 1486), rings }, 70)
+  }
+
+  with_beam(() => {
+    expect summary(ringdate("- --max-radius 50", miscounted_beam()))
+      == (1, "No date: the sample may be miscounted.")
+    expect summary(ringdate("-", miscounted_beam())) == (0, dated_1487.replace("1487", "1486"))
+  })
+}
+
+test "the gain has to be above 0, with at most two places" {
+  (gain, exit_code, message) = each(("0", 2, "above"), ("0.305", 2, "decimal"), ("1.5", 3, "list"))
+  with_beam(() => {
+    set_peer("archive", :drop, optional: true)
+    run = ringdate("- --min-overlap 5 --min-gain {gain}", "1.2\n1.4\n0.9\n1.1\n1.7\n1.3\n")
+    expect (run.exit_code, run.stdout) == (exit_code, "") and run.stderr.contains(message)
   })
 }
 

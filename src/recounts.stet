@@ -22,6 +22,8 @@ pub type Kind = moves_date | keeps_date
 // Rings are numbered from 1. `fits` has the recounted sample's fit with each reference.
 pub data Recount { change: Change, after_ring: Size, fits: List<Fit?>, candidate: Candidate }
 
+pub fn Recount.gain_over(self, best: Candidate) -> Score { @candidate.score - best.score }
+
 // What the best year was found from, and how it was scored.
 pub data Evidence {
   sample: [Index],

@@ -27,6 +27,7 @@ fn headline(verdict: Verdict) -> Text {
     :outnumbered(year) =>
       "No date: more witnesses agree on {calendar_year(year)} than on the best year."
     :in_the_future => "No date: the best year hasn't come yet."
+    :miscounted => "No date: the sample may be miscounted."
   }
 }
 
@@ -53,11 +54,12 @@ fn basis(sample: [Index], plan: Plan, outcome: Outcome) -> List<Text> {
   usable = sample.count(index => index is not none)
   found = count_references(outcome.comparisons.size)
   witnesses = count_witnesses(witnesses_nearest_first(outcome).size)
-  Rules { quorum, min_t, min_lead, .. } = plan.rules
+  Rules { quorum, min_t, min_lead, min_gain, .. } = plan.rules
   var lines: List<Text> = [
     "Sample:   {sample.size} rings, {usable} of them usable",
     "Searched: {outcome.radius} km, and found {found} making {witnesses}",
     "Needed:   {quorum} witnesses with t >= {min_t}, and a lead of {min_lead} over the rival",
+    "Recounts: a gain of {min_gain} withholds the date",
   ]
   if not plan.excluded.is_empty() {
     excluded = plan.excluded.map(id => {

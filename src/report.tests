@@ -17,7 +17,7 @@ test "an id can't add a line or steer the terminal" {
 // Reports on references that are 10 km apart, each with an id, its trees, and t-values from 1 BC
 // on.
 fn report_on(references: [(Str, Str, List<Score>)]) -> Text {
-  rules = Rules { min_t: 3.5, quorum: 2, min_lead: 1.5, this_year: 2027 }
+  rules = Rules { min_t: 3.5, quorum: 2, min_lead: 1.5, min_gain: 0.3, this_year: 2027 }
   building = Place { latitude: 0.0, longitude: 0.0 }
   plan = Plan { building, first_radius: 50, max_radius: 400, excluded: [], min_overlap: 50, rules }
   var comparisons = List<Comparison>(), origins = Map<Text, Origin>()
@@ -35,8 +35,8 @@ fn report_on(references: [(Str, Str, List<Score>)]) -> Text {
     origins[id] = Origin { kilometers: 10.0 * F64(at), source: :primary }
   }
 
-  finding = verdict.judge(comparisons, rules)
   sample = List.filled_by(61, at => if at == 7 { none } else { some(0.0) })
+  finding = verdict.judge(sample, comparisons, 50, rules)
   findings(sample, plan, Outcome {
     radius: 100,
     list_source: :primary,
@@ -60,6 +60,7 @@ test "the report has the best five years, and every reference that supports each
     Sample:   61 rings, 60 of them usable
     Searched: 100 km, and found 4 references making 3 witnesses
     Needed:   2 witnesses with t >= 3.50, and a lead of 1.50 over the rival
+    Recounts: a gain of 0.30 withholds the date
 
     Best year: AD 1, score 8.12, 2 witnesses
       witness      t  rings    km  reference
@@ -93,6 +94,7 @@ test "unused references are named nearest first, and take no witness's number or
     Sample:   61 rings, 60 of them usable
     Searched: 100 km, and found 5 references making 2 witnesses
     Needed:   2 witnesses with t >= 3.50, and a lead of 1.50 over the rival
+    Recounts: a gain of 0.30 withholds the date
     Not used: region, county (trees shared with several witnesses)
 
     Best year: 1 BC, score 6.50, 2 witnesses

@@ -160,7 +160,7 @@ pub fn search(sample: [Index], from: Archive, plan: Plan) -> Outcome fails archi
   }
 
   claim if succeeds {
-    result.finding == verdict.judge(result.comparisons, plan.rules)
+    result.finding == verdict.judge(sample, result.comparisons, plan.min_overlap, plan.rules)
   }
 
   // Each circle is around the building, and the one that's reported is the last and the largest.
@@ -216,7 +216,7 @@ pub fn search(sample: [Index], from: Archive, plan: Plan) -> Outcome fails archi
     prove are_just_those_wanted(comparisons, plan)
 
     // Everything found so far is judged together, since a whole circle may hold a rival.
-    finding = verdict.judge(comparisons, plan.rules)
+    finding = verdict.judge(sample, comparisons, plan.min_overlap, plan.rules)
     if finding.verdict is not :dated(_) and places.widen(radius, plan.max_radius) is some(wider) {
       radius = wider
       continue

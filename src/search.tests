@@ -4,7 +4,7 @@ const example_plan = Plan {
   max_radius: 400,
   excluded: ["struck"],
   min_overlap: 50,
-  rules: Rules { min_t: 3.5, quorum: 3, min_lead: 2, this_year: 2027 },
+  rules: Rules { min_t: 3.5, quorum: 3, min_lead: 2, min_gain: 0.3, this_year: 2027 },
 }
 
 // Takes each entry's id and its distance due east of the building, and returns the ids in 50 km.

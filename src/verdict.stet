@@ -1,9 +1,18 @@
 // Ranks the candidate years, and decides whether the best one may be proposed as the date.
 import ./candidates { Candidate, Quorum, Threshold }
+import ./growth { Index }
+import ./recounts { Evidence, Recount }
 import ./references { Comparison }
+import ./sliding { MinOverlap }
 import ./witnesses { Witness }
 
-pub data Rules { min_t: Threshold, quorum: Quorum, min_lead: Threshold, this_year: Int }
+pub data Rules {
+  min_t: Threshold,
+  quorum: Quorum,
+  min_lead: Threshold,
+  min_gain: Threshold,
+  this_year: Int,
+}
 
 pub type Verdict =
   | dated(year: Int)
@@ -12,10 +21,18 @@ pub type Verdict =
   | too_close
   | outnumbered(by_year: Int)
   | in_the_future
+  | miscounted
 
 // `witnesses` has each reference's witness. `ranking` has every year that was scored, best first,
-// so the second is the strongest rival.
-pub data Finding { witnesses: List<Witness>, ranking: List<Candidate>, verdict: Verdict }
+// so the second is the strongest rival. `moving` and `keeping` are the strongest recounts that move
+// the date and that keep it.
+pub data Finding {
+  witnesses: List<Witness>,
+  ranking: List<Candidate>,
+  moving: Recount?,
+  keeping: Recount?,
+  verdict: Verdict,
+}
 
 spec fn is_ranked(ranking: [Candidate]) -> Bool {
   every b in 0..ranking.size {
@@ -36,7 +53,7 @@ spec fn deserves_date(ranking: [Candidate], at: Int, rules: Rules) -> Bool {
     }
 }
 
-fn decide(ranking: [Candidate], rules: Rules) -> Verdict {
+fn decide(ranking: [Candidate], moving: Recount?, rules: Rules) -> Verdict {
   proved require is_ranked(ranking)
   claim if result is :dated(year) {
     ranking.size > 0 and ranking[0].year == year and deserves_date(ranking, 0, rules)
@@ -54,6 +71,7 @@ fn decide(ranking: [Candidate], rules: Rules) -> Verdict {
   }
 
   if best.year > rules.this_year { return :in_the_future }
+  if moving is some(recount) and recount.gain_over(best) >= rules.min_gain { return :miscounted }
   :dated(best.year)
 }
 
@@ -76,7 +94,12 @@ spec fn agree_independently(
     }
 }
 
-pub fn judge(comparisons: [Comparison], rules: Rules) -> Finding {
+pub fn judge(
+  sample: [Index],
+  comparisons: [Comparison],
+  min_overlap: MinOverlap,
+  rules: Rules,
+) -> Finding {
   // No year is left out of the ranking, and a year is proposed just when it deserves to be.
   claim is_ranked(result.ranking)
   claim every year: Int {
@@ -99,7 +122,11 @@ pub fn judge(comparisons: [Comparison], rules: Rules) -> Finding {
   }
 
   claim every at, candidate in result.ranking {
-    if deserves_date(result.ranking, at, rules) { result.verdict == :dated(candidate.year) }
+    if deserves_date(result.ranking, at, rules) {
+      is_withheld = result.moving is some(recount)
+        and recount.candidate.score.units - candidate.score.units >= rules.min_gain.units
+      result.verdict == if is_withheld { :miscounted } else { :dated(candidate.year) }
+    }
   }
 
   claim if result.verdict is :dated(year) {
@@ -126,6 +153,22 @@ pub fn judge(comparisons: [Comparison], rules: Rules) -> Finding {
 
   ranking.sort_with((a, b) => a.score > b.score)
 
-  verdict = decide(ranking, rules)
-  Finding { witnesses: witness_of, ranking, verdict }
+  var moving: Recount? = none, keeping: Recount? = none
+  if ranking.first() is some(best) {
+    evidence = Evidence {
+      sample,
+      comparisons,
+      witnesses: witness_of,
+      best_year: best.year,
+      min_overlap,
+      min_t: rules.min_t,
+      quorum: rules.quorum,
+    }
+
+    moving = recounts.strongest(evidence, :moves_date)
+    keeping = recounts.strongest(evidence, :keeps_date)
+  }
+
+  verdict = decide(ranking, moving, rules)
+  Finding { witnesses: witness_of, ranking, moving, keeping, verdict }
 }

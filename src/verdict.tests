@@ -3,7 +3,7 @@ import ./growth
 import ./rings { Ring, Width }
 import ./sliding { Fit, Score }
 
-const example_rules = Rules { min_t: 3.5, quorum: 3, min_lead: 1.5, this_year: 2027 }
+const example_rules = Rules { min_t: 3.5, quorum: 3, min_lead: 1.5, min_gain: 0.3, this_year: 2027 }
 
 // A reference with these t-values for 1500 and the years after it. Each letter names a tree, and
 // references with the same letters have the same widths.
@@ -18,7 +18,14 @@ fn fitting(trees: Str, t_values: [Score]) -> Comparison {
   }
 }
 
-fn verdict_of(comparisons: [Comparison]) -> Verdict { judge(comparisons, example_rules).verdict }
+// An empty sample has no recounts.
+fn judge_years(comparisons: [Comparison], rules: Rules) -> Finding {
+  judge([], comparisons, 50, rules)
+}
+
+fn verdict_of(comparisons: [Comparison]) -> Verdict {
+  judge_years(comparisons, example_rules).verdict
+}
 
 // Three independent references that all have the same t-values.
 fn unanimous(t_values: [Score]) -> List<Comparison> {
@@ -47,7 +54,7 @@ test "references from the same trees don't make up the number" {
 }
 
 test "a master chronology neither joins its sites nor makes a rival, and its own years aren't ranked" {
-  finding = judge([fitting("abc", [0, 30, 30])] + unanimous([9, 1]), example_rules)
+  finding = judge_years([fitting("abc", [0, 30, 30])] + unanimous([9, 1]), example_rules)
   expect finding.verdict == :dated(1500)
   expect finding.ranking == [
     Candidate { year: 1500, score: 9, support: [1, 2, 3] },
@@ -61,7 +68,7 @@ test "a master chronology doesn't make up the number" {
 }
 
 test "a tie is never dated, and the earlier year is listed first" {
-  finding = judge(unanimous([9, 1, 9]), example_rules)
+  finding = judge_years(unanimous([9, 1, 9]), example_rules)
   expect finding.verdict == :too_close
   expect finding.ranking.map(candidate => candidate.year) == [1500, 1502, 1501]
 }
@@ -75,9 +82,9 @@ test "a year with more witnesses blocks a date, even if it isn't the strongest r
 }
 
 test "a year that hasn't come yet is never proposed" {
-  expect judge(unanimous([0, 9]), Rules { ..example_rules, this_year: 1501 }).verdict
+  expect judge_years(unanimous([0, 9]), Rules { ..example_rules, this_year: 1501 }).verdict
     == :dated(1501)
-  expect judge(unanimous([0, 9]), Rules { ..example_rules, this_year: 1500 }).verdict
+  expect judge_years(unanimous([0, 9]), Rules { ..example_rules, this_year: 1500 }).verdict
     == :in_the_future
 }
 
@@ -85,17 +92,65 @@ test "with no overlap there's no candidate" {
   expect verdict_of([]) == :no_overlap and verdict_of(unanimous([])) == :no_overlap
 }
 
-fn date_in_forest(seed: u64, first_year: Int, last_year: Int) -> Verdict {
-  sample = growth.detrend(forest.tree(seed, first_year, last_year))
-  verdict_of(
+fn judge_in_forest(beam: [Ring], rules: Rules = example_rules) -> Finding {
+  sample = growth.detrend(beam)
+  comparisons =
     List.filled_by(5, at => references.compare(sample, forest.site(u64(at), 1300, 1600), 50))
-  )
+  judge(sample, comparisons, 50, rules)
 }
 
 test "a beam from the forest is dated, and one from before the references isn't" {
   at = each(0..20)
-  expect date_in_forest(u64(100 + at), 1300 + 10 * at, 1400 + 10 * at) == :dated(1400 + 10 * at)
-  expect date_in_forest(u64(100 + at), -1000 + 100 * at, -900 + 100 * at) is not :dated(_)
+  beam = forest.tree(u64(100 + at), 1300 + 10 * at, 1400 + 10 * at)
+  dated = Verdict.dated(1400 + 10 * at)
+
+  // In two of them, a recount of the last few rings gains a little over 0.4 by chance.
+  expect judge_in_forest(beam).verdict == if at is 0 | 3 { :miscounted } else { dated }
+  expect judge_in_forest(beam, Rules { ..example_rules, min_gain: 0.5 }).verdict == dated
+
+  stranger = forest.tree(u64(100 + at), -1000 + 100 * at, -900 + 100 * at)
+  expect judge_in_forest(stranger).verdict is not :dated(_) | :miscounted
+}
+
+// A beam from 1400 to 1499 in which one ring was overlooked, or counted twice.
+fn miscounted(seed: u64, ring: Int, is_doubled: Bool) -> List<Ring> {
+  beam = forest.tree(seed, 1400, 1499)
+  if is_doubled { beam[..ring] + beam[ring - 1..] } else { beam[..ring - 1] + beam[ring..] }
+}
+
+test "a slip that's 15 rings or more from the bark never gives a wrong date" {
+  ring = 5 * each(1..=17)
+  verdict = judge_in_forest(miscounted(u64(100 + ring), ring, each(false, true))).verdict
+  if verdict is :dated(year) { expect year == 1499 }
+}
+
+test "a recount withholds the date at exactly the gain, and never replaces it" {
+  beam = miscounted(100, 85, false)
+  finding = judge_in_forest(beam)
+  recount = finding.moving else panic("the beam is long enough")
+  expect finding.verdict == :miscounted
+  expect (finding.ranking[0].year, recount.candidate.year) == (1498, 1499)
+
+  gain = Threshold(recount.candidate.score - finding.ranking[0].score)
+  expect judge_in_forest(beam, Rules { ..example_rules, min_gain: gain }).verdict == :miscounted
+  expect judge_in_forest(beam, Rules { ..example_rules, min_gain: gain + 0.01 })
+    == Finding { ..finding, verdict: :dated(1498) }
+}
+
+test "the other reasons for no date come before a miscount" {
+  (rules, verdict) = each(
+    (Rules { ..example_rules, quorum: 6 }, Verdict.too_few_witnesses),
+    (Rules { ..example_rules, min_lead: 20 }, Verdict.too_close),
+    (Rules { ..example_rules, this_year: 1497 }, Verdict.in_the_future),
+    (Rules { ..example_rules, this_year: 1498 }, Verdict.miscounted),
+  )
+  expect judge_in_forest(miscounted(100, 85, false), rules).verdict == verdict
+}
+
+test "a recount that keeps the date doesn't withhold it" {
+  finding = judge_in_forest(miscounted(100, 15, false))
+  expect finding.verdict == :dated(1499)
+  expect finding.keeping is some(recount) and recount.gain_over(finding.ranking[0]) >= 1
 }
 
 fn with_ring_scaled(take series: List<Ring>, at: Int, factor: F64) -> List<Ring> {
@@ -103,7 +158,7 @@ fn with_ring_scaled(take series: List<Ring>, at: Int, factor: F64) -> List<Ring>
   series
 }
 
-// A ring that's 100 times off can still do so, by bending its neighbors' trends. See NOTES.md.
+// A ring that's 100 times off can still do so, by bending its neighbors' trends. See README.md.
 test "a ring that's up to 20 times off, in a region with such a year, dates no unrelated beam" {
   factor = each(0.05, 0.1, 0.2, 5.0, 10.0, 20.0)
   at = each(0, 17, 39, 70, 87)
@@ -114,5 +169,5 @@ test "a ring that's up to 20 times off, in a region with such a year, dates no u
     references.compare(stranger, references.Reference { ..site, rings }, 50)
   })
 
-  expect verdict_of(comparisons) is not :dated(_)
+  expect judge(stranger, comparisons, 50, example_rules).verdict is not :dated(_) | :miscounted
 }
