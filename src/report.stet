@@ -1,12 +1,13 @@
 // Words the results for the person who ran the command.
 import printf
 import ./archive { Unavailable }
-import ./candidates
+import ./candidates { Candidate }
 import ./growth { Index }
+import ./recounts { Change, Recount }
 import ./references
 import ./search { Outcome, Plan }
 import ./sliding { Fit }
-import ./verdict { Rules, Verdict }
+import ./verdict { Finding, Rules, Verdict }
 
 const candidates_shown = 5
 
@@ -114,6 +115,44 @@ fn row(witness: Str, t: Str, rings: Str, kilometers: Str, id: Str) -> Text {
   "  {witness.pad_start(7)} {t.pad_start(6)} {rings.pad_start(6)} {kilometers.pad_start(5)}  {id}"
 }
 
+fn support_table(candidate: Candidate, fits: [Fit?], rules: Rules, outcome: Outcome) -> List<Text> {
+  if candidate.support.is_empty() { return [] }
+  [row("witness", "t", "rings", "km", "reference")] + supporting_rows(fits, rules, outcome)
+}
+
+fn standing(candidate: Candidate) -> Text {
+  witnesses = count_witnesses(candidate.support.size)
+  "{calendar_year(candidate.year)}, score {candidate.score}, {witnesses}"
+}
+
+table change_in_words(change: Change) -> Str {
+  :add_one      => "1 ring added"
+  :take_out_one => "1 ring taken out"
+  :add_two      => "2 rings added"
+  :take_out_two => "2 rings taken out"
+}
+
+// Some recount often gains a little by chance, so one is only shown if it withheld the date, or
+// is as convincing as a date has to be.
+fn recounts_shown(finding: Finding, rules: Rules) -> List<Recount> {
+  best = finding.ranking.first() else return []
+  var shown = List<Recount>()
+  if finding.moving is some(recount)
+      and (finding.verdict is :miscounted or is_convincing(recount, best, rules)) {
+    shown.push(recount)
+  }
+
+  if finding.keeping is some(recount) and is_convincing(recount, best, rules) {
+    shown.push(recount)
+  }
+
+  shown
+}
+
+fn is_convincing(recount: Recount, best: Candidate, rules: Rules) -> Bool {
+  recount.gain_over(best) >= rules.min_lead and recount.candidate.support.size >= rules.quorum
+}
+
 table rank_title(rank: Int) -> Str {
   0    => "Best year"
   1    => "Strongest rival"
@@ -125,24 +164,19 @@ pub fn findings(sample: [Index], plan: Plan, outcome: Outcome) -> Text {
   var lines: List<Text> = [headline(finding.verdict), ""]
   lines.append(basis(sample, plan, outcome))
 
+  for recount in recounts_shown(finding, plan.rules) {
+    change = "{change_in_words(recount.change)} after ring {recount.after_ring}"
+    lines.append(["", "Recount: {standing(recount.candidate)}, with {change}"])
+    lines.append(support_table(recount.candidate, recount.fits, plan.rules, outcome))
+  }
+
   for rank, candidate in finding.ranking {
     // The year that the headline blames is shown however low it ranks.
     if rank >= candidates_shown and finding.verdict != :outnumbered(candidate.year) { continue }
 
-    year = calendar_year(candidate.year)
-    witnesses = count_witnesses(candidate.support.size)
-    lines.push("")
-    lines.push("{rank_title(rank)}: {year}, score {candidate.score}, {witnesses}")
-    if not candidate.support.is_empty() {
-      lines.push(row("witness", "t", "rings", "km", "reference"))
-      lines.append(
-        supporting_rows(
-          references.fits_in(outcome.comparisons, candidate.year),
-          plan.rules,
-          outcome,
-        )
-      )
-    }
+    fits = references.fits_in(outcome.comparisons, candidate.year)
+    lines.append(["", "{rank_title(rank)}: {standing(candidate)}"])
+    lines.append(support_table(candidate, fits, plan.rules, outcome))
   }
 
   if finding.ranking.size == 1 {

@@ -15,8 +15,12 @@ test "an id can't add a line or steer the terminal" {
 }
 
 // Reports on references that are 10 km apart, each with an id, its trees, and t-values from 1 BC
-// on.
-fn report_on(references: [(Str, Str, List<Score>)]) -> Text {
+// on. The recounts are only shown, and have no say in the verdict.
+fn report_on(
+  references: [(Str, Str, List<Score>)],
+  moving: Recount? = none,
+  keeping: Recount? = none,
+) -> Text {
   rules = Rules { min_t: 3.5, quorum: 2, min_lead: 1.5, min_gain: 0.3, this_year: 2027 }
   building = Place { latitude: 0.0, longitude: 0.0 }
   plan = Plan { building, first_radius: 50, max_radius: 400, excluded: [], min_overlap: 50, rules }
@@ -36,7 +40,7 @@ fn report_on(references: [(Str, Str, List<Score>)]) -> Text {
   }
 
   sample = List.filled_by(61, at => if at == 7 { none } else { some(0.0) })
-  finding = verdict.judge(sample, comparisons, 50, rules)
+  finding = Finding { ..verdict.judge(sample, comparisons, 50, rules), moving, keeping }
   findings(sample, plan, Outcome {
     radius: 100,
     list_source: :primary,
@@ -125,4 +129,39 @@ test "an id can't add a line to a report or to a failure" {
 test "a report says so if there's no rival" {
   expect report_on([("a", "a", [9])])
     .ends_with("Strongest rival: none, as no other year has a long enough overlap")
+}
+
+// Takes the t-value for each of two independent references.
+fn recount_with(change: Change, year: Int, t_values: [Score]) -> Recount {
+  fits = t_values.map(t => some(Fit { rings: 55, t }))
+  Recount { change, after_ring: 30, fits, candidate: candidates.weigh(fits, [0, 1], year, 3.5, 2) }
+}
+
+test "convincing recounts are shown even beside a date, and the one that moves it comes first" {
+  report = report_on(
+    [("a", "a", [5]), ("b", "b", [5])],
+    moving: recount_with(:take_out_two, -2, [6, 7]),
+    keeping: recount_with(:add_one, 0, [9, 8]),
+  )
+  expect report.lines()[5..18].join("\n") == """
+    Recounts: a gain of 0.30 withholds the date
+
+    Recount: 3 BC, score 6.50, 2 witnesses, with 2 rings taken out after ring 30
+      witness      t  rings    km  reference
+            1   6.00     55     0  a
+            2   7.00     55    10  b
+
+    Recount: 1 BC, score 8.50, 2 witnesses, with 1 ring added after ring 30
+      witness      t  rings    km  reference
+            1   9.00     55     0  a
+            2   8.00     55    10  b
+
+    Best year: 1 BC, score 5.00, 2 witnesses
+    """
+}
+
+test "a recount that just lacks the lead or a witness isn't shown" {
+  recount = recount_with(:add_two, 2, each([Score(6), 6.99], [Score(20), 3.49]))
+  years: [(Str, Str, List<Score>)] = [("a", "a", [5]), ("b", "b", [5])]
+  expect report_on(years, moving: recount, keeping: recount) == report_on(years)
 }

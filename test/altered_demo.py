@@ -96,7 +96,86 @@ def an_exclusion_that_left_nothing_out_is_marked():
     assert rival.startswith("Strongest rival: AD 1494, score 3.71, "), report
 
 
+def recounts_in(report):
+    return [section for section in report.split("\n\n") if section.startswith("Recount:")]
+
+
+def a_well_counted_beam_shows_no_recount():
+    beam, entries, series = load_demo()
+    exit_code, report = ringdate(beam, entries, series)
+    assert (exit_code, recounts_in(report)) == (0, []), report
+    assert " rival\nRecounts: a gain of 0.30 withholds the date\n\nBest year: AD 1487, score 7.33, " in report, report
+
+    beam[75] = "?"
+    exit_code, report = ringdate(beam, entries, series)
+    assert (exit_code, recounts_in(report)) == (0, []), report
+    assert "\nBest year: AD 1487, score 7.43, " in report, report
+
+
+def an_overlooked_ring_withholds_the_date():
+    beam, entries, series = load_demo()
+    del beam[75]
+    exit_code, report = ringdate(beam, entries, series)
+    assert exit_code == 1, report
+    assert report.startswith("""\
+No date: the sample may be miscounted.
+
+Sample:   87 rings, 85 of them usable
+Searched: 400 km, and found 6 references making 5 witnesses
+Needed:   3 witnesses with t >= 3.50, and a lead of 2.00 over the rival
+Recounts: a gain of 0.30 withholds the date
+
+Recount: AD 1487, score 7.44, 4 witnesses, with 1 ring added after ring 75
+  witness      t  rings    km  reference
+        1   6.25     85    13  abbey-nave
+        1   9.17     85    13  abbey-roofs
+        2   7.12     83    32  tithe-barn
+        3   5.86     75    70  water-mill
+        4   6.05     73    74  guildhall
+
+Best year: AD 1486, score 5.96, 4 witnesses
+"""), report
+
+    assert ringdate(beam, entries, series, "--min-gain", "1.48") == (1, report.replace("of 0.30", "of 1.48"))
+
+    exit_code, report = ringdate(beam, entries, series, "--min-gain", "1.49")
+    assert (exit_code, recounts_in(report)) == (0, []), report
+    assert report.startswith("Proposed date: the outermost ring grew in AD 1486.\n"), report
+    assert "\nSearched: 100 km, " in report, report
+
+    exit_code, report = ringdate(beam, entries, series, "--min-overlap", "74")
+    assert exit_code == 1 and report.startswith("No date: the sample may be miscounted.\n"), report
+    [recount] = recounts_in(report)
+    assert recount.startswith("Recount: AD 1487, score 7.40, 3 witnesses, with 1 ring added after ring 74\n"), report
+    assert "guildhall" not in recount, report
+
+
+def a_ring_that_is_counted_twice_withholds_the_date():
+    beam, entries, series = load_demo()
+    beam.insert(70, beam[69])
+    exit_code, report = ringdate(beam, entries, series)
+    assert exit_code == 1 and report.startswith("No date: the sample may be miscounted.\n"), report
+    recount, best = report.split("\n\n")[2:4]
+    assert recount.startswith("Recount: AD 1487, score 7.42, 4 witnesses, with 1 ring taken out after ring 67\n"), report
+    assert best.startswith("Best year: AD 1488, score 5.64, 4 witnesses\n"), report
+
+
+def a_slip_near_the_middle_is_pointed_out():
+    beam, entries, series = load_demo()
+    del beam[44:46]
+    exit_code, report = ringdate(beam, entries, series)
+    assert exit_code == 1, report
+    assert report.startswith("No date: too few independent witnesses agree on the best year.\n"), report
+    recount, best = report.split("\n\n")[2:4]
+    assert recount.startswith("Recount: AD 1487, score 7.39, 4 witnesses, with 2 rings added after ring 44\n"), report
+    assert best.startswith("Best year: AD 1487, score 3.76, 2 witnesses\n"), report
+
+
 one_narrow_ring_does_not_date_an_unrelated_beam()
 copies_of_one_series_are_one_witness()
 a_master_chronology_does_not_swallow_its_sites()
 an_exclusion_that_left_nothing_out_is_marked()
+a_well_counted_beam_shows_no_recount()
+an_overlooked_ring_withholds_the_date()
+a_ring_that_is_counted_twice_withholds_the_date()
+a_slip_near_the_middle_is_pointed_out()
