@@ -84,6 +84,11 @@ fn Recount.strength(self) -> (Score, Int, Int, Int) {
   (@candidate.score, -(@change.added + @change.taken_out), @change.added, @after_ring)
 }
 
+// A score is a mean of t-values and zeros, so it's never above them all.
+fn cannot_reach(fits: [Fit?], score: Score) -> Bool {
+  score > 0 and fits.all(found => found is not some(fit) or fit.t < score)
+}
+
 // Returns none if the sample has too few usable rings for any recount.
 pub fn strongest(evidence: Evidence, kind: Kind) -> Recount? {
   require evidence.witnesses.size == evidence.comparisons.size
@@ -94,6 +99,10 @@ pub fn strongest(evidence: Evidence, kind: Kind) -> Recount? {
     by_reference = evidence.comparisons.map(each => fits_by_place(evidence, each, change, year))
     for after_ring in places_for(evidence.sample, change) {
       fits = by_reference.map(by_place => (try by_place)[after_ring])
+
+      // Weighing is the slow part, and most recounts can be ruled out without it.
+      if best is some(so_far) and cannot_reach(fits, so_far.candidate.score) { continue }
+
       candidate = candidates.weigh(fits, evidence.witnesses, year, evidence.min_t, evidence.quorum)
       recount = Recount { change, after_ring, fits, candidate }
       if best is not some(so_far) or recount.strength() > so_far.strength() { best = recount }

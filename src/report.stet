@@ -7,7 +7,7 @@ import ./recounts { Change, Recount }
 import ./references
 import ./search { Outcome, Plan }
 import ./sliding { Fit }
-import ./verdict { Finding, Rules, Verdict }
+import ./verdict { Rules, Verdict }
 
 const candidates_shown = 5
 
@@ -134,15 +134,15 @@ table change_in_words(change: Change) -> Str {
 
 // Some recount often gains a little by chance, so one is only shown if it withheld the date, or
 // is as convincing as a date has to be.
-fn recounts_shown(finding: Finding, rules: Rules) -> List<Recount> {
-  best = finding.ranking.first() else return []
+fn recounts_shown(outcome: Outcome, rules: Rules) -> List<Recount> {
+  best = outcome.finding.ranking.first() else return []
   var shown = List<Recount>()
-  if finding.moving is some(recount)
-      and (finding.verdict is :miscounted or is_convincing(recount, best, rules)) {
+  if outcome.moving is some(recount)
+      and (outcome.finding.verdict is :miscounted or is_convincing(recount, best, rules)) {
     shown.push(recount)
   }
 
-  if finding.keeping is some(recount) and is_convincing(recount, best, rules) {
+  if outcome.keeping is some(recount) and is_convincing(recount, best, rules) {
     shown.push(recount)
   }
 
@@ -164,7 +164,7 @@ pub fn findings(sample: [Index], plan: Plan, outcome: Outcome) -> Text {
   var lines: List<Text> = [headline(finding.verdict), ""]
   lines.append(basis(sample, plan, outcome))
 
-  for recount in recounts_shown(finding, plan.rules) {
+  for recount in recounts_shown(outcome, plan.rules) {
     change = "{change_in_words(recount.change)} after ring {recount.after_ring}"
     lines.append(["", "Recount: {standing(recount.candidate)}, with {change}"])
     lines.append(support_table(recount.candidate, recount.fits, plan.rules, outcome))

@@ -40,7 +40,7 @@ fn report_on(
   }
 
   sample = List.filled_by(61, at => if at == 7 { none } else { some(0.0) })
-  finding = Finding { ..verdict.judge(sample, comparisons, 50, rules), moving, keeping }
+  finding = verdict.judge(sample, comparisons, 50, rules)
   findings(sample, plan, Outcome {
     radius: 100,
     list_source: :primary,
@@ -48,6 +48,8 @@ fn report_on(
     origins,
     not_found: [],
     finding,
+    moving,
+    keeping,
   })
 }
 

@@ -3,6 +3,7 @@
 import ./archive { Archive, Source }
 import ./growth { Index }
 import ./places { Place, Radius }
+import ./recounts { Recount }
 import ./references { Comparison }
 import ./server { Entry, Server }
 import ./sliding { MinOverlap }
@@ -26,6 +27,8 @@ pub data Outcome {
   origins: Map<Text, Origin>,     // by reference id
   not_found: List<Text>,          // the excluded ids that no list placed within its circle
   finding: Finding,
+  moving: Recount?,   // the strongest recount that moves the date
+  keeping: Recount?,  // and the strongest that keeps it
 }
 
 data Nearby { id: Text, kilometers: F64 }
@@ -222,6 +225,18 @@ pub fn search(sample: [Index], from: Archive, plan: Plan) -> Outcome fails archi
       continue
     }
 
-    return Outcome { radius, list_source, comparisons, origins, not_found, finding }
+    Plan { min_overlap, rules, .. } = plan
+    moving = finding.strongest_recount(sample, comparisons, min_overlap, rules, :moves_date)
+    keeping = finding.strongest_recount(sample, comparisons, min_overlap, rules, :keeps_date)
+    return Outcome {
+      radius,
+      list_source,
+      comparisons,
+      origins,
+      not_found,
+      finding,
+      moving,
+      keeping,
+    }
   }
 }

@@ -1,7 +1,7 @@
 // Ranks the candidate years, and decides whether the best one may be proposed as the date.
 import ./candidates { Candidate, Quorum, Threshold }
 import ./growth { Index }
-import ./recounts { Evidence, Recount }
+import ./recounts { Evidence, Kind, Recount }
 import ./references { Comparison }
 import ./sliding { MinOverlap }
 import ./witnesses { Witness }
@@ -24,15 +24,8 @@ pub type Verdict =
   | miscounted
 
 // `witnesses` has each reference's witness. `ranking` has every year that was scored, best first,
-// so the second is the strongest rival. `moving` and `keeping` are the strongest recounts that move
-// the date and that keep it.
-pub data Finding {
-  witnesses: List<Witness>,
-  ranking: List<Candidate>,
-  moving: Recount?,
-  keeping: Recount?,
-  verdict: Verdict,
-}
+// so the second is the strongest rival.
+pub data Finding { witnesses: List<Witness>, ranking: List<Candidate>, verdict: Verdict }
 
 spec fn is_ranked(ranking: [Candidate]) -> Bool {
   every b in 0..ranking.size {
@@ -53,7 +46,7 @@ spec fn deserves_date(ranking: [Candidate], at: Int, rules: Rules) -> Bool {
     }
 }
 
-fn decide(ranking: [Candidate], moving: Recount?, rules: Rules) -> Verdict {
+fn decide(ranking: [Candidate], rules: Rules) -> Verdict {
   proved require is_ranked(ranking)
   claim if result is :dated(year) {
     ranking.size > 0 and ranking[0].year == year and deserves_date(ranking, 0, rules)
@@ -71,7 +64,6 @@ fn decide(ranking: [Candidate], moving: Recount?, rules: Rules) -> Verdict {
   }
 
   if best.year > rules.this_year { return :in_the_future }
-  if moving is some(recount) and recount.gain_over(best) >= rules.min_gain { return :miscounted }
   :dated(best.year)
 }
 
@@ -123,7 +115,8 @@ pub fn judge(
 
   claim every at, candidate in result.ranking {
     if deserves_date(result.ranking, at, rules) {
-      is_withheld = result.moving is some(recount)
+      moving = result.strongest_recount(sample, comparisons, min_overlap, rules, :moves_date)
+      is_withheld = moving is some(recount)
         and recount.candidate.score.units - candidate.score.units >= rules.min_gain.units
       result.verdict == if is_withheld { :miscounted } else { :dated(candidate.year) }
     }
@@ -153,22 +146,44 @@ pub fn judge(
 
   ranking.sort_with((a, b) => a.score > b.score)
 
-  var moving: Recount? = none, keeping: Recount? = none
-  if ranking.first() is some(best) {
-    evidence = Evidence {
-      sample,
-      comparisons,
-      witnesses: witness_of,
-      best_year: best.year,
-      min_overlap,
-      min_t: rules.min_t,
-      quorum: rules.quorum,
-    }
+  var verdict = decide(ranking, rules)
 
-    moving = recounts.strongest(evidence, :moves_date)
-    keeping = recounts.strongest(evidence, :keeps_date)
+  // Recounts take time, so they're only tried here if there's a date to withhold.
+  if verdict is :dated(year) {
+    evidence = evidence_for(year, sample, comparisons, witness_of, min_overlap, rules)
+    if recounts.strongest(evidence, :moves_date) is some(recount)
+        and recount.gain_over(ranking[0]) >= rules.min_gain {
+      verdict = :miscounted
+    }
   }
 
-  verdict = decide(ranking, moving, rules)
-  Finding { witnesses: witness_of, ranking, moving, keeping, verdict }
+  Finding { witnesses: witness_of, ranking, verdict }
+}
+
+fn evidence_for(
+  best_year: Int,
+  sample: [Index],
+  comparisons: [Comparison],
+  witness_of: [Witness],
+  min_overlap: MinOverlap,
+  rules: Rules,
+) -> Evidence {
+  Rules { min_t, quorum, .. } = rules
+  Evidence { sample, comparisons, witnesses: witness_of, best_year, min_overlap, min_t, quorum }
+}
+
+// Takes what was judged. Returns none if there's no best year, or the sample is too short.
+pub fn Finding.strongest_recount(
+  self,
+  sample: [Index],
+  comparisons: [Comparison],
+  min_overlap: MinOverlap,
+  rules: Rules,
+  kind: Kind,
+) -> Recount? {
+  best = try @ranking.first()
+  recounts.strongest(
+    evidence_for(best.year, sample, comparisons, @witnesses, min_overlap, rules),
+    kind,
+  )
 }

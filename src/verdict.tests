@@ -92,11 +92,20 @@ test "with no overlap there's no candidate" {
   expect verdict_of([]) == :no_overlap and verdict_of(unanimous([])) == :no_overlap
 }
 
+fn compare_with_forest(sample: [Index]) -> List<Comparison> {
+  List.filled_by(5, at => references.compare(sample, forest.site(u64(at), 1300, 1600), 50))
+}
+
 fn judge_in_forest(beam: [Ring], rules: Rules = example_rules) -> Finding {
   sample = growth.detrend(beam)
-  comparisons =
-    List.filled_by(5, at => references.compare(sample, forest.site(u64(at), 1300, 1600), 50))
-  judge(sample, comparisons, 50, rules)
+  judge(sample, compare_with_forest(sample), 50, rules)
+}
+
+fn recount_in_forest(beam: [Ring], kind: Kind) -> Recount {
+  sample = growth.detrend(beam)
+  judge_in_forest(beam)
+      .strongest_recount(sample, compare_with_forest(sample), 50, example_rules, kind)
+    else panic("the beam is long enough")
 }
 
 test "a beam from the forest is dated, and one from before the references isn't" {
@@ -127,7 +136,7 @@ test "a slip that's 15 rings or more from the bark never gives a wrong date" {
 test "a recount withholds the date at exactly the gain, and never replaces it" {
   beam = miscounted(100, 85, false)
   finding = judge_in_forest(beam)
-  recount = finding.moving else panic("the beam is long enough")
+  recount = recount_in_forest(beam, :moves_date)
   expect finding.verdict == :miscounted
   expect (finding.ranking[0].year, recount.candidate.year) == (1498, 1499)
 
@@ -148,9 +157,10 @@ test "the other reasons for no date come before a miscount" {
 }
 
 test "a recount that keeps the date doesn't withhold it" {
-  finding = judge_in_forest(miscounted(100, 15, false))
+  beam = miscounted(100, 15, false)
+  finding = judge_in_forest(beam)
   expect finding.verdict == :dated(1499)
-  expect finding.keeping is some(recount) and recount.gain_over(finding.ranking[0]) >= 1
+  expect recount_in_forest(beam, :keeps_date).gain_over(finding.ranking[0]) >= 1
 }
 
 fn with_ring_scaled(take series: List<Ring>, at: Int, factor: F64) -> List<Ring> {

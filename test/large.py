@@ -63,3 +63,19 @@ def check(options, exit_code, headline):
 # Among so many, dozens reach the usual threshold by chance in some year, which outnumbers the three.
 check([], 1, "No date: more witnesses agree on AD 962 than on the best year.\n")
 check(["--min-t", "6"], 0, "Proposed date: the outermost ring grew in 44 BC.\n")
+
+# Recounts have most to do when every reference overlaps the best year, and no circle gives a date.
+for entry in entries:
+    path = f"/references/{entry['id']}.json"
+    series = {"first_year": -600, "last_year": 399, "widths": widths(our_weather, -600, 1000)}
+    bodies[path] = json.dumps(json.loads(bodies[path]) | series)
+
+rings = sample.splitlines()
+del rings[269]
+run = subprocess.run(command, input="\n".join(rings), capture_output=True, text=True, timeout=120)
+assert (run.returncode, run.stderr) == (1, ""), run
+headline, _, recount, best = [section.splitlines()[0] for section in run.stdout.split("\n\n")[:4]]
+assert headline == "No date: the sample may be miscounted.", headline
+# The sample's own noise makes a place 13 rings from the slip fit a little better than the true one.
+assert recount == "Recount: 44 BC, score 13.59, 750 witnesses, with 1 ring added after ring 282", recount
+assert best.startswith("Best year: 45 BC, "), best
