@@ -44,6 +44,9 @@ fn outermost_year(best_year: Int, kind: Kind, change: Change) -> Int {
 
 // Item n counts the usable rings among the first n.
 fn running_usable(sample: [Index]) -> List<Size> {
+  claim result.size == sample.size + 1
+  claim every size, count in result { count == sample[..size].count(index => index is not none) }
+
   var counts: List<Size> = [0]
   for at, index in sample {
     counts.push(if index is none { counts[at] } else { counts[at] + 1 })
@@ -54,6 +57,8 @@ fn running_usable(sample: [Index]) -> List<Size> {
 
 // Returns the rings after which the change would leave enough usable rings on each side.
 fn places_for(sample: [Index], change: Change) -> List<Size> {
+  claim every ring: Size { result.has(ring) == is_allowed(sample, change, ring) }
+
   usable = running_usable(sample)
   var places = List<Size>()
   for ring in 0..usable.size - change.taken_out {
@@ -89,25 +94,181 @@ fn cannot_reach(fits: [Fit?], score: Score) -> Bool {
   score > 0 and fits.all(found => found is not some(fit) or fit.t < score)
 }
 
-// Returns none if the sample has too few usable rings for any recount.
-pub fn strongest(evidence: Evidence, kind: Kind) -> Recount? {
+// Replaces `best` if this recount is stronger.
+fn consider(
+  edit best: Recount?,
+  evidence: Evidence,
+  year: Int,
+  change: Change,
+  after_ring: Size,
+  take fits: List<Fit?>,
+) {
+  require evidence.witnesses.size == fits.size
+  claim best is some(kept) and holds_against(kept, evidence, old fits, change, after_ring)
+  claim best == old best
+    or (best is some(kept)
+      and kept.change == change
+      and kept.after_ring == after_ring
+      and kept.fits == old fits
+      and kept.candidate.year == year
+      and is_weighed(kept, evidence))
+  claim if old best is some(earlier) { best is some(kept) and is_as_strong(kept, earlier) }
+
+  // Weighing is the slow part, and most recounts can be ruled out without it.
+  if best is some(so_far) and cannot_reach(fits, so_far.candidate.score) { return }
+
+  candidate = candidates.weigh(fits, evidence.witnesses, year, evidence.min_t, evidence.quorum)
+  recount = Recount { change, after_ring, fits, candidate }
+  if best is not some(so_far) or recount.strength() > so_far.strength() { best = recount }
+}
+
+fn try_everywhere(edit best: Recount?, evidence: Evidence, kind: Kind, change: Change) {
   require evidence.witnesses.size == evidence.comparisons.size
-
-  var best: Recount? = none
-  for change in Change.all {
-    year = outermost_year(evidence.best_year, kind, change)
-    by_reference = evidence.comparisons.map(each => fits_by_place(evidence, each, change, year))
-    for after_ring in places_for(evidence.sample, change) {
-      fits = by_reference.map(by_place => (try by_place)[after_ring])
-
-      // Weighing is the slow part, and most recounts can be ruled out without it.
-      if best is some(so_far) and cannot_reach(fits, so_far.candidate.score) { continue }
-
-      candidate = candidates.weigh(fits, evidence.witnesses, year, evidence.min_t, evidence.quorum)
-      recount = Recount { change, after_ring, fits, candidate }
-      if best is not some(so_far) or recount.strength() > so_far.strength() { best = recount }
+  claim best == old best or (best is some(kept) and is_recount(kept, evidence, kind))
+  claim if old best is some(earlier) { best is some(kept) and is_as_strong(kept, earlier) }
+  claim every ring: Size {
+    if is_allowed(evidence.sample, change, ring) {
+      best is some(kept)
+        and holds_against(kept, evidence, fits_of(evidence, kind, change, ring), change, ring)
     }
   }
 
+  year = outermost_year(evidence.best_year, kind, change)
+  by_reference = evidence.comparisons.map(each => fits_by_place(evidence, each, change, year))
+  places = places_for(evidence.sample, change)
+  for at, ring in places {
+    invariant best == old best or (best is some(kept) and is_recount(kept, evidence, kind))
+    invariant if old best is some(earlier) { best is some(kept) and is_as_strong(kept, earlier) }
+    invariant every done in places[..at] {
+      best is some(kept)
+        and holds_against(kept, evidence, fits_of(evidence, kind, change, done), change, done)
+    }
+
+    fits = by_reference.map(by_place => (try by_place)[ring])
+    prove fits == fits_of(evidence, kind, change, ring)
+    consider(edit best, evidence, year, change, ring, fits)
+  }
+}
+
+// Returns none if the sample has too few usable rings for any recount.
+pub fn strongest(evidence: Evidence, kind: Kind) -> Recount? {
+  require evidence.witnesses.size == evidence.comparisons.size
+  claim if result is some(recount) { is_recount(recount, evidence, kind) }
+  claim every change: Change {
+    every ring: Size {
+      if is_allowed(evidence.sample, change, ring) {
+        result is some(recount)
+          and holds_against(recount, evidence, fits_of(evidence, kind, change, ring), change, ring)
+      }
+    }
+  }
+
+  var best: Recount? = none
+  for change in Change.all { try_everywhere(edit best, evidence, kind, change) }
   best
+}
+
+// ## What the claims mean
+// These spell out the rules' numbers, so that they check the constant and the table above.
+
+// How many more years the sample spans after the change.
+spec fn years_gained(change: Change) -> Int {
+  match change {
+    :add_one => 1
+    :take_out_one => -1
+    :add_two => 2
+    :take_out_two => -2
+  }
+}
+
+// The position in the sample as given of the first ring that's kept after the change.
+spec fn resumes_at(change: Change, ring: Int) -> Int { ring + max(-years_gained(change), 0) }
+
+pub spec fn is_allowed(sample: [Index], change: Change, ring: Int) -> Bool {
+  0 <= ring <= resumes_at(change, ring) <= sample.size
+    and sample[..ring].count(index => index is not none) >= 5
+    and sample[resumes_at(change, ring)..].count(index => index is not none) >= 5
+}
+
+spec fn innermost_year(evidence: Evidence, kind: Kind, change: Change) -> Int {
+  as_given = evidence.best_year - (evidence.sample.size - 1)
+  if kind is :moves_date { as_given } else { as_given - years_gained(change) }
+}
+
+spec fn year_of(evidence: Evidence, kind: Kind, change: Change) -> Int {
+  innermost_year(evidence, kind, change) + evidence.sample.size + years_gained(change) - 1
+}
+
+// Each ring that remains is paired with the reference's for the year that the recount gives it.
+spec fn fit_of(
+  evidence: Evidence,
+  comparison: Comparison,
+  kind: Kind,
+  change: Change,
+  ring: Int,
+) -> Fit? {
+  if comparison.fit(evidence.best_year) is none { return none }
+  shift = innermost_year(evidence, kind, change) - comparison.first_year
+  sliding.split_fit(
+    evidence.sample,
+    comparison.indexes,
+    ring,
+    shift,
+    resumes_at(change, ring),
+    shift + years_gained(change),
+    evidence.min_overlap,
+  )
+}
+
+pub spec fn fits_of(evidence: Evidence, kind: Kind, change: Change, ring: Int) -> [Fit?] {
+  evidence.comparisons.map(comparison => fit_of(evidence, comparison, kind, change, ring))
+}
+
+spec fn is_weighed(recount: Recount, evidence: Evidence) -> Bool {
+  Evidence { witnesses: witness_of, min_t, quorum, .. } = evidence
+  recount.fits.size == witness_of.size
+    and recount.candidate
+      == candidates.weigh(recount.fits, witness_of, recount.candidate.year, min_t, quorum)
+}
+
+// Whether it may be tried, and is scored as a year is.
+spec fn is_recount(recount: Recount, evidence: Evidence, kind: Kind) -> Bool {
+  is_allowed(evidence.sample, recount.change, recount.after_ring)
+    and recount.fits == fits_of(evidence, kind, recount.change, recount.after_ring)
+    and recount.candidate.year == year_of(evidence, kind, recount.change)
+    and is_weighed(recount, evidence)
+}
+
+// Whether these fits score less than so many hundredths, whichever witnesses are heard.
+pub spec fn scores_below(evidence: Evidence, fits: [Fit?], units: Int) -> Bool {
+  every panel: List<Size> {
+    if candidates.is_panel(panel, evidence.witnesses, evidence.quorum) {
+      candidates.total_t(fits, panel) < units * evidence.quorum
+    }
+  }
+}
+
+spec fn wins_tie(recount: Recount, change: Change, ring: Int) -> Bool {
+  (ours, theirs) = (years_gained(recount.change), years_gained(change))
+  if ours.abs() != theirs.abs() { return ours.abs() < theirs.abs() }
+  if ours != theirs { return ours > 0 }
+  recount.after_ring >= ring
+}
+
+spec fn is_as_strong(recount: Recount, other: Recount) -> Bool {
+  recount.candidate.score > other.candidate.score
+    or (recount.candidate.score == other.candidate.score
+      and wins_tie(recount, other.change, other.after_ring))
+}
+
+// Whether the recount is as strong as one with these fits, change and place.
+spec fn holds_against(
+  recount: Recount,
+  evidence: Evidence,
+  fits: [Fit?],
+  change: Change,
+  ring: Int,
+) -> Bool {
+  units = recount.candidate.score.units
+  scores_below(evidence, fits, if wins_tie(recount, change, ring) { units + 1 } else { units })
 }

@@ -100,8 +100,14 @@ fn nearby(entries: [Entry], plan: Plan, radius: Radius) -> List<Nearby> {
 // A wider circle's list can add a nearer reference, if the archive has changed since the last.
 fn sort_nearest_first(edit comparisons: List<Comparison>, origins: Map<Text, Origin>) {
   claim is_permutation(comparisons, old comparisons)
-  claim every each in comparisons { (old comparisons).has(each) }
-  claim every each in old comparisons { comparisons.has(each) }
+  claim every each in comparisons {
+    any kept in old comparisons { identical(kept, each) }
+  }
+
+  claim every each in old comparisons {
+    any kept in comparisons { identical(kept, each) }
+  }
+
   claim if (old comparisons).all_distinct(each => each.id) {
     comparisons.all_distinct(each => each.id)
   }
@@ -113,7 +119,7 @@ fn sort_nearest_first(edit comparisons: List<Comparison>, origins: Map<Text, Ori
 spec fn were_downloaded(comparisons: [Comparison], sample: [Index], plan: Plan) -> Bool {
   every comparison in comparisons {
     any Server.download returned reference {
-      comparison == references.compare(sample, reference, plan.min_overlap)
+      identical(comparison, references.compare(sample, reference, plan.min_overlap))
     }
   }
 }
@@ -166,6 +172,14 @@ pub fn search(sample: [Index], from: Archive, plan: Plan) -> Outcome fails archi
     result.finding == verdict.judge(sample, result.comparisons, plan.min_overlap, plan.rules)
   }
 
+  claim if succeeds {
+    Plan { min_overlap, rules, .. } = plan
+    Outcome { finding, comparisons, .. } = result
+    result.moving == finding.strongest_recount(sample, comparisons, min_overlap, rules, :moves_date)
+      and result.keeping
+        == finding.strongest_recount(sample, comparisons, min_overlap, rules, :keeps_date)
+  }
+
   // Each circle is around the building, and the one that's reported is the last and the largest.
   claim before Archive.list(_, center, radius) {
     identical(center, plan.building) and radius <= plan.max_radius
@@ -205,7 +219,7 @@ pub fn search(sample: [Index], from: Archive, plan: Plan) -> Outcome fails archi
     added = nearby(listed.value, plan, radius).filter(each => not origins.has(each.id))
     spec known = comparisons
     for at, download in from.download(added.map(each => each.id)) {
-      invariant comparisons.size == known.size + at and comparisons[..known.size] == known
+      invariant comparisons.size == known.size + at and identical(comparisons[..known.size], known)
       invariant every done in 0..at { comparisons[known.size + done].id == added[done].id }
       invariant were_downloaded(comparisons, sample, plan)
       invariant have_just_these_origins(comparisons, origins)

@@ -155,8 +155,16 @@ fn joined_fit(inner: Part, outer: Part, min_overlap: MinOverlap) -> Fit? {
 // Item n has the sample's rings from n on. They're added up from the outside, since taking the
 // inner ones away from a total would leave rounding errors that look like a pattern.
 fn outer_parts(sample: [Index], reference: [Index], shift: Int) -> List<Part> {
+  claim result.size == sample.size + 1
+  claim every from, part in result { is_outer_part(sample, reference, shift, from, part) }
+
   var parts = List.filled(sample.size + 1, Part {}), part = Part {}
   for at in reverse 0..sample.size {
+    invariant parts.size == sample.size + 1 and is_outer_part(sample, reference, shift, at, part)
+    invariant every from in at..parts.size {
+      is_outer_part(sample, reference, shift, from, parts[from])
+    }
+
     part.add(sample[at], reference, at + shift)
     parts[at] = part
   }
@@ -172,9 +180,25 @@ pub fn split_fits(
   split: Split,
   min_overlap: MinOverlap,
 ) -> List<Fit?> {
+  claim result.size == max(sample.size - split.skipped + 1, 0)
+  claim every cut, fit in result {
+    fit == split_fit(
+      sample,
+      reference,
+      cut,
+      split.inner_shift,
+      cut + split.skipped,
+      split.outer_shift,
+      min_overlap,
+    )
+  }
+
   outer = outer_parts(sample, reference, split.outer_shift)
   var fits = List<Fit?>(), inner = Part {}
   for cut in 0..outer.size - split.skipped {
+    invariant inner.rings == shared_rings(sample, reference, split.inner_shift, cut - 1)
+    invariant identical(inner.sums, shared_sums(sample, reference, split.inner_shift, cut - 1))
+
     if cut > 0 {
       inner.add(sample[cut - 1], reference, cut - 1 + split.inner_shift)
     }
@@ -183,4 +207,66 @@ pub fn split_fits(
   }
 
   fits
+}
+
+// How many of the sample's rings from `from` on are shared with the reference.
+spec fn outer_rings(sample: [Index], reference: [Index], shift: Int, from: Int) -> Int {
+  shared_rings(sample, reference, shift, sample.size) - shared_rings(sample, reference, shift, from)
+}
+
+// The totals of just those pairs.
+spec fn outer_sums(sample: [Index], reference: [Index], shift: Int, from: Int) -> Sums {
+  decreases sample.size - from
+
+  if from >= sample.size { return Sums { x: 0.0, y: 0.0, xx: 0.0, yy: 0.0, xy: 0.0 } }
+  after = outer_sums(sample, reference, shift, from + 1)
+  if not is_shared(sample, reference, shift, from) { return after }
+  x = sample[from] else 0.0
+  y = reference[from + shift] else 0.0
+  Sums {
+    x: after.x + x,
+    y: after.y + y,
+    xx: after.xx + x * x,
+    yy: after.yy + y * y,
+    xy: after.xy + x * y,
+  }
+}
+
+spec fn is_outer_part(
+  sample: [Index],
+  reference: [Index],
+  shift: Int,
+  from: Int,
+  part: Part,
+) -> Bool {
+  part.rings == outer_rings(sample, reference, shift, from)
+    and identical(part.sums, outer_sums(sample, reference, shift, from))
+}
+
+// The fit of the sample's first `cut` rings at one shift, together with those from `from` on at
+// another.
+pub spec fn split_fit(
+  sample: [Index],
+  reference: [Index],
+  cut: Int,
+  inner_shift: Int,
+  from: Int,
+  outer_shift: Int,
+  min_overlap: Int,
+) -> Fit? {
+  shared = shared_rings(sample, reference, inner_shift, cut)
+    + outer_rings(sample, reference, outer_shift, from)
+  if shared < min_overlap { return none }
+  rings = try Size.of(shared)
+  inner = shared_sums(sample, reference, inner_shift, cut)
+  outer = outer_sums(sample, reference, outer_shift, from)
+  sums = Sums {
+    x: inner.x + outer.x,
+    y: inner.y + outer.y,
+    xx: inner.xx + outer.xx,
+    yy: inner.yy + outer.yy,
+    xy: inner.xy + outer.xy,
+  }
+
+  Fit { rings, t: sums.t_value(rings) }
 }

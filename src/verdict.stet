@@ -1,7 +1,7 @@
 // Ranks the candidate years, and decides whether the best one may be proposed as the date.
 import ./candidates { Candidate, Quorum, Threshold }
 import ./growth { Index }
-import ./recounts { Evidence, Kind, Recount }
+import ./recounts { Change, Evidence, Kind, Recount }
 import ./references { Comparison }
 import ./sliding { MinOverlap }
 import ./witnesses { Witness }
@@ -92,7 +92,7 @@ pub fn judge(
   min_overlap: MinOverlap,
   rules: Rules,
 ) -> Finding {
-  // No year is left out of the ranking, and a year is proposed just when it deserves to be.
+  // No year is left out of the ranking.
   claim is_ranked(result.ranking)
   claim every year: Int {
     if candidates.is_scored(comparisons, result.witnesses, year) {
@@ -113,6 +113,7 @@ pub fn judge(
     ranked == candidates.weigh(fits, result.witnesses, ranked.year, rules.min_t, rules.quorum)
   }
 
+  // A year is proposed just when it deserves to be on the sample as given, and isn't withheld.
   claim every at, candidate in result.ranking {
     if deserves_date(result.ranking, at, rules) {
       moving = result.strongest_recount(sample, comparisons, min_overlap, rules, :moves_date)
@@ -126,6 +127,27 @@ pub fn judge(
     result.ranking.size > 0
       and result.ranking[0].year == year
       and deserves_date(result.ranking, 0, rules)
+  }
+
+  claim if result.verdict is :miscounted {
+    result.ranking.size > 0 and deserves_date(result.ranking, 0, rules)
+  }
+
+  // There's no date while any recount that moves it gains enough.
+  claim if result.verdict is :dated(year) {
+    evidence = evidence_for(year, sample, comparisons, result.witnesses, min_overlap, rules)
+    enough = result.ranking[0].score.units + rules.min_gain.units
+    every change: Change {
+      every ring: Size {
+        if recounts.is_allowed(sample, change, ring) {
+          recounts.scores_below(
+            evidence,
+            recounts.fits_of(evidence, :moves_date, change, ring),
+            enough,
+          )
+        }
+      }
+    }
   }
 
   // Whatever the settings are, a date never rests on one set of trees, and never wins a tie.
@@ -147,6 +169,9 @@ pub fn judge(
   ranking.sort_with((a, b) => a.score > b.score)
 
   var verdict = decide(ranking, rules)
+  prove if verdict is :dated(year) {
+    agree_independently(comparisons, ranking[0].support, year, rules.min_t)
+  }
 
   // Recounts take time, so they're only tried here if there's a date to withhold.
   if verdict is :dated(year) {
@@ -168,6 +193,12 @@ fn evidence_for(
   min_overlap: MinOverlap,
   rules: Rules,
 ) -> Evidence {
+  claim identical(result.sample, sample) and identical(result.comparisons, comparisons)
+  claim result.witnesses == witness_of and result.best_year == best_year
+  claim result.min_overlap == min_overlap
+    and result.min_t == rules.min_t
+    and result.quorum == rules.quorum
+
   Rules { min_t, quorum, .. } = rules
   Evidence { sample, comparisons, witnesses: witness_of, best_year, min_overlap, min_t, quorum }
 }
