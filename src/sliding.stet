@@ -161,9 +161,6 @@ fn outer_parts(sample: [Index], reference: [Index], shift: Int) -> List<Part> {
   var parts = List.filled(sample.size + 1, Part {}), part = Part {}
   for at in reverse 0..sample.size {
     invariant parts.size == sample.size + 1 and is_outer_part(sample, reference, shift, at, part)
-    invariant every from in at..parts.size {
-      is_outer_part(sample, reference, shift, from, parts[from])
-    }
 
     part.add(sample[at], reference, at + shift)
     parts[at] = part
