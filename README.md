@@ -1,6 +1,6 @@
 # ringdate
 
-Finds the year in which a timber sample's outermost ring grew. It downloads reference series from an archive, searching outward from the building, and slides the sample along them. It proposes a date only when independent references agree and the year clearly beats its rival.
+Finds the year in which a timber sample's outermost ring grew. It downloads reference series from an archive, searching outward from the building, and slides the sample along them. It proposes a date only when independent references agree and the year clearly beats its rival, and withholds it if the rings may be miscounted.
 
 ## Running it
 
@@ -16,6 +16,7 @@ Once the server has started, that prints the following, and then three weaker ca
     Sample:   88 rings, 86 of them usable
     Searched: 100 km, and found 5 references making 4 witnesses
     Needed:   3 witnesses with t >= 3.50, and a lead of 2.00 over the rival
+    Recounts: a gain of 0.30 withholds the date
 
     Best year: AD 1487, score 7.33, 4 witnesses
       witness      t  rings    km  reference
@@ -33,6 +34,10 @@ Once the server has started, that prints the following, and then three weaker ca
 
 The sample has one width on each line, innermost ring first, in any unit. Write `?` for a ring that wasn't measured. A comment line begins with `#` and a space, and may only stand above the first ring, where a `?` is a ring too. A file holds one beam. `--mirror URL` names a copy of the archive, `--exclude ID` leaves a reference out, and `--help` lists the thresholds. The report puts `(not found)` after an excluded id that no list placed within its circle.
 
+With ring 76 left out of that beam, there's no date, and the report says where to look:
+
+    Recount: AD 1487, score 7.44, 4 witnesses, with 1 ring added after ring 75
+
 It exits with 0 if it proposes a date, 1 if it doesn't, 2 for a bad sample or option, and 3 if neither server could supply something.
 
 ## The method
@@ -45,8 +50,16 @@ It exits with 0 if it proposes a date, 1 if it doesn't, 2 for a bad sample or op
 6. A witness speaks through its best reference, and agrees on a year if its t reaches 3.5. Witnesses are numbered by their nearest reference.
 7. A year's score is the mean t of its three best witnesses (or as many as `--witnesses` asks for), counting 0 for one that's lacking or negative.
 8. The best year is proposed if three witnesses agree on it, it scores at least 2 above every other year, no other year has more witnesses, and it isn't in the future.
+9. Even then, the date is withheld if a recount that moves it scores at least 0.30 (`--min-gain`) above the best year.
+
+A recount is the sample with 1 or 2 unmeasured rings added after some ring, or the next 1 or 2 taken out, and at least 5 usable rings left on each side. Rings are numbered from 1 at the innermost, counting each `?`, and keep their indexes. A recount moves the date if the innermost ring keeps the year that the best year gives it, and keeps the date if the outermost does. It's scored as a year is, from just the references that are scored in the best year, but is never a rival or a date. The strongest of each kind has the highest score, and a tie goes to fewer rings changed, then to adding, then to the outer place. The report shows it if it withheld the date, or if it gains at least `--min-lead` and has as many witnesses as a date needs.
 
 A proposed date is statistical evidence, and is the year of the last ring, which may be well before the felling. In trials on made-up data, about one unrelated beam in 1,500 got a date from 3 references, and one in 250 from 60. A ring that's 100 times narrower or wider than usual still makes a false date likelier, since it bends its neighbors' trends, so run such a sample again with `?` for that ring. The command hasn't been tried on real timber.
+
+Recounts have their limits:
+- A recount only says roughly where to look, and its year can be wrong. Check the wood, correct the sample and run it again.
+- A slip in the last few rings often goes unnoticed.
+- A well-counted beam is sometimes refused, as about one in eight was in a trial on made-up data. Once the wood is checked, a higher `--min-gain` dates it.
 
 Two mistakes in the data go unnoticed:
 - An end mark such as `9.99` is read as a width, and makes the date a year late, so take it off.
@@ -71,7 +84,12 @@ The proofs cover every input on which the program doesn't panic. That it never p
 - No two witnesses have a tree in common, or references with the same widths. Each series starts a witness, joins one or goes unused just as step 5 says, with the trees of all its copies. That ties in that order go to the nearest, and then by id, is only tested.
 - A reference that isn't used adds no year to the ranking, and nothing to a year's score or witnesses. That the report names it, and leaves it out of the tables, is only tested.
 - A year's score is the best mean t that the required number of different witnesses can give it, rounded down. One that's lacking or negative counts as 0.
-- The proposed year leads every other scored year by the required margin, so it never wins a tie. No other year has more witnesses, and it isn't after the current year. A year that meets all the conditions is proposed. Reading the year from the clock, and the reason that's given for no date, are only tested.
+- The proposed year leads every other scored year by the required margin, so it never wins a tie. No other year has more witnesses, and it isn't after the current year. A year that meets all the conditions is proposed, unless a recount withholds it. Reading the year from the clock, and which other reason is given for no date, are only tested.
+
+**Recounts**
+- No date is given while any recount that moves it gains `--min-gain` or more. A date is withheld just when the best year meets all the other conditions and the strongest such recount gains that much.
+- A proposed year is always the best year of the sample as it was written, so a recount never gives a date.
+- The strongest recount of a kind leaves 5 usable rings on each side, is scored as a year is, and no other of that kind beats it, in score or in a tie. Its t with a reference comes from the totals of the rings on both sides of the change, each paired by its new year. It has one just when the reference is scored in the best year and they share enough rings. That this is the t of the recounted sample written out in full, and which recounts the report shows, are only tested.
 
 **The rings**
 - Each line of the sample from the first ring on takes one year, with that line's width, or a gap for a `?`, so no comment can hide a ring there. A value such as `#N/A` is never taken for a comment. A sample's text is refused just when a line below the opening comments isn't a ring, or it has fewer usable rings than the minimum overlap.
@@ -83,7 +101,11 @@ The proofs cover every input on which the program doesn't panic. That it never p
 - The references that are judged are just those that a list put within its circle and that aren't excluded, each once and as it was downloaded. An excluded id counts as not found just when no list put it within its circle. Measuring the distance is only tested.
 - The search doesn't end without a date before its largest radius, and has no result if a list or a download failed.
 - A list or a download only fails with a reason from the archive and from any mirror. If the mirror supplied any circle's list, the search's result says so. That each call goes to the right server and address, and is credited to that server, is only tested.
-- The search uses the place, largest radius, exclusions and thresholds in the options. It exits with 0 if it ends with a date and with 1 if it ends without. If it fails, the exit code is 3 and no report is printed.
+- The search uses the place, largest radius, exclusions and thresholds in the options. With ring 76 left out of that beam, there's no date, and the report says where to look:
+
+    Recount: AD 1487, score 7.44, 4 witnesses, with 1 ring added after ring 75
+
+It exits with 0 if it ends with a date and with 1 if it ends without. If it fails, the exit code is 3 and no report is printed.
 
 ## What's only tested
 
@@ -93,4 +115,4 @@ Besides what's named above:
 - That the circles start at the first radius, double, and stop at the first date.
 - Reading the servers' JSON, the retries, time limits and size limit, and which server is asked first. That includes simulated faults.
 - Reading the options and their defaults, and all of the report's wording and tables, including the year that it prints.
-- Size: a 300-ring sample against 1,000 references of 1,000 years each takes about 1.5 s of computing, and 60 MB. The tests run that, and one reference of 16 MiB, but don't check time or memory.
+- Size: a 300-ring sample against 1,000 references of 1,000 years each takes about 1.5 s of computing, and 70 MB. It can take nearly twice as long if all the references overlap the best year and the date is withheld. The tests run both, and one reference of 16 MiB, but don't check time or memory.
