@@ -1,12 +1,12 @@
 # Notes
 
 ## Open questions about the spec
-None.
+- Should a year outside the window still be able to block a date? The ticket for `--earliest` and `--latest` speaks of the rival in the window, but doesn't lift rule 3, so it can. The report then names that year. If years that you've ruled out shouldn't count, a window could settle a close call, but a wrong window could also turn a chance match into a date.
 
 ## Rules that must always hold
 1. I am never given a date unless enough independent witnesses agree on that very year.
 2. The same trees never vouch for my beam twice, however many references they are in. No two witnesses have a tree in common, or references with the same widths, and every reference that's found but not used is named.
-3. I am never given a date while another year fits about as well, or has more witnesses.
+3. I am never given a date while another year fits about as well, or has more witnesses, even if that year is outside my window.
 4. A missing measurement keeps its year, in my sample and in a reference, so later rings never shift.
 5. Every long enough overlap is scored and no shorter one is, on year-to-year changes and not on slow growth trends. Only a reference that's named as not used is left out of the ranking.
 6. A failing server never changes my answer unnoticed: the mirror steps in, or I am told that the search failed.
@@ -14,6 +14,9 @@ None.
 8. No comment can hide a ring between my first and my last.
 9. I am never given a date while a recount that moves it gains `--min-gain` or more.
 10. A recount never gives me a date: only my sample as I wrote it can.
+11. I am never given a date outside my window.
+12. A window never changes a year's t-values, score or witnesses.
+13. Without `--earliest` or `--latest`, no year is left out for being early or late, and the report says nothing of a window.
 
 ## Other rules that a user would notice
 - A blank line in a sample is refused, even at the end, since it may be a spreadsheet's empty cell for a ring. So is a `#` with text attached, such as `#N/A`, and a line with a lone carriage return inside it.
@@ -27,8 +30,11 @@ None.
 - No date is proposed while a reference can't be fetched, since it might have supported a rival. The user can exclude it by name.
 - A recount keeps the circle's witnesses and their numbers, even if some of their references aren't scored in the best year.
 - The 5 usable rings on each side of a recount's change needn't overlap any reference, and the rings that it takes out needn't be usable.
-- A recount that moves the date can withhold it even if its own year is in the future, or it has fewer witnesses than a date needs.
-- The report shows the best five years, with the earlier first in a tie, and also any year that its first line names.
+- A recount that moves the date can withhold it even if its own year is in the future or outside the window, or it has fewer witnesses than a date needs.
+- The report shows the best five years in the window, with the earlier first in a tie, and also any year that its first line names. If that one is outside the window, it stands above the best year, after `Outside the window:`.
+- A year outside the window is only blamed if the best year meets every condition within the window, and then it comes before a miscount. The best-ranked year that's too close is named, or else the best-ranked that has more witnesses.
+- With a window, a report that lists no years says that no year in the window has a long enough overlap, even if no reference was found at all.
+- A YEAR may have leading zeros, but no sign or space, and `BC` has to be in capitals.
 - References beyond the circle that gave a date are never seen. To hear them all, set `--first-radius` to `--max-radius`.
 - Trees' names are compared without regard to case (so I, i, İ and ı are one letter), to invisible characters, to spaces around them, to the kind or number of spaces between words, or to how a character was typed, such as an accented letter in two parts or a full-width digit. A reference that names no tree counts as damaged.
 - A server gets three tries of 10 s each for every call if it's busy or silent, or fewer if it asks for more than about half a minute of waiting in all. Any failure or damaged answer sends the call on to the other server. Redirects aren't followed, and an answer may be up to 16 MiB.
