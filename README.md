@@ -101,11 +101,7 @@ The proofs cover every input on which the program doesn't panic. That it never p
 - The references that are judged are just those that a list put within its circle and that aren't excluded, each once and as it was downloaded. An excluded id counts as not found just when no list put it within its circle. Measuring the distance is only tested.
 - The search doesn't end without a date before its largest radius, and has no result if a list or a download failed.
 - A list or a download only fails with a reason from the archive and from any mirror. If the mirror supplied any circle's list, the search's result says so. That each call goes to the right server and address, and is credited to that server, is only tested.
-- The search uses the place, largest radius, exclusions and thresholds in the options. With ring 76 left out of that beam, there's no date, and the report says where to look:
-
-    Recount: AD 1487, score 7.44, 4 witnesses, with 1 ring added after ring 75
-
-It exits with 0 if it ends with a date and with 1 if it ends without. If it fails, the exit code is 3 and no report is printed.
+- The search uses the place, largest radius, exclusions and thresholds in the options. It exits with 0 if it ends with a date and with 1 if it ends without. If it fails, the exit code is 3 and no report is printed.
 
 ## What's only tested
 
