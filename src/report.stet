@@ -25,6 +25,7 @@ fn headline(verdict: Verdict) -> Text {
     :no_overlap => "No date: no reference has a long enough overlap with the sample."
     :too_few_witnesses => "No date: too few independent witnesses agree on the best year."
     :too_close => "No date: the best year doesn't clearly beat its rival."
+    :too_close_outside(year) => "No date: the best year doesn't clearly beat {calendar_year(year)}, which is outside the window."
     :outnumbered(year) =>
       "No date: more witnesses agree on {calendar_year(year)} than on the best year."
     :in_the_future => "No date: the best year hasn't come yet."

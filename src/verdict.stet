@@ -4,6 +4,7 @@ import ./growth { Index }
 import ./recounts { Change, Evidence, Kind, Recount }
 import ./references { Comparison }
 import ./sliding { MinOverlap }
+import ./window { Window }
 import ./witnesses { Witness }
 
 pub data Rules {
@@ -12,6 +13,7 @@ pub data Rules {
   min_lead: Threshold,
   min_gain: Threshold,
   this_year: Int,
+  window: Window = Window {},
 }
 
 pub type Verdict =
@@ -19,13 +21,24 @@ pub type Verdict =
   | no_overlap
   | too_few_witnesses
   | too_close
+  | too_close_outside(to_year: Int)
   | outnumbered(by_year: Int)
   | in_the_future
   | miscounted
 
-// `witnesses` has each reference's witness. `ranking` has every year that was scored, best first,
-// so the second is the strongest rival.
-pub data Finding { witnesses: List<Witness>, ranking: List<Candidate>, verdict: Verdict }
+// `witnesses` has each reference's witness. `ranking` has every year in the window that was scored,
+// best first, so the second is the strongest rival there. `outside` has the rest, best first too.
+pub data Finding {
+  witnesses: List<Witness>,
+  ranking: List<Candidate>,
+  outside: List<Candidate>,
+  verdict: Verdict,
+}
+
+spec fn is_within(window: Window, year: Int) -> Bool {
+  (if window.earliest is some(first) { year >= first.number })
+    and (if window.latest is some(last) { year <= last.number })
+}
 
 spec fn is_ranked(ranking: [Candidate]) -> Bool {
   every b in 0..ranking.size {
@@ -38,33 +51,72 @@ spec fn clearly_beats(best: Candidate, rival: Candidate, rules: Rules) -> Bool {
     and best.support.size >= rival.support.size
 }
 
-spec fn deserves_date(ranking: [Candidate], at: Int, rules: Rules) -> Bool {
+spec fn deserves_date(ranking: [Candidate], outside: [Candidate], at: Int, rules: Rules) -> Bool {
   ranking[at].support.size >= rules.quorum
     and ranking[at].year <= rules.this_year
+    and (every other in outside { clearly_beats(ranking[at], other, rules) })
     and every other in 0..ranking.size {
       other == at or clearly_beats(ranking[at], ranking[other], rules)
     }
 }
 
-fn decide(ranking: [Candidate], rules: Rules) -> Verdict {
-  proved require is_ranked(ranking)
+fn is_too_close(best: Candidate, rival: Candidate, rules: Rules) -> Bool {
+  best.score - rival.score < rules.min_lead
+}
+
+// The score hears only the best few witnesses, so a year with many weaker ones can rank low.
+fn year_with_more_witnesses(best: Candidate, others: [Candidate]) -> Int? {
+  others.first_where(other => other.support.size > best.support.size)?.year
+}
+
+fn decide(ranking: [Candidate], outside: [Candidate], rules: Rules) -> Verdict {
+  proved require is_ranked(ranking) and is_ranked(outside)
   claim if result is :dated(year) {
-    ranking.size > 0 and ranking[0].year == year and deserves_date(ranking, 0, rules)
+    ranking.size > 0 and ranking[0].year == year and deserves_date(ranking, outside, 0, rules)
   }
 
   best = ranking.first() else return :no_overlap
   if best.support.size < rules.quorum { return :too_few_witnesses }
-  if ranking.get(1) is some(rival) and best.score - rival.score < rules.min_lead {
-    return :too_close
-  }
-
-  // The score hears only the best few witnesses, so a year with many weaker ones can rank low.
-  if ranking.first_where(other => other.support.size > best.support.size) is some(other) {
-    return :outnumbered(other.year)
-  }
-
+  if ranking.get(1) is some(rival) and is_too_close(best, rival, rules) { return :too_close }
+  if year_with_more_witnesses(best, ranking) is some(year) { return :outnumbered(year) }
   if best.year > rules.this_year { return :in_the_future }
+
+  // The window may be wrong, and then its best year is a chance match that only these can expose.
+  if outside.first() is some(rival) and is_too_close(best, rival, rules) {
+    return :too_close_outside(rival.year)
+  }
+
+  if year_with_more_witnesses(best, outside) is some(year) { return :outnumbered(year) }
   :dated(best.year)
+}
+
+// Whether each year is weighed from its own fits, in which the window has no say.
+spec fn are_weighed(
+  ranking: [Candidate],
+  comparisons: [Comparison],
+  witness_of: [Witness],
+  rules: Rules,
+) -> Bool {
+  witness_of.size == comparisons.size and every ranked in ranking {
+    fits = references.fits_in(comparisons, ranked.year)
+    ranked == candidates.weigh(fits, witness_of, ranked.year, rules.min_t, rules.quorum)
+  }
+}
+
+// Returns the years best first. A tie keeps their order.
+fn rank(
+  years: [Int],
+  comparisons: [Comparison],
+  witness_of: [Witness],
+  rules: Rules,
+) -> List<Candidate> {
+  var ranking = years.map(year => {
+    fits = references.fits_in(comparisons, year)
+    candidates.weigh(fits, witness_of, year, rules.min_t, rules.quorum)
+  })
+
+  ranking.sort_with((a, b) => a.score > b.score)
+  ranking
 }
 
 // Whether each of these references matches the sample in this year, and no two share a tree or
@@ -92,30 +144,38 @@ pub fn judge(
   min_overlap: MinOverlap,
   rules: Rules,
 ) -> Finding {
-  // No year is left out of the ranking.
-  claim is_ranked(result.ranking)
+  // No year is left out, and each is on its own side of the window.
+  claim is_ranked(result.ranking) and is_ranked(result.outside)
   claim every year: Int {
     if candidates.is_scored(comparisons, result.witnesses, year) {
-      any ranked in result.ranking { ranked.year == year }
+      if is_within(rules.window, year) {
+        any ranked in result.ranking { ranked.year == year }
+      } else {
+        any ranked in result.outside { ranked.year == year }
+      }
     }
   }
 
   // Nor is one made up, or ranked twice so that it's its own rival.
   claim every ranked in result.ranking {
     candidates.is_scored(comparisons, result.witnesses, ranked.year)
+      and is_within(rules.window, ranked.year)
+  }
+
+  claim every ranked in result.outside {
+    candidates.is_scored(comparisons, result.witnesses, ranked.year)
+      and not is_within(rules.window, ranked.year)
   }
 
   claim result.ranking.all_distinct(ranked => ranked.year)
 
   claim result.witnesses == witnesses.assign(comparisons)
-  claim every ranked in result.ranking {
-    fits = references.fits_in(comparisons, ranked.year)
-    ranked == candidates.weigh(fits, result.witnesses, ranked.year, rules.min_t, rules.quorum)
-  }
+  claim are_weighed(result.ranking, comparisons, result.witnesses, rules)
+  claim are_weighed(result.outside, comparisons, result.witnesses, rules)
 
   // A year is proposed just when it deserves to be on the sample as given, and isn't withheld.
   claim every at, candidate in result.ranking {
-    if deserves_date(result.ranking, at, rules) {
+    if deserves_date(result.ranking, result.outside, at, rules) {
       moving = result.strongest_recount(sample, comparisons, min_overlap, rules, :moves_date)
       is_withheld = moving is some(recount)
         and recount.candidate.score.units - candidate.score.units >= rules.min_gain.units
@@ -126,11 +186,11 @@ pub fn judge(
   claim if result.verdict is :dated(year) {
     result.ranking.size > 0
       and result.ranking[0].year == year
-      and deserves_date(result.ranking, 0, rules)
+      and deserves_date(result.ranking, result.outside, 0, rules)
   }
 
   claim if result.verdict is :miscounted {
-    result.ranking.size > 0 and deserves_date(result.ranking, 0, rules)
+    result.ranking.size > 0 and deserves_date(result.ranking, result.outside, 0, rules)
   }
 
   // There's no date while any recount that moves it gains enough.
@@ -160,15 +220,18 @@ pub fn judge(
     every other in result.ranking { other.year == year or other.score < result.ranking[0].score }
   }
 
+  // A date is never outside the window, and the window never hides a year that fits as well.
+  claim if result.verdict is :dated(year) {
+    is_within(rules.window, year)
+      and every other in result.outside { other.score < result.ranking[0].score }
+  }
+
   witness_of = witnesses.assign(comparisons)
-  var ranking = candidates.scored_years(comparisons, witness_of).map(year => {
-    fits = references.fits_in(comparisons, year)
-    candidates.weigh(fits, witness_of, year, rules.min_t, rules.quorum)
-  })
+  years = candidates.scored_years(comparisons, witness_of)
+  ranking = rank(years.filter(year => rules.window.has(year)), comparisons, witness_of, rules)
+  outside = rank(years.filter(year => not rules.window.has(year)), comparisons, witness_of, rules)
 
-  ranking.sort_with((a, b) => a.score > b.score)
-
-  var verdict = decide(ranking, rules)
+  var verdict = decide(ranking, outside, rules)
   prove if verdict is :dated(year) {
     agree_independently(comparisons, ranking[0].support, year, rules.min_t)
   }
@@ -182,7 +245,7 @@ pub fn judge(
     }
   }
 
-  Finding { witnesses: witness_of, ranking, verdict }
+  Finding { witnesses: witness_of, ranking, outside, verdict }
 }
 
 fn evidence_for(

@@ -2,6 +2,7 @@ import ./forest
 import ./growth
 import ./rings { Ring, Width }
 import ./sliding { Fit, Score }
+import ./window { Year }
 
 const example_rules = Rules { min_t: 3.5, quorum: 3, min_lead: 1.5, min_gain: 0.3, this_year: 2027 }
 
@@ -180,4 +181,65 @@ test "a ring that's up to 20 times off, in a region with such a year, dates no u
   })
 
   expect judge(stranger, comparisons, 50, example_rules).verdict is not :dated(_) | :miscounted
+}
+
+// ## Windows
+
+fn within(first: Int, last: Int) -> Rules {
+  window = Window { earliest: Year { number: first }, latest: Year { number: last } }
+  Rules { ..example_rules, window }
+}
+
+fn years_of(ranking: [Candidate]) -> List<Int> { ranking.map(candidate => candidate.year) }
+
+test "the years in the window are ranked apart from the rest" {
+  finding = judge_years(unanimous([1, 2, 9, 2, 3]), within(1501, 1503))
+  expect finding.verdict == :dated(1502)
+  expect years_of(finding.ranking) == [1502, 1501, 1503]
+  expect years_of(finding.outside) == [1504, 1500]
+}
+
+test "a year outside the window is never proposed" {
+  expect judge_years(unanimous([9, 1]), within(1501, 1600)).verdict == :too_few_witnesses
+  expect judge_years(unanimous([9, 1]), within(1400, 1499)).verdict == :no_overlap
+}
+
+test "a year outside the window blocks a date unless it's clearly beaten" {
+  expect judge_years(unanimous([9, 1, 7.5]), within(1500, 1501)).verdict == :dated(1500)
+  expect judge_years(unanimous([9, 1, each(Score(7.51), 9, 20)]), within(1500, 1501)).verdict
+    == :too_close_outside(1502)
+}
+
+test "a year outside the window blocks a date if it has more witnesses" {
+  comparisons = unanimous([9, 6, 4]) + [fitting("d", [0, 0, 4])]
+  expect judge_years(comparisons, within(1500, 1500)).verdict == :outnumbered(1502)
+}
+
+test "a reason within the window comes before a year outside it" {
+  expect judge_years(unanimous([9, 8, 20]), within(1500, 1501)).verdict == :too_close
+  expect judge_years(unanimous([9, 20]), Rules { ..within(1500, 1500), this_year: 1499 }).verdict
+    == :in_the_future
+}
+
+test "a recount withholds the date from outside the window, but a rival there comes first" {
+  beam = miscounted(100, 85, false)
+  expect judge_in_forest(beam, within(1498, 1498)).verdict == :miscounted
+  expect judge_in_forest(beam, Rules { ..within(1498, 1498), min_lead: 20 }).verdict
+    is :too_close_outside(_)
+}
+
+test "a window changes no year's standing, and gives just the date within it that there was anyway" {
+  t_values = List.filled_by(3, _ => each(Score(1), 4, 6))
+  comparisons = unanimous(t_values) + [fitting("d", [0, 0, each(Score(0), 4)])]
+  first = each(1500..=1502)
+  last = each(first..=1502)
+  open = judge_years(comparisons, example_rules)
+  bounded = judge_years(comparisons, within(first, last))
+  expect open.outside.is_empty() and bounded.witnesses == open.witnesses
+  expect bounded.ranking == open.ranking.filter(candidate => first <= candidate.year <= last)
+  if open.verdict is :dated(year) and first <= year <= last {
+    expect bounded.verdict == open.verdict
+  } else {
+    expect bounded.verdict is not :dated(_)
+  }
 }
