@@ -8,6 +8,7 @@ import ./references
 import ./search { Outcome, Plan }
 import ./sliding { Fit }
 import ./verdict { Rules, Verdict }
+import ./window { Window }
 
 const candidates_shown = 5
 
@@ -19,9 +20,10 @@ fn calendar_year(year: Int) -> Text {
 // An id comes from the archive, and mustn't be able to add a line or steer the terminal.
 fn shown_id(id: Str) -> Text { printf.replace_control_chars(id) }
 
-fn headline(verdict: Verdict) -> Text {
+fn headline(verdict: Verdict, window: Window) -> Text {
   match verdict {
     :dated(year) => "Proposed date: the outermost ring grew in {calendar_year(year)}."
+    :no_overlap if window.is_given() => "No date: no year in the window has a long enough overlap."
     :no_overlap => "No date: no reference has a long enough overlap with the sample."
     :too_few_witnesses => "No date: too few independent witnesses agree on the best year."
     :too_close => "No date: the best year doesn't clearly beat its rival."
@@ -51,18 +53,30 @@ fn unused_ids(outcome: Outcome) -> List<Text> {
   ids
 }
 
+fn window_in_words(window: Window) -> Text? {
+  earliest = window.earliest.map(year => calendar_year(year.number))
+  latest = window.latest.map(year => calendar_year(year.number))
+  match (earliest, latest) {
+    (some(first), some(last)) => "{first} to {last}"
+    (some(first), none) => "{first} or later"
+    (none, some(last)) => "{last} or earlier"
+    (none, none) => none
+  }
+}
+
 // What the verdict rests on.
 fn basis(sample: [Index], plan: Plan, outcome: Outcome) -> List<Text> {
   usable = sample.count(index => index is not none)
   found = count_references(outcome.comparisons.size)
   witnesses = count_witnesses(witnesses_nearest_first(outcome).size)
-  Rules { quorum, min_t, min_lead, min_gain, .. } = plan.rules
+  Rules { quorum, min_t, min_lead, min_gain, window, .. } = plan.rules
   var lines: List<Text> = [
     "Sample:   {sample.size} rings, {usable} of them usable",
     "Searched: {outcome.radius} km, and found {found} making {witnesses}",
     "Needed:   {quorum} witnesses with t >= {min_t}, and a lead of {min_lead} over the rival",
     "Recounts: a gain of {min_gain} withholds the date",
   ]
+  if window_in_words(window) is some(years) { lines.push("Window:   {years}") }
   if not plan.excluded.is_empty() {
     excluded = plan.excluded.map(id => {
       if outcome.not_found.has(id) { "{shown_id(id)} (not found)" } else { shown_id(id) }
@@ -160,9 +174,19 @@ table rank_title(rank: Int) -> Str {
   else => "Also"
 }
 
+fn year_section(title: Str, candidate: Candidate, rules: Rules, outcome: Outcome) -> List<Text> {
+  fits = references.fits_in(outcome.comparisons, candidate.year)
+  ["", "{title}: {standing(candidate)}"] + support_table(candidate, fits, rules, outcome)
+}
+
+// The year that the headline blames is shown however low it ranks, and even outside the window.
+fn is_blamed(candidate: Candidate, verdict: Verdict) -> Bool {
+  verdict == :outnumbered(candidate.year) or verdict == :too_close_outside(candidate.year)
+}
+
 pub fn findings(sample: [Index], plan: Plan, outcome: Outcome) -> Text {
   finding = outcome.finding
-  var lines: List<Text> = [headline(finding.verdict), ""]
+  var lines: List<Text> = [headline(finding.verdict, plan.rules.window), ""]
   lines.append(basis(sample, plan, outcome))
 
   for recount in recounts_shown(outcome, plan.rules) {
@@ -171,17 +195,24 @@ pub fn findings(sample: [Index], plan: Plan, outcome: Outcome) -> Text {
     lines.append(support_table(recount.candidate, recount.fits, plan.rules, outcome))
   }
 
-  for rank, candidate in finding.ranking {
-    // The year that the headline blames is shown however low it ranks.
-    if rank >= candidates_shown and finding.verdict != :outnumbered(candidate.year) { continue }
+  if finding.outside.first_where(other => is_blamed(other, finding.verdict)) is some(blamed) {
+    lines.append(year_section("Outside the window", blamed, plan.rules, outcome))
+  }
 
-    fits = references.fits_in(outcome.comparisons, candidate.year)
-    lines.append(["", "{rank_title(rank)}: {standing(candidate)}"])
-    lines.append(support_table(candidate, fits, plan.rules, outcome))
+  for rank, candidate in finding.ranking {
+    if rank < candidates_shown or is_blamed(candidate, finding.verdict) {
+      lines.append(year_section(rank_title(rank), candidate, plan.rules, outcome))
+    }
   }
 
   if finding.ranking.size == 1 {
-    lines.append(["", "Strongest rival: none, as no other year has a long enough overlap"])
+    rival = if plan.rules.window.is_given() {
+      "none in the window"
+    } else {
+      "none, as no other year has a long enough overlap"
+    }
+
+    lines.append(["", "Strongest rival: {rival}"])
   }
 
   lines.join("\n")

@@ -2,6 +2,7 @@ import ./places { Place }
 import ./references { Comparison }
 import ./search { Origin }
 import ./sliding { Fit, Score }
+import ./window { Year }
 
 test calendar_year {
   1487 => "AD 1487"
@@ -20,8 +21,9 @@ fn report_on(
   references: [(Str, Str, List<Score>)],
   moving: Recount? = none,
   keeping: Recount? = none,
+  window: Window = Window {},
 ) -> Text {
-  rules = Rules { min_t: 3.5, quorum: 2, min_lead: 1.5, min_gain: 0.3, this_year: 2027 }
+  rules = Rules { min_t: 3.5, quorum: 2, min_lead: 1.5, min_gain: 0.3, this_year: 2027, window }
   building = Place { latitude: 0.0, longitude: 0.0 }
   plan = Plan { building, first_radius: 50, max_radius: 400, excluded: [], min_overlap: 50, rules }
   var comparisons = List<Comparison>(), origins = Map<Text, Origin>()
@@ -166,4 +168,69 @@ test "a recount that just lacks the lead or a witness isn't shown" {
   recount = recount_with(:add_two, 2, each([Score(6), 6.99], [Score(20), 3.49]))
   years: [(Str, Str, List<Score>)] = [("a", "a", [5]), ("b", "b", [5])]
   expect report_on(years, moving: recount, keeping: recount) == report_on(years)
+}
+
+// ## Windows
+
+fn between(earliest: Str, latest: Str) -> Window {
+  Window { earliest: Year.read(earliest), latest: Year.read(latest) }
+}
+
+test "a window is worded by the ends that it has" {
+  expect window_in_words(between("50BC", "1490")) == "50 BC to AD 1490"
+  expect window_in_words(between("1487", "")) == "AD 1487 or later"
+  expect window_in_words(between("", "50BC")) == "50 BC or earlier"
+  expect window_in_words(between("", "")) is none
+}
+
+test "the report lists the best five years in the window" {
+  t_values: List<Score> = [3, 1, 9, 2, 0.5, 1.5, 2.5, 3]
+  report = report_on([("a", "a", t_values), ("b", "b", t_values)], window: between("1", "6"))
+  expect report.lines().filter(line => line.contains(", score ")) == [
+    "Best year: AD 2, score 9.00, 2 witnesses",
+    "Strongest rival: AD 6, score 2.50, 0 witnesses",
+    "Also: AD 3, score 2.00, 0 witnesses",
+    "Also: AD 5, score 1.50, 0 witnesses",
+    "Also: AD 1, score 1.00, 0 witnesses",
+  ]
+}
+
+test "a year outside the window is shown if it's too close" {
+  expect report_on([("a", "a", [9, 5]), ("b", "b", [8, 4])], window: between("1", "")) == """
+    No date: the best year doesn't clearly beat 1 BC, which is outside the window.
+
+    Sample:   61 rings, 60 of them usable
+    Searched: 100 km, and found 2 references making 2 witnesses
+    Needed:   2 witnesses with t >= 3.50, and a lead of 1.50 over the rival
+    Recounts: a gain of 0.30 withholds the date
+    Window:   AD 1 or later
+
+    Outside the window: 1 BC, score 8.50, 2 witnesses
+      witness      t  rings    km  reference
+            1   9.00     50     0  a
+            2   8.00     51    10  b
+
+    Best year: AD 1, score 4.50, 2 witnesses
+      witness      t  rings    km  reference
+            1   5.00     50     0  a
+            2   4.00     51    10  b
+
+    Strongest rival: none in the window
+    """
+}
+
+test "a year outside the window is shown if it has more witnesses" {
+  strong: List<Score> = [9, 5, 4]
+  years: [(Str, Str, List<Score>)] = [("a", "a", strong), ("b", "b", strong), ("c", "c", [0, 0, 4])]
+  report = report_on(years, window: between("", "1BC"))
+  expect report.starts_with("No date: more witnesses agree on AD 2 than on the best year.")
+  expect report.contains("\nOutside the window: AD 2, score 4.00, 3 witnesses\n")
+  expect not report.contains("AD 1")
+}
+
+test "a report lists no years if none in the window is scored" {
+  t_values = each(List<Score>(), List.filled(1, Score(9)))
+  report = report_on([("a", "a", t_values), ("b", "b", t_values)], window: between("1", "9"))
+  expect report.starts_with("No date: no year in the window has a long enough overlap.\n")
+  expect report.ends_with("withholds the date\nWindow:   AD 1 to AD 9")
 }

@@ -29,6 +29,8 @@ pub fn Window.has(self, year: Int) -> Bool {
     and (@latest is not some(last) or year <= last.number)
 }
 
+pub fn Window.is_given(self) -> Bool { @earliest is not none or @latest is not none }
+
 pub fn Window.runs_backward(self) -> Bool {
   @earliest is some(first) and @latest is some(last) and first.number > last.number
 }
