@@ -14,6 +14,7 @@ import ./search { Outcome, Plan }
 import ./server { Server }
 import ./sliding { MinOverlap }
 import ./verdict { Rules }
+import ./window { Window, Year }
 
 // Finds the year in which a timber sample's outermost ring grew.
 data Options {
@@ -30,7 +31,9 @@ data Options {
   witnesses: Quorum = 3,         // how many independent witnesses have to agree
   min_lead: Threshold = 2,       // how far a date has to score above its rival
   min_gain: Threshold = 0.3,     // the gain at which a recount withholds the date
-}
+  earliest: Year?,               // the outermost ring's first possible year, such as 1450 or 50BC
+  latest: Year?,                 // the outermost ring's last possible year
+} where not Window { earliest, latest }.runs_backward(), "--earliest is after --latest"
 
 Options is cli.Cli {
   sample as "SAMPLE"
@@ -45,6 +48,8 @@ Options is cli.Cli {
   min_t as "--min-t T"
   min_lead as "--min-lead T"
   min_gain as "--min-gain T"
+  earliest as "--earliest YEAR"
+  latest as "--latest YEAR"
 }
 
 table Exit      | code: u8 {
@@ -119,6 +124,7 @@ fn plan_for(options: Options) -> Plan {
       min_lead: options.min_lead,
       min_gain: options.min_gain,
       this_year: time.date(Clock.now()).year,
+      window: Window { earliest: options.earliest, latest: options.latest },
     },
   }
 }
@@ -133,6 +139,8 @@ spec fn follows_options(plan: Plan, options: Options) -> Bool {
     and plan.rules.quorum == options.witnesses
     and plan.rules.min_lead == options.min_lead
     and plan.rules.min_gain == options.min_gain
+    and plan.rules.window.earliest == options.earliest
+    and plan.rules.window.latest == options.latest
 }
 
 fn run(options: Options) -> Exit fails BadInput | Unavailable {

@@ -5,6 +5,7 @@ import http.server
 import json
 import os
 import pathlib
+import re
 import subprocess
 import threading
 
@@ -171,6 +172,84 @@ def a_slip_near_the_middle_is_pointed_out():
     assert best.startswith("Best year: AD 1487, score 3.76, 2 witnesses\n"), report
 
 
+def years_in(report):
+    return [int(year) for year in re.findall(r"^(?:Best year|Strongest rival|Also): AD (\d+)", report, re.MULTILINE)]
+
+
+def a_window_lists_only_its_own_years():
+    assert ringdate(*load_demo(), "--earliest", "1450", "--latest", "1490") == (0, """\
+Proposed date: the outermost ring grew in AD 1487.
+
+Sample:   88 rings, 86 of them usable
+Searched: 100 km, and found 5 references making 4 witnesses
+Needed:   3 witnesses with t >= 3.50, and a lead of 2.00 over the rival
+Recounts: a gain of 0.30 withholds the date
+Window:   AD 1450 to AD 1490
+
+Best year: AD 1487, score 7.33, 4 witnesses
+  witness      t  rings    km  reference
+        1   6.28     86    13  abbey-nave
+        1   9.00     86    13  abbey-roofs
+        2   7.04     84    32  tithe-barn
+        3   5.77     76    70  water-mill
+        4   5.95     74    74  guildhall
+
+Strongest rival: AD 1476, score 1.47, 0 witnesses
+
+Also: AD 1470, score 1.35, 0 witnesses
+
+Also: AD 1469, score 1.29, 0 witnesses
+
+Also: AD 1486, score 1.25, 0 witnesses
+""")
+
+
+def a_window_includes_its_ends():
+    for options, window, others in [
+        (["--earliest", "1487"], "AD 1487 or later", [1494, 1505, 1528, 1525]),
+        (["--latest", "1487"], "AD 1487 or earlier", [1446, 1445, 1435, 1476]),
+        (["--earliest", "1487", "--latest", "1487"], "AD 1487 to AD 1487", []),
+    ]:
+        exit_code, report = ringdate(*load_demo(), *options)
+        assert exit_code == 0 and report.startswith("Proposed date: the outermost ring grew in AD 1487.\n"), report
+        assert "\nSearched: 100 km, " in report and f"\nWindow:   {window}\n" in report, report
+        assert years_in(report) == [1487, *others], report
+        assert report.endswith("  guildhall\n\nStrongest rival: none in the window\n") == (not others), report
+
+
+def a_window_with_no_scored_year_lists_none():
+    assert ringdate(*load_demo(), "--earliest", "300BC", "--latest", "50BC") == (1, """\
+No date: no year in the window has a long enough overlap.
+
+Sample:   88 rings, 86 of them usable
+Searched: 400 km, and found 6 references making 5 witnesses
+Needed:   3 witnesses with t >= 3.50, and a lead of 2.00 over the rival
+Recounts: a gain of 0.30 withholds the date
+Window:   300 BC to 50 BC
+""")
+
+
+def an_overlooked_ring_withholds_the_date_in_a_window():
+    beam, entries, series = load_demo()
+    del beam[75]
+    for latest, years in [("1490", [1486, 1475, 1487, 1485, 1451]), ("1486", [1486, 1475, 1485, 1451])]:
+        exit_code, report = ringdate(beam, entries, series, "--earliest", "1450", "--latest", latest)
+        assert exit_code == 1 and report.startswith("No date: the sample may be miscounted.\n"), report
+        [recount] = recounts_in(report)
+        assert recount.startswith("Recount: AD 1487, score 7.44, 4 witnesses, with 1 ring added after ring 75\n"), report
+        assert years_in(report)[:len(years)] == years, report
+
+
+# Within this window, a chance match has three witnesses and a clear lead.
+def a_window_that_misses_the_true_year_gives_no_date():
+    exit_code, report = ringdate(*load_demo(), "--earliest", "1490", "--latest", "1500")
+    assert exit_code == 1, report
+    headline, _, outside, best = [section.splitlines()[0] for section in report.split("\n\n")[:4]]
+    assert headline == "No date: the best year doesn't clearly beat AD 1487, which is outside the window.", report
+    assert outside == "Outside the window: AD 1487, score 7.33, 4 witnesses", report
+    assert best == "Best year: AD 1494, score 3.71, 3 witnesses", report
+
+
 one_narrow_ring_does_not_date_an_unrelated_beam()
 copies_of_one_series_are_one_witness()
 a_master_chronology_does_not_swallow_its_sites()
@@ -179,3 +258,8 @@ a_well_counted_beam_shows_no_recount()
 an_overlooked_ring_withholds_the_date()
 a_ring_that_is_counted_twice_withholds_the_date()
 a_slip_near_the_middle_is_pointed_out()
+a_window_lists_only_its_own_years()
+a_window_includes_its_ends()
+a_window_with_no_scored_year_lists_none()
+an_overlooked_ring_withholds_the_date_in_a_window()
+a_window_that_misses_the_true_year_gives_no_date()

@@ -63,6 +63,8 @@ def check(options, exit_code, headline):
 # Among so many, dozens reach the usual threshold by chance in some year, which outnumbers the three.
 check([], 1, "No date: more witnesses agree on AD 962 than on the best year.\n")
 check(["--min-t", "6"], 0, "Proposed date: the outermost ring grew in 44 BC.\n")
+check(["--latest", "1BC"], 1, "No date: more witnesses agree on 947 BC than on the best year.\n")
+check(["--earliest", "44BC", "--latest", "44BC"], 1, "No date: more witnesses agree on AD 962 than on the best year.\n")
 
 # Recounts have most to do when every reference overlaps the best year, and no circle gives a date.
 for entry in entries:
