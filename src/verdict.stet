@@ -90,6 +90,18 @@ fn decide(ranking: [Candidate], outside: [Candidate], rules: Rules) -> Verdict {
   :dated(best.year)
 }
 
+// Returns the years within the window, and then the rest.
+fn split_by_window(years: [Int], window: Window) -> (List<Int>, List<Int>) {
+  claim every year: Int {
+    result.0.has(year) == (years.has(year) and is_within(window, year))
+      and result.1.has(year) == (years.has(year) and not is_within(window, year))
+  }
+
+  claim if years.all_distinct(year => year) { result.0.all_distinct(year => year) }
+
+  (years.filter(year => window.has(year)), years.filter(year => not window.has(year)))
+}
+
 // Whether each year is weighed from its own fits, in which the window has no say.
 spec fn are_weighed(
   ranking: [Candidate],
@@ -110,6 +122,15 @@ fn rank(
   witness_of: [Witness],
   rules: Rules,
 ) -> List<Candidate> {
+  require witness_of.size == comparisons.size
+  claim is_ranked(result) and are_weighed(result, comparisons, witness_of, rules)
+  claim every ranked in result { years.has(ranked.year) }
+  claim every year in years {
+    any ranked in result { ranked.year == year }
+  }
+
+  claim if years.all_distinct(year => year) { result.all_distinct(ranked => ranked.year) }
+
   var ranking = years.map(year => {
     fits = references.fits_in(comparisons, year)
     candidates.weigh(fits, witness_of, year, rules.min_t, rules.quorum)
@@ -136,6 +157,27 @@ spec fn agree_independently(
           and comparisons[chosen[a]].widths != comparisons[chosen[b]].widths
       }
     }
+}
+
+// Whether every recount that moves the date scores less than so many hundredths.
+spec fn no_recount_reaches(evidence: Evidence, units: Int) -> Bool {
+  every change: Change {
+    every ring: Size {
+      if recounts.is_allowed(evidence.sample, change, ring) {
+        recounts.scores_below(
+          evidence,
+          recounts.fits_of(evidence, :moves_date, change, ring),
+          units,
+        )
+      }
+    }
+  }
+}
+
+fn may_be_miscounted(evidence: Evidence, best: Candidate, min_gain: Threshold) -> Bool {
+  claim result or no_recount_reaches(evidence, best.score.units + min_gain.units)
+
+  recounts.strongest(evidence, :moves_date) is some(recount) and recount.gain_over(best) >= min_gain
 }
 
 pub fn judge(
@@ -196,18 +238,7 @@ pub fn judge(
   // There's no date while any recount that moves it gains enough.
   claim if result.verdict is :dated(year) {
     evidence = evidence_for(year, sample, comparisons, result.witnesses, min_overlap, rules)
-    enough = result.ranking[0].score.units + rules.min_gain.units
-    every change: Change {
-      every ring: Size {
-        if recounts.is_allowed(sample, change, ring) {
-          recounts.scores_below(
-            evidence,
-            recounts.fits_of(evidence, :moves_date, change, ring),
-            enough,
-          )
-        }
-      }
-    }
+    no_recount_reaches(evidence, result.ranking[0].score.units + rules.min_gain.units)
   }
 
   // Whatever the settings are, a date never rests on one set of trees, and never wins a tie.
@@ -228,8 +259,9 @@ pub fn judge(
 
   witness_of = witnesses.assign(comparisons)
   years = candidates.scored_years(comparisons, witness_of)
-  ranking = rank(years.filter(year => rules.window.has(year)), comparisons, witness_of, rules)
-  outside = rank(years.filter(year => not rules.window.has(year)), comparisons, witness_of, rules)
+  (years_within, years_outside) = split_by_window(years, rules.window)
+  ranking = rank(years_within, comparisons, witness_of, rules)
+  outside = rank(years_outside, comparisons, witness_of, rules)
 
   var verdict = decide(ranking, outside, rules)
   prove if verdict is :dated(year) {
@@ -239,10 +271,7 @@ pub fn judge(
   // Recounts take time, so they're only tried here if there's a date to withhold.
   if verdict is :dated(year) {
     evidence = evidence_for(year, sample, comparisons, witness_of, min_overlap, rules)
-    if recounts.strongest(evidence, :moves_date) is some(recount)
-        and recount.gain_over(ranking[0]) >= rules.min_gain {
-      verdict = :miscounted
-    }
+    if may_be_miscounted(evidence, ranking[0], rules.min_gain) { verdict = :miscounted }
   }
 
   Finding { witnesses: witness_of, ranking, outside, verdict }

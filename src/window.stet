@@ -14,6 +14,14 @@ pub Year is FromText {
   misfit = "must be a year from 1 to 9999, such as 1450 or 50BC"
 
   fn read(text: Str) -> Year? {
+    claim if result is some(year) {
+      if text.ends_with("BC") {
+        -9998 <= year.number <= 0 and text[..text.size - 2].parse_digits(10) == 1 - year.number
+      } else {
+        1 <= year.number <= 9999 and text.parse_digits(10) == year.number
+      }
+    }
+
     before_christ = text.strip_suffix("BC")
     count = try (before_christ else text).parse_digits(10)
     if count is not 1..=9999 { return none }
