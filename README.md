@@ -40,6 +40,20 @@ With ring 76 left out of that beam, there's no date, and the report says where t
 
 It exits with 0 if it proposes a date, 1 if it doesn't, 2 for a bad sample or option, and 3 if neither server could supply something.
 
+## A window of years
+
+`--earliest YEAR` and `--latest YEAR` bound the year of the outermost ring, both ends included, and either may be given alone. A YEAR is a whole number from 1 to 9999, and means AD unless `BC` follows it directly, as in `50BC`. Anything else is refused, and so is a window that runs backward. With `--earliest 1450 --latest 1490`, the demo's report gains this line:
+
+    Window:   AD 1450 to AD 1490
+
+The report lists the best five years in the window, and only the best of those can be proposed. If no year in the window has a long enough overlap, the search widens, and may end with no years to list.
+
+A window doesn't lower the bar for a date. Years outside it are still scored, and one that fits about as well, or has more witnesses, still blocks the date. The report then shows that year. For example, `--earliest 1490 --latest 1500` misses the demo's true year, and doesn't give the chance match at AD 1494:
+
+    No date: the best year doesn't clearly beat AD 1487, which is outside the window.
+
+A window changes no year's figures within a circle. But the search may go on to a wider circle than it would have, whose references can change them.
+
 ## The method
 
 1. The search starts at 50 km, and doubles until there's a date or it has covered 400 km.
@@ -49,7 +63,7 @@ It exits with 0 if it proposes a date, 1 if it doesn't, 2 for a bad sample or op
 5. Witnesses are formed afresh for each circle. The references found so far are taken in order of how many different trees they have, fewest first, then nearest first, then by id. One that shares no tree with any witness so far starts a new one. One that shares trees with just one witness joins it, and brings all its trees. One that shares trees with two or more, such as a regional master chronology, plays no part in any year's ranking, score or table, and the report names it after `Not used:`.
 6. A witness speaks through its best reference, and agrees on a year if its t reaches 3.5. Witnesses are numbered by their nearest reference.
 7. A year's score is the mean t of its three best witnesses (or as many as `--witnesses` asks for), counting 0 for one that's lacking or negative.
-8. The best year is proposed if three witnesses agree on it, it scores at least 2 above every other year, no other year has more witnesses, and it isn't in the future.
+8. The best year in the window, or of all if there's no window, is proposed if three witnesses agree on it, it scores at least 2 above every other year, no other year has more witnesses, and it isn't in the future. The other years include those outside the window.
 9. Even then, the date is withheld if a recount that moves it scores at least 0.30 (`--min-gain`) above the best year.
 
 A recount is the sample with 1 or 2 unmeasured rings added after some ring, or the next 1 or 2 taken out, and at least 5 usable rings left on each side. Rings are numbered from 1 at the innermost, counting each `?`, and keep their indexes. A recount moves the date if the innermost ring keeps the year that the best year gives it, and keeps the date if the outermost does. It's scored as a year is, from just the references that are scored in the best year, but is never a rival or a date. The strongest of each kind has the highest score, and a tie goes to fewer rings changed, then to adding, then to the outer place. The report shows it if it withheld the date, or if it gains at least `--min-lead` and has as many witnesses as a date needs.
@@ -86,6 +100,12 @@ The proofs cover every input on which the program doesn't panic. That it never p
 - A year's score is the best mean t that the required number of different witnesses can give it, rounded down. One that's lacking or negative counts as 0.
 - The proposed year leads every other scored year by the required margin, so it never wins a tie. No other year has more witnesses, and it isn't after the current year. A year that meets all the conditions is proposed, unless a recount withholds it. Reading the year from the clock, and which other reason is given for no date, are only tested.
 
+**The window**
+- A proposed year is never outside the window in the options. It has the required lead over every scored year outside the window too, and none of those has more witnesses.
+- The ranking that the report draws on has just the scored years in the window, best first, and so all of them if there's no window. Listing the first five is only tested.
+- From the same references, a year has the same t-values, score and witnesses whatever the window is.
+- A YEAR that's accepted is from 1 to 9999, and is read as that year AD, or BC if it says so. That each such year is accepted, and a backward window refused, are only tested.
+
 **Recounts**
 - No date is given while any recount that moves it gains `--min-gain` or more. A date is withheld just when the best year meets all the other conditions and the strongest such recount gains that much.
 - A proposed year is always the best year of the sample as it was written, so a recount never gives a date.
@@ -101,7 +121,7 @@ The proofs cover every input on which the program doesn't panic. That it never p
 - The references that are judged are just those that a list put within its circle and that aren't excluded, each once and as it was downloaded. An excluded id counts as not found just when no list put it within its circle. Measuring the distance is only tested.
 - The search doesn't end without a date before its largest radius, and has no result if a list or a download failed.
 - A list or a download only fails with a reason from the archive and from any mirror. If the mirror supplied any circle's list, the search's result says so. That each call goes to the right server and address, and is credited to that server, is only tested.
-- The search uses the place, largest radius, exclusions and thresholds in the options. It exits with 0 if it ends with a date and with 1 if it ends without. If it fails, the exit code is 3 and no report is printed.
+- The search uses the place, largest radius, exclusions, thresholds and window in the options. It exits with 0 if it ends with a date and with 1 if it ends without. If it fails, the exit code is 3 and no report is printed.
 
 ## What's only tested
 
