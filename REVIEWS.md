@@ -20,3 +20,22 @@ The spec was silent on these, and they're described as the review found them. Th
 6. **A master chronology swallows its sites.** Five sites and their master made one witness, and no date. NOTES.md already asks about this.
 7. **A mistyped `--exclude` does nothing.** `--exclude S1` or `--exclude s0,s1` left `s1` in, though the report repeats the option after "Excluded:". It could mark an id that no list had.
 8. **A silent archive costs a minute for each circle,** even with a good mirror: 242 s for four. Asking the mirror first from then on would take about 30 s, but would trust its lists more.
+
+## 2027-01-07: second review, after recounts and the window
+
+**I found no bug.** I compared the built program's whole report with a separate model, written from README.md and the tickets, on 600 made-up archives with windows, BC and future years, gaps, slips, copies and shared trees. All 600 agreed. I also tried odd YEARs and extreme options; odd cells, encodings and links for the sample; 1 to 5 rings deleted, or 1 to 3 added, all along the demo's beam; odd ids, URLs and trees' names; damaged, silent and redirecting servers, with and without a mirror; and 5,000 references over 16 circles (7 s). Nothing panicked. Output to a full disk ends it with a message and exit code 101.
+
+### For the owner to decide
+These follow the tickets, or the tickets are silent, but each could hurt a user. The worst come first. They start from the demo, whose beam is from AD 1487, and ring n is on line n + 1. I've left out the limits that the owner has already accepted.
+
+1. **A slip of three or more rings can get a wrong date, with no warning.** Delete rings 65 to 68, and it proposes AD 1483, though the last 20 rings are four years out. Deleting any four in a row from there to rings 84 to 87 also gives a wrong date. Deleting rings 78 to 80 gives AD 1484. A rotten stretch whose length was guessed could do this. Should recounts try more than 2 rings?
+2. **A slip beyond the references' last year isn't seen.** End every reference in 1467, and delete ring 70. It proposes AD 1486, and only the table's `rings` column hints that the outer 20 rings were compared with nothing. Should the report say how many outer rings no reference covers?
+3. **The beam's own series in the archive vouches for it.** Delete ring 76, which is normally caught. Add those same 87 widths to the archive, at the building, as a reference that ends in 1486, as an earlier dating of the beam would be. It proposes AD 1486 at 50 km, with that copy as one of three witnesses, a t of 99.99 and a score of 37.44. Should a reference with the sample's own widths be set aside?
+4. **A window that just misses the true year suggests a miscount that isn't there.** With the unchanged beam and `--earliest 1450 --latest 1486`, there's no date, but the report shows `Recount: AD 1486, score 7.04, 4 witnesses, with 1 ring taken out after ring 79`, and another for AD 1487 that scores 6.90. It never says that the beam as written scores 7.33 in AD 1487, so it casts doubt on the count when the window is at fault. Should a recount be shown when a year outside the window beats it?
+5. **A window can change a year's score, which rule 12 in NOTES.md says it never does.** AD 1528 scores 1.98 without a window, and 2.19 with `--earliest 1500`, because the search goes on from 100 km to 400 km. The ticket asks for both the rule and the widening, and README.md gives the exception. Should the rule say "from the same references"?
+6. **A wider circle can drop a right warning of a miscount.** I deleted one of rings 76 to 92 from each of 1,000 made-up beams of 100 rings, with 3 references in each circle. 33 were dated a year early. For 8 of those the date had been withheld at 50 km, and the final report doesn't say so. Should it?
+7. **A trimmed or rescaled copy is another witness, if its trees have other names.** An archive of just `tithe-barn`, a copy with one more `null` in front, and a copy in hundredths gives a date from three witnesses, each with a t of 7.04. Copies that lack the first or the last year also give a date. Should references that match over their shared years count as one?
+8. **One bad entry in the list stops every search, however far away it is.** An entry at latitude 40 and longitude 250 makes it exit with 3. So does one with a null place, even if `--exclude` names it. Should an excluded entry be skipped?
+9. **A stale mirror can give a wrong date.** With the archive down, and the mirror's references all a year late, it proposes AD 1488. The report does name the mirror, and NOTES.md says that it's trusted.
+10. **A window can't settle a close call,** as NOTES.md already asks. With `--min-lead 4 --earliest 1450 --latest 1490`, AD 1487 is blocked by AD 1494.
+11. **A repeated option keeps only its last value.** `--latest 1400 --latest 1500` proposes AD 1487, and `--earliest x --earliest 1450` isn't refused. The report shows the window that was used.
