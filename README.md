@@ -91,37 +91,48 @@ Two mistakes in the data go unnoticed:
 
 ## What's proved
 
-The proofs cover every input on which the program doesn't panic. That it never panics, and that it finishes, are only tested.
+The proofs show that the command follows its method, and not that the method finds the true year. They cover every input on which it doesn't panic. All of the rules below rely on these things, which are only tested:
+- Reading the options, the servers' JSON and the year from the clock.
+- The formulas for a trend, a t-value and a distance.
+- Wording the report, including the year that it prints.
+- That the command never panics, and that it finishes.
 
 **The date**
-- A proposed year has the required number of supporting references, which all reach the threshold in that very year, and no two of which list the same tree or have the same widths.
-- No two witnesses have a tree in common, or references with the same widths. Each series starts a witness, joins one or goes unused just as step 5 says, with the trees of all its copies. That ties in that order go to the nearest, and then by id, is only tested.
+- A proposed year has the required number of supporting references. They all reach the threshold in that very year, and no two list the same tree or have the same widths.
+- A proposed year leads every other scored year by the required margin, so it never wins a tie. No other year has more witnesses, and it isn't after the current year.
+- A year that meets all the conditions is proposed, unless a recount withholds it. Which other reason is given for no date is only tested.
+- A year's score is the best mean t that the required number of different witnesses can give it, rounded down. A witness that's lacking or negative counts as 0.
+
+**The witnesses**
+- No two witnesses have a tree in common, or references with the same widths. "The same widths" means exactly equal lists, so a copy that's trimmed or in another unit is only recognized by its trees' names. Which spellings make the same tree is only tested.
+- Each reference starts a witness, joins one or goes unused just as step 5 says. That the nearest goes first in a tie, and then the first by id, is only tested.
 - A reference that isn't used adds no year to the ranking, and nothing to a year's score or witnesses. That the report names it, and leaves it out of the tables, is only tested.
-- A year's score is the best mean t that the required number of different witnesses can give it, rounded down. One that's lacking or negative counts as 0.
-- The proposed year leads every other scored year by the required margin, so it never wins a tie. No other year has more witnesses, and it isn't after the current year. A year that meets all the conditions is proposed, unless a recount withholds it. Reading the year from the clock, and which other reason is given for no date, are only tested.
 
 **The window**
-- A proposed year is never outside the window in the options. It has the required lead over every scored year outside the window too, and none of those has more witnesses.
-- The ranking that the report draws on has just the scored years in the window, best first, and so all of them if there's no window. Listing the first five is only tested.
-- From the same references, a year has the same t-values, score and witnesses whatever the window is.
+- A proposed year is never outside the window. It has the required lead over the scored years outside the window too, and none of those has more witnesses.
+- Every scored year in the window is ranked, best first, and no year outside it is ranked with them. With no window, that's every scored year. That the report lists the first five is only tested.
+- From the same references, a year has the same t-values, score and witnesses whatever the window is. A window that makes the search go wider can still change them.
 - A YEAR that's accepted is from 1 to 9999, and is read as that year AD, or BC if it says so. That each such year is accepted, and a backward window refused, are only tested.
 
 **Recounts**
-- No date is given while any recount that moves it gains `--min-gain` or more. A date is withheld just when the best year meets all the other conditions and the strongest such recount gains that much.
+- No date is given while any recount that moves it gains `--min-gain` or more. That doesn't prove the count right: recounts can miss a slip of three or more rings, or one in rings that no reference covers.
+- A date is withheld as miscounted only if the best year meets all the other conditions, and such a recount does gain that much.
 - A proposed year is always the best year of the sample as it was written, so a recount never gives a date.
-- The strongest recount of a kind leaves 5 usable rings on each side, is scored as a year is, and no other of that kind beats it, in score or in a tie. Its t with a reference comes from the totals of the rings on both sides of the change, each paired by its new year. It has one just when the reference is scored in the best year and they share enough rings. That this is the t of the recounted sample written out in full, and which recounts the report shows, are only tested.
+- The strongest recount of each kind leaves 5 usable rings on each side, and is scored as a year is. No other of its kind beats it, in score or in a tie. Which recounts the report shows is only tested.
+- A recount is scored against just the references that are scored in the best year and share enough rings with it. Each ring is compared in the year that the recount gives it. The rings on each side of the change are added up separately, and it's only tested that this gives the same t as writing the recounted sample out.
 
 **The rings**
-- Each line of the sample from the first ring on takes one year, with that line's width, or a gap for a `?`, so no comment can hide a ring there. A value such as `#N/A` is never taken for a comment. A sample's text is refused just when a line below the opening comments isn't a ring, or it has fewer usable rings than the minimum overlap.
-- A reference keeps every tree that the server named, and every width in its year. Once its JSON is read, it's refused just when it has another id, its widths don't fill its years, or it names no tree or a blank one. Which spellings make the same tree is only tested.
-- A ring gets an index just when it and two others within five years have widths above 0. The index comes from its own width and the 11 years around it, and is cut back to the series' limit just if it's beyond it. That the formula removes a trend, and that the limit is three times the median, are only tested.
-- A year is scored against a reference just when they share enough usable rings, and its t comes from the totals of just those pairs. The formula that turns the totals into t is only tested.
+- Each line of the sample from the first ring on takes one year, with that line's width, or a gap for a `?`. So no comment can hide a ring there, and a value such as `#N/A` is never taken for a comment.
+- A sample in UTF-8 is refused just when a line below the opening comments isn't a ring, or it has fewer usable rings than the minimum overlap.
+- A reference keeps every tree that the server named, and every width in its year. Once its JSON is read, it's refused just when it has another id, its widths don't fill its years, or it names no tree or a blank one.
+- A ring gets an index just when it and two others within five years have widths above 0. The index comes from its own width and the 11 years around it, and is cut back to the series' limit only if it's beyond it. That the limit is three times the median is only tested.
+- A year is scored against a reference just when they share enough usable rings, and its t comes from those rings alone.
 
 **The search**
-- The references that are judged are just those that a list put within its circle and that aren't excluded, each once and as it was downloaded. An excluded id counts as not found just when no list put it within its circle. Measuring the distance is only tested.
-- The search doesn't end without a date before its largest radius, and has no result if a list or a download failed.
-- A list or a download only fails with a reason from the archive and from any mirror. If the mirror supplied any circle's list, the search's result says so. That each call goes to the right server and address, and is credited to that server, is only tested.
-- The search uses the place, largest radius, exclusions, thresholds and window in the options. It exits with 0 if it ends with a date and with 1 if it ends without. If it fails, the exit code is 3 and no report is printed.
+- The search uses the place, largest radius, exclusions, thresholds and window in the options. It doesn't end without a date before its largest radius.
+- It judges every reference that a list put within its circle and that isn't excluded, once and as it was downloaded, and no others. An excluded id counts as not found just when no list put it within its circle.
+- A list or a download is only given up once it has failed at the archive and at any mirror. If the mirror supplied any circle's list, that's recorded for the report. That each call goes to the right server and address, and is credited to that server, is only tested.
+- If a list or a download is given up, the command exits with 3 and prints no report. A search that ends with a date exits with 0, and one that ends without exits with 1.
 
 ## What's only tested
 
@@ -129,6 +140,6 @@ Besides what's named above:
 - The figures in the demo's report, which are compared with a plain model of trends, t-values and scores.
 - How witnesses are formed from start to finish, which is compared with a plain model, and how they're numbered.
 - That the circles start at the first radius, double, and stop at the first date.
-- Reading the servers' JSON, the retries, time limits and size limit, and which server is asked first. That includes simulated faults.
-- Reading the options and their defaults, and all of the report's wording and tables, including the year that it prints.
+- The retries, time limits and size limit, and which server is asked first. That includes simulated faults.
+- The options' defaults, and the report's tables.
 - Size: a 300-ring sample against 1,000 references of 1,000 years each takes about 1.5 s of computing, and 70 MB. It can take nearly twice as long if all the references overlap the best year and the date is withheld. The tests run both, and one reference of 16 MiB, but don't check time or memory.
