@@ -39,3 +39,26 @@ These follow the tickets, or the tickets are silent, but each could hurt a user.
 9. **A stale mirror can give a wrong date.** With the archive down, and the mirror's references all a year late, it proposes AD 1488. The report does name the mirror, and NOTES.md says that it's trusted.
 10. **A window can't settle a close call,** as NOTES.md already asks. With `--min-lead 4 --earliest 1450 --latest 1490`, AD 1487 is blocked by AD 1494.
 11. **A repeated option keeps only its last value.** `--latest 1400 --latest 1500` proposes AD 1487, and `--earliest x --earliest 1450` isn't refused. The report shows the window that was used.
+
+## 2027-01-07: third review, where the second didn't look
+
+**I found one bug.** I ran the built program against HTTPS with good and bad certificates; gzipped, chunked and cut-off answers; dropped keep-alive connections; odd statuses and JSON; rate limits and slow links; URLs with paths and queries; options in other orders and forms; signals, and a sample that stalls in its pipe; the poles and the date line; samples that were reversed, doubled, padded or had two slips; and more spellings of trees' names. 20,000 references took 16 s, and a 4,000-ring sample against 20 references of 12,400 years took 3 s. Nothing panicked.
+
+The inputs below start from the demo, whose beam is from AD 1487, and ring n is on line n + 1.
+
+### Bug, not yet fixed
+1. **The same trees vouch twice if a name has a control character in it,** such as the NUL that pads a fixed-width field.
+   - **Input:** in abbey-roofs.json, set `"trees": ["abbey-2\u0000", "abbey-3\u0000", "abbey-4\u0000"]`, and add `--max-radius 50`.
+   - **Right answer:** `No date: too few independent witnesses agree on the best year.`, with 2 witnesses and exit code 1, as it is with the plain names, or with `\u200b` in place of `\u0000`. `abbey-nave` has two of those trees. NOTES.md says that names are compared without regard to invisible characters, and its rule 2 that the same trees never vouch twice. Refusing the reference as damaged would also keep that rule.
+   - **What it did:** it proposed AD 1487 from `3 references making 3 witnesses`, and exited with 0, with no warning.
+   - **Also seen:** `\u001a` (the end mark of a DOS file), `\u001f`, `\u007f`, `\u0081`, `\u2800` and `\ufff9` each make another tree too. So does `İ` for `i` when a dot below (`\u0323`) follows, though NOTES.md calls them one letter. And `"trees": ["\u0000"]` is accepted as a witness, where `["\u200b"]` is refused as naming no tree.
+
+### For the owner to decide
+These follow README.md and NOTES.md, or those are silent, but each could hurt a user. The worst come first.
+
+1. **A false ring isn't caught in a sample with just the minimum overlap.** Keep rings 19 to 69, which end in AD 1468, and add a false ring of `1.0` after ring 64. It proposes AD 1469, since taking a ring out would leave 49 usable, so that recount scores 0. With `--min-overlap 49` it withholds the date, and points to that very ring. Of 200 made-up beams of 50 rings, with a false one near the bark, 10 were dated a year late, and 1 with `--min-overlap 48`. Should a recount's overlap be allowed to fall short by the rings that it takes out?
+2. **Zeros that pad the end of a sample make the date late.** Some formats fill their last row with zeros. With two lines of `0` at the end it proposes AD 1489, and with twelve AD 1499. NOTES.md says that a 0 keeps its year, but an absent ring can hardly be known to be the outermost. Should a last ring of 0 be refused, or pointed out?
+3. **A placeholder counts as a tree.** With `--max-radius 50`, set the trees of `abbey-roofs` to `["unknown"]`. It becomes a third witness, and there's a date. The same goes for one name `"abbey-2, abbey-3, abbey-4"`, and for `abbey-2b`, `abbey-3b` and `abbey-4b`, as second cores from those trees might be named. The other way round, if each site numbers its trees from `1`, the demo's six references make one witness, and the report doesn't say why. Should README.md say that a name has to stand for one tree, throughout the archive?
+4. **A healthy archive that limits its callers can't be searched.** One that allows a call a second, and otherwise answers 429 with `Retry-After: 1`, makes the demo exit with 3 after 2 s, since the four downloads use up their tries against one another. So does one that allows ten a second and sends no `Retry-After`, with 40 more references, after 0.3 s. The message suggests `--exclude`, which would drop a sound reference. Should it slow down, or have an option for that?
+5. **An archive that hangs on most downloads costs 30 s for every four, even with a good mirror.** With 40 more references, of which three in every four hang, it took 303 s, as the mirror only goes first once a whole batch has failed. That's more than the minute for each circle that was accepted. Should one download that times out be enough?
+6. **A slow link can't fetch a large list.** A static list of 1 MB, arriving steadily at 80 kB/s, is cut off at 10 s three times, and it exits with 3. Should the limit be on silence, or be an option?
