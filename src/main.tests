@@ -301,6 +301,16 @@ test "a wider circle is judged afresh, and can give a date that a nearer one wit
   })
 }
 
+test "an earlier dating of a miscounted beam doesn't vouch for it" {
+  hold_sites([10, 20, 30])
+  widths = rings.parse_sample(miscounted_beam())
+  Peers.hold(Reference { id: "old-beam", trees: ["beam-7"], first_year: 1400, rings: widths }, 0)
+  with_beam(() => {
+    expect summary(ringdate("-", miscounted_beam()))
+      == (1, "No date: the sample may be miscounted.")
+  })
+}
+
 test "the gain has to be above 0, with at most two places" {
   (gain, exit_code, message) = each(("0", 2, "above"), ("0.305", 2, "decimal"), ("1.5", 3, "list"))
   with_beam(() => {

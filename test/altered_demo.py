@@ -250,6 +250,62 @@ def a_window_that_misses_the_true_year_gives_no_date():
     assert best == "Best year: AD 1494, score 3.71, 3 witnesses", report
 
 
+def add_old_beam(entries, series, tree, widths):
+    entries["old-beam"] = {"id": "old-beam", "latitude": 52.19, "longitude": -1.71}
+    years = {"first_year": 1400, "last_year": 1399 + len(widths)}
+    series["old-beam"] = {"id": "old-beam", "trees": [tree], **years, "widths": widths}
+
+
+def an_earlier_dating_of_the_beam_does_not_vouch_for_it():
+    beam, entries, series = load_demo()
+    del beam[75]
+    _, usual = ringdate(beam, entries, series)
+    add_old_beam(entries, series, "beam-7", [None if ring == "?" else float(ring) for ring in beam])
+    assert ringdate(beam, entries, series) == (1, """\
+No date: the sample may be miscounted.
+
+Sample:   87 rings, 85 of them usable
+Searched: 400 km, and found 7 references making 5 witnesses
+Needed:   3 witnesses with t >= 3.50, and a lead of 2.00 over the rival
+Recounts: a gain of 0.30 withholds the date
+Not used: old-beam (the sample's own tree)
+
+""" + usual[usual.index("Recount: AD 1487, score 7.44, 4 witnesses, with 1 ring added after ring 75\n"):])
+
+
+# abbey-nave shares other trees with abbey-roofs, but not the beam's.
+def a_reference_with_the_beams_tree_does_not_vouch_for_it():
+    beam, entries, series = load_demo()
+    add_old_beam(entries, series, "abbey-4", [None if ring == "?" else 100 * float(ring) for ring in beam])
+    assert ringdate(beam, entries, series) == (0, """\
+Proposed date: the outermost ring grew in AD 1487.
+
+Sample:   88 rings, 86 of them usable
+Searched: 100 km, and found 6 references making 4 witnesses
+Needed:   3 witnesses with t >= 3.50, and a lead of 2.00 over the rival
+Recounts: a gain of 0.30 withholds the date
+Not used: old-beam, abbey-roofs (the sample's own tree)
+
+Best year: AD 1487, score 6.42, 4 witnesses
+  witness      t  rings    km  reference
+        1   6.28     86    13  abbey-nave
+        2   7.04     84    32  tithe-barn
+        3   5.77     76    70  water-mill
+        4   5.95     74    74  guildhall
+
+Strongest rival: AD 1494, score 3.47, 2 witnesses
+  witness      t  rings    km  reference
+        3   3.57     83    70  water-mill
+        4   3.90     67    74  guildhall
+
+Also: AD 1528, score 1.96, 0 witnesses
+
+Also: AD 1445, score 1.79, 0 witnesses
+
+Also: AD 1525, score 1.54, 0 witnesses
+""")
+
+
 one_narrow_ring_does_not_date_an_unrelated_beam()
 copies_of_one_series_are_one_witness()
 a_master_chronology_does_not_swallow_its_sites()
@@ -263,3 +319,5 @@ a_window_includes_its_ends()
 a_window_with_no_scored_year_lists_none()
 an_overlooked_ring_withholds_the_date_in_a_window()
 a_window_that_misses_the_true_year_gives_no_date()
+an_earlier_dating_of_the_beam_does_not_vouch_for_it()
+a_reference_with_the_beams_tree_does_not_vouch_for_it()
