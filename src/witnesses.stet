@@ -29,6 +29,16 @@ pub fn assign(comparisons: [Comparison]) -> List<Witness> {
     }
   }
 
+  // Neither a perfect match for the sample nor a reference that shares its tree is in a witness.
+  claim every beam in comparisons {
+    every at, other in comparisons {
+      if matches_perfectly(beam)
+          and (other.widths == beam.widths or share_a_tree(other.trees, beam.trees)) {
+        result[at] is none
+      }
+    }
+  }
+
   pools = pool_trees(comparisons)
   witnesses = group(pools.values())
   comparisons.map(comparison => {
@@ -132,6 +142,11 @@ fn bring_trees(edit witness_with: Map<Text, Size>, trees: Set<Text>, witness: Si
 }
 
 // ## What the claims mean
+
+// This spells out the number, so that it checks the code's.
+spec fn matches_perfectly(comparison: Comparison) -> Bool {
+  any found in comparison.fits { found is some(fit) and fit.t >= 99.99 }
+}
 
 spec fn overlap(first: Set<Text>, second: Set<Text>) -> Bool {
   any tree in first { second.has(tree) }

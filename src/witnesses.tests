@@ -1,5 +1,6 @@
 import ./references { Reference }
 import ./rings { Ring }
+import ./sliding { Fit, Score }
 
 fn grouped(trees: [List<Text>]) -> List<Witness> { group(trees.map(each => Set.of(each))) }
 
@@ -96,13 +97,16 @@ test "no two witnesses have a tree in common, or the same widths" (sketches: Lis
 }
 
 // Follows README.md word for word, a reference at a time, and returns each witness's references.
-fn model(found: [Reference]) -> List<List<Int>> {
+// `beams` has the positions of those whose t reaches 99.99.
+fn model(found: [Reference], beams: [Int] = []) -> List<List<Int>> {
   trees = found.map(each => {
     Set.of(found.filter(other => other.rings == each.rings).flat_map(other => other.trees))
   })
 
   var formed = List<List<Int>>()
   for (_, at) in List.filled_by(found.size, at => (trees[at].size, at)).sorted() {
+    if beams.any(beam => trees[beam].has_any(trees[at])) { continue }
+
     shared = List
       .filled_by(formed.size, witness => witness)
       .filter(witness => formed[witness].any(member => trees[member].has_any(trees[at])))
@@ -113,12 +117,40 @@ fn model(found: [Reference]) -> List<List<Int>> {
   formed
 }
 
-test "the witnesses are those that a plain model forms" (sketches: List<Sketch>) {
-  found = sketches.map(sketch => sketch.reference())
+fn members_of(witness_of: [Witness]) -> List<List<Int>> {
   var members = Map<Size, List<Int>>()
-  for at, witness in witnesses_of(found) {
+  for at, witness in witness_of {
     if witness is some(number) { members.get_or_insert(number, []).push(at) }
   }
 
-  expect members.values() == model(found).map(each => each.sorted()).sorted()
+  members.values()
+}
+
+test "the witnesses are those that a plain model forms" (sketches: List<Sketch>) {
+  found = sketches.map(sketch => sketch.reference())
+  expect members_of(witnesses_of(found)) == model(found).map(each => each.sorted()).sorted()
+}
+
+fn fitting(reference: Reference, t_values: [Score]) -> Comparison {
+  fits = t_values.map(t => some(Fit { rings: 50, t }))
+  Comparison { ..references.compare([], reference, 50), fits }
+}
+
+test "the witnesses are formed as if the sample's own tree weren't there" (
+  sketches: List<Sketch>,
+  first: u8,
+  second: u8?,
+  year: u8,
+) {
+  found = sketches.map(sketch => sketch.reference())
+  if found.is_empty() { return }
+
+  beams = [first, second else first].map(pick => Int(pick) % found.size)
+  comparisons = List.filled_by(found.size, at => {
+    var t_values: List<Score> = [99.98, -99.99, 0]
+    if beams.has(at) { t_values[year % 3] = 99.99 }
+    fitting(found[at], t_values)
+  })
+
+  expect members_of(assign(comparisons)) == model(found, beams).map(each => each.sorted()).sorted()
 }
