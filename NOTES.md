@@ -17,6 +17,7 @@
 11. I am never given a date outside my window.
 12. A window never changes a year's t-values, score or witnesses.
 13. Without `--earliest` or `--latest`, no year is left out for being early or late, and the report says nothing of a window.
+14. A reference that matches my beam perfectly never vouches for it, nor does one that shares its tree.
 
 ## Other rules that a user would notice
 - A blank line in a sample is refused, even at the end, since it may be a spreadsheet's empty cell for a ring. So is a `#` with text attached, such as `#N/A`, and a line with a lone carriage return inside it.
@@ -25,6 +26,7 @@
 - A sample with fewer usable rings than the minimum overlap is refused before any server is called.
 - t-values and scores are rounded down to two places before they're compared, and t stops at 99.99. An overlap with no variation has a t of 0. So does any with a series in which most rings lie right on their trend, since its limit is 0.
 - A year that only an unused reference overlaps isn't ranked. If that leaves no year, the report says that no reference has a long enough overlap.
+- My beam is only recognized in a reference that has been downloaded, and in a year that's scored. So one that's excluded, beyond the circle or too short sets no other reference aside.
 - "Nearest" goes by distance and then by id, even if a reference was first listed for a wider circle than it needed.
 - An excluded reference isn't downloaded, so it lends no trees to its copies. It's marked `(not found)` unless some circle's list placed it within that circle, so one that lies beyond the last circle is marked too.
 - No date is proposed while a reference can't be fetched, since it might have supported a rival. The user can exclude it by name.

@@ -60,7 +60,7 @@ A window changes no year's figures within a circle. But the search may go on to 
 2. In every series, each ring's log width is measured from a straight line that's fitted to the 11 years around it. That removes the slow trends, and gives the ring's index. An index farther from 0 than the series' limit counts as the limit, with its own sign. The limit is three times the median of the absolute indexes of all the series' usable rings.
 3. Each position where the sample and a reference share 50 usable rings or more gets a t-value, from their correlation.
 4. References whose lists of widths are equal, gaps included and whatever their years, each count as having all of one another's trees.
-5. Witnesses are formed afresh for each circle. The references found so far are taken in order of how many different trees they have, fewest first, then nearest first, then by id. One that shares no tree with any witness so far starts a new one. One that shares trees with just one witness joins it, and brings all its trees. One that shares trees with two or more, such as a regional master chronology, plays no part in any year's ranking, score or table, and the report names it after `Not used:`.
+5. Witnesses are formed afresh for each circle. First, a reference whose t reaches 99.99 in any year, in the window or not, is taken to be the sample itself. It's set aside, with every reference that shares a tree with it. They count as found, but play no part in any ranking, score, recount or table, and the report names them after `Not used:` as the sample's own tree. The other references found so far are taken in order of how many different trees they have, fewest first, then nearest first, then by id. One that shares no tree with any witness so far starts a new one. One that shares trees with just one witness joins it, and brings all its trees. One that shares trees with two or more, such as a regional master chronology, plays no part in any year's ranking, score or table, and the report names it after `Not used:`.
 6. A witness speaks through its best reference, and agrees on a year if its t reaches 3.5. Witnesses are numbered by their nearest reference.
 7. A year's score is the mean t of its three best witnesses (or as many as `--witnesses` asks for), counting 0 for one that's lacking or negative.
 8. The best year in the window, or of all if there's no window, is proposed if three witnesses agree on it, it scores at least 2 above every other year, no other year has more witnesses, and it isn't in the future. The other years include those outside the window.

@@ -9,6 +9,7 @@ import ./search { Outcome, Plan }
 import ./sliding { Fit }
 import ./verdict { Rules, Verdict }
 import ./window { Window }
+import ./witnesses
 
 const candidates_shown = 5
 
@@ -44,13 +45,20 @@ fn witnesses_nearest_first(outcome: Outcome) -> List<Size> {
   Set.of(outcome.finding.witnesses.filter_map(witness => witness)).keys()
 }
 
-fn unused_ids(outcome: Outcome) -> List<Text> {
-  var ids = List<Text>()
+// Names the references that are in no witness, on a line for each reason.
+fn unused_lines(outcome: Outcome) -> List<Text> {
+  own_series = witnesses.own_series(outcome.comparisons)
+  var own = List<Text>(), shared = List<Text>()
   for at, comparison in outcome.comparisons {
-    if outcome.finding.witnesses[at] is none { ids.push(shown_id(comparison.id)) }
+    if outcome.finding.witnesses[at] is not none { continue }
+
+    id = shown_id(comparison.id)
+    if own_series.has(comparison.widths) { own.push(id) } else { shared.push(id) }
   }
 
-  ids
+  [(own, "the sample's own tree"), (shared, "trees shared with several witnesses")]
+    .filter(((ids, _)) => not ids.is_empty())
+    .map(((ids, reason)) => "Not used: {ids.join(", ")} ({reason})")
 }
 
 fn window_in_words(window: Window) -> Text? {
@@ -85,10 +93,7 @@ fn basis(sample: [Index], plan: Plan, outcome: Outcome) -> List<Text> {
     lines.push("Excluded: {excluded.join(", ")}")
   }
 
-  unused = unused_ids(outcome)
-  if not unused.is_empty() {
-    lines.push("Not used: {unused.join(", ")} (trees shared with several witnesses)")
-  }
+  lines.append(unused_lines(outcome))
 
   // A mirror may be out of date, so the reader should know what came from it.
   var mirrored = List<Text>()

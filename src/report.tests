@@ -115,6 +115,37 @@ test "unused references are named nearest first, and take no witness's number or
     """
 }
 
+test "the sample's own tree is named first, even if it's only a perfect match outside the window" {
+  report = report_on(
+    [
+      ("region", "a b", [0, 20]),
+      ("county", "a b s", [0, 20]),
+      ("abbey", "a", [0, 7]),
+      ("old\nbeam", "s", [99.99, 9]),
+      ("barn", "b", [0, 6]),
+    ],
+    window: between("1", ""),
+  )
+  expect report == """
+    Proposed date: the outermost ring grew in AD 1.
+
+    Sample:   61 rings, 60 of them usable
+    Searched: 100 km, and found 5 references making 2 witnesses
+    Needed:   2 witnesses with t >= 3.50, and a lead of 1.50 over the rival
+    Recounts: a gain of 0.30 withholds the date
+    Window:   AD 1 or later
+    Not used: county, {shown_id("old\nbeam")} (the sample's own tree)
+    Not used: region (trees shared with several witnesses)
+
+    Best year: AD 1, score 6.50, 2 witnesses
+      witness      t  rings    km  reference
+            1   7.00     52    20  abbey
+            2   6.00     54    40  barn
+
+    Strongest rival: none in the window
+    """
+}
+
 test "a year with more witnesses is shown even from below the best five" {
   strong: List<Score> = [9, 5, 5, 5, 5, 5, 4]
   report = report_on([("a", "a", strong), ("b", "b", strong), ("c", "c", [0, 0, 0, 0, 0, 0, 4])])

@@ -6,7 +6,7 @@ import ./growth { Index }
 pub type Score = Decimal(2)
 
 // A perfect correlation has an infinite t, so it's given this one.
-const max_t = 99.99
+const max_t: Score = 99.99
 
 // Indexes that vary less than this are rounding errors, and not growth.
 const min_variance = 1e-12
@@ -15,6 +15,8 @@ pub type MinOverlap = Int where it >= 3, "must be at least 3, since t needs that
 
 // `rings` counts the years in which both series have an index.
 pub data Fit { rings: Size, t: Score }
+
+pub fn Fit.is_perfect(self) -> Bool { @t >= max_t }
 
 // The running totals that a correlation needs.
 type Sums { x: F64 = 0.0, y: F64 = 0.0, xx: F64 = 0.0, yy: F64 = 0.0, xy: F64 = 0.0 }
@@ -37,7 +39,8 @@ fn Sums.t_value(self, count: Size) -> Score {
 
   r = (@xy - @x * @y / n) / n / (variance_x * variance_y).sqrt()
   t = r * ((n - 2.0) / max(1.0 - r * r, F64.epsilon())).sqrt()
-  Score.units((t.clamp(-max_t, max_t) * 100.0).floor().to_int() else panic("indexes are finite"))
+  limit = F64(max_t)
+  Score.units((t.clamp(-limit, limit) * 100.0).floor().to_int() else panic("indexes are finite"))
 }
 
 // Whether the sample's ring `at` and the reference's ring `at + shift` both have an index.

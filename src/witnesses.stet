@@ -1,5 +1,6 @@
 // Groups references into witnesses. Two references that share a tree would agree with each other
-// about a wrong date as readily as about a right one, so they get one voice between them.
+// about a wrong date as readily as about a right one, so they get one voice between them. One that
+// has the sample's own tree would agree with it about a wrong date too, so it gets no voice.
 import ./references { Comparison, WidthsKey }
 
 // The witness that a reference is in, or none if it isn't used. The number only tells witnesses
@@ -16,8 +17,12 @@ pub spec fn share_a_tree(first: [Text], second: [Text]) -> Bool {
 pub fn assign(comparisons: [Comparison]) -> List<Witness> {
   claim result.size == comparisons.size
   claim every at, comparison in comparisons {
-    pools = pool_trees(comparisons)
-    pools.position(comparison.widths) is some(pool) and result[at] == group(pools.values())[pool]
+    pools = pools_of_other_trees(comparisons)
+    if is_own_tree(comparisons, comparison) {
+      result[at] is none
+    } else {
+      pools.position(comparison.widths) is some(pool) and result[at] == group(pools.values())[pool]
+    }
   }
 
   // No two witnesses have a tree in common, or references with the same widths.
@@ -39,11 +44,55 @@ pub fn assign(comparisons: [Comparison]) -> List<Witness> {
     }
   }
 
-  pools = pool_trees(comparisons)
+  pools = pools_of_other_trees(comparisons)
   witnesses = group(pools.values())
-  comparisons.map(comparison => {
-    witnesses[pools.position(comparison.widths) else panic("every series has a pool")]
-  })
+  comparisons.map(comparison => witnesses[try pools.position(comparison.widths)])
+}
+
+// Returns the series that are the sample itself, or share a tree with one that is.
+pub fn own_series(comparisons: [Comparison]) -> Set<WidthsKey> {
+  claim every comparison in comparisons {
+    result.has(comparison.widths) == is_own_tree(comparisons, comparison)
+  }
+
+  pools = pool_trees(comparisons)
+  var beams = Set<WidthsKey>(), own_trees = Set<Text>()
+  for at, comparison in comparisons {
+    invariant every widths: WidthsKey {
+      beams.has(widths)
+        == any beam in comparisons[..at] { matches_perfectly(beam) and beam.widths == widths }
+    }
+
+    invariant every tree: Text {
+      own_trees.has(tree) == any beam in comparisons[..at] {
+        matches_perfectly(beam) and counts_as_having(comparisons, beam, tree)
+      }
+    }
+
+    if comparison.fits.any(found => found is some(fit) and fit.is_perfect()) {
+      beams.add(comparison.widths)
+      own_trees.add_all(pools[comparison.widths])
+    }
+  }
+
+  prove every comparison in comparisons {
+    pools[comparison.widths].has_any(own_trees)
+      == any tree in own_trees { counts_as_having(comparisons, comparison, tree) }
+  }
+
+  prove every comparison in comparisons {
+    (beams.has(comparison.widths) or pools[comparison.widths].has_any(own_trees))
+      == is_own_tree(comparisons, comparison)
+  }
+
+  Set.of(pools.keys().filter(widths => beams.has(widths) or pools[widths].has_any(own_trees)))
+}
+
+fn pools_of_other_trees(comparisons: [Comparison]) -> Map<WidthsKey, Set<Text>> {
+  own = own_series(comparisons)
+  var pools = pool_trees(comparisons)
+  pools.retain((widths, _) => not own.has(widths))
+  pools
 }
 
 // Returns the trees of each different series, from all the references that have its widths.
@@ -146,6 +195,21 @@ fn bring_trees(edit witness_with: Map<Text, Size>, trees: Set<Text>, witness: Si
 // This spells out the number, so that it checks the code's.
 spec fn matches_perfectly(comparison: Comparison) -> Bool {
   any found in comparison.fits { found is some(fit) and fit.t >= 99.99 }
+}
+
+// Whether the reference, or one with the same widths, names this tree.
+spec fn counts_as_having(comparisons: [Comparison], comparison: Comparison, tree: Text) -> Bool {
+  any other in comparisons { other.widths == comparison.widths and other.trees.has(tree) }
+}
+
+spec fn is_own_tree(comparisons: [Comparison], comparison: Comparison) -> Bool {
+  any beam in comparisons {
+    matches_perfectly(beam)
+      and (beam.widths == comparison.widths or any tree: Text {
+        counts_as_having(comparisons, beam, tree)
+          and counts_as_having(comparisons, comparison, tree)
+      })
+  }
 }
 
 spec fn overlap(first: Set<Text>, second: Set<Text>) -> Bool {

@@ -36,11 +36,13 @@ server = http.server.ThreadingHTTPServer(("127.0.0.1", int(os.environ["PORT"])),
 threading.Thread(target=server.serve_forever, daemon=True).start()
 
 
-# The sample is the reference's last 60 rings, so it only fits if the whole answer was read.
+# The sample grew beside the reference's last 60 rings, so it only fits if the whole answer was read.
+sample = "".join(f"{width * rng.uniform(0.9, 1.1)}\n" for width in widths[-60:])
+
+
 def ringdate(answer_size):
     bodies["/references/long.json"] = reference.ljust(answer_size)
     options = ["--latitude", "0", "--longitude", "0", "--max-radius", "50", "--archive", os.environ["URL"]]
-    sample = "".join(f"{width}\n" for width in widths[-60:])
     return subprocess.run([os.environ["PROGRAM"], "-", *options], input=sample, capture_output=True, text=True, timeout=120)
 
 
