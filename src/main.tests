@@ -608,6 +608,31 @@ test "two beams in one file are refused, and aren't dated as one" {
   })
 }
 
+test "zeros that pad a sample are refused, and don't make the date late" {
+  hold_sites([10, 20, 30])
+  with_beam(() => {
+    expect ringdate("-", beam() + "0\n0\n") == CommandResult {
+      exit_code: 2,
+      stderr: "ringdate: line 89 of the sample: zeros at the end would make the date late, so remove any padding, or write ? for a ring that's known to be there\n",
+    }
+  })
+
+  expect Peers.requests.is_empty()
+}
+
+test "only the zeros that close a sample are refused, from the first of them" {
+  (text, exit_code, message) = each(
+    ("# tie beam\n1.2\n1.4\n0.9\n1.1\n1.7\n1.3\n0\n0.00\n", 2, "line 8 "),
+    ("1.2\n1.4\n0\n0.9\n1.1\n1.7\n1.3\n?\n0.0\n", 2, "line 9 "),
+    ("0\n1.2\n1.4\n0.9\n1.1\n1.7\n1.3\n0\n?\n", 3, "list"),
+  )
+  with_beam(() => {
+    set_peer("archive", :drop, optional: true)
+    run = ringdate("- --min-overlap 5", text)
+    expect (run.exit_code, run.stdout) == (exit_code, "") and run.stderr.contains(message)
+  })
+}
+
 test "a setting that makes no sense is refused" {
   option = each(
     "--witnesses 1",
