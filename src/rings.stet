@@ -94,5 +94,8 @@ pub fn parse_sample(text: Str) -> List<Ring> fails BadLine {
   claim succeeds == every line in ring_lines(lines) { is_ring(line) }
   claim if succeeds { are_read_as(lines, result) }
 
+  // The ring that gets the date is never a 0, which may only be padding.
+  claim if succeeds and result.last() is some(some(width)) { width > 0.0 }
+
   parse_lines(text.trim_prefix("\u{feff}").lines())
 }

@@ -77,3 +77,14 @@ test "what a laboratory writes reads back the same" (widths: List<u16?>) {
   lines = widths.map(width => if width is some(hundredths) { "{hundredths}\n" } else { "?\n" })
   expect parse_sample(lines.join("")) == widths.map(width => width.map(each => Width(F64(each))))
 }
+
+test "no zeros at the end add a year, however they're written" (widths: List<u8?>, extra: u8) {
+  zero = each("0", "0.00", " 0\t", "-0", "+0", "000", "0e5", "1e-999")
+  lines = widths.map(width => if width is some(number) { "{number % 3}\n" } else { "?\n" })
+  beam = "# Beam\n{lines.join("")}{each("0.001", "?")}\n"
+  expect parse_sample(beam).size == widths.size + 1
+  expect parse_sample(beam + "{zero}\n".repeat(1 + extra % 12)) fails BadLine {
+    number: widths.size + 3,
+    ..,
+  }
+}
