@@ -18,10 +18,11 @@
 12. A window never changes a year's t-values, score or witnesses.
 13. Without `--earliest` or `--latest`, no year is left out for being early or late, and the report says nothing of a window.
 14. A reference that matches my beam perfectly never vouches for it, nor does one that shares its tree.
+15. Closing zeros never move my date.
 
 ## Other rules that a user would notice
 - A blank line in a sample is refused, even at the end, since it may be a spreadsheet's empty cell for a ring. So is a `#` with text attached, such as `#N/A`, and a line with a lone carriage return inside it.
-- A width of 0 is a ring that's absent on the measured radius. It keeps its year, but isn't usable. Nor is a ring with fewer than two other widths above 0 within five years of it.
+- Any width of 0 but a closing one is a ring that's absent on the measured radius. It keeps its year, but isn't usable. Nor is a ring with fewer than two other widths above 0 within five years of it.
 - A `?` at the end of the sample counts as the outermost ring, so the date is that ring's.
 - A sample with fewer usable rings than the minimum overlap is refused before any server is called.
 - t-values and scores are rounded down to two places before they're compared, and t stops at 99.99. An overlap with no variation has a t of 0. So does any with a series in which most rings lie right on their trend, since its limit is 0.

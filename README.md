@@ -32,7 +32,7 @@ Once the server has started, that prints the following, and then three weaker ca
             3   3.57     83    70  water-mill
             4   3.90     67    74  guildhall
 
-The sample has one width on each line, innermost ring first, in any unit. Write `?` for a ring that wasn't measured. A comment line begins with `#` and a space, and may only stand above the first ring, where a `?` is a ring too. A file holds one beam. `--mirror URL` names a copy of the archive, `--exclude ID` leaves a reference out, and `--help` lists the thresholds. The report puts `(not found)` after an excluded id that no list placed within its circle.
+The sample has one width on each line, innermost ring first, in any unit. Write `?` for a ring that wasn't measured. A comment line begins with `#` and a space, and may only stand above the first ring, where a `?` is a ring too. A file holds one beam. Its last ring can't be 0, since padding would make the date late, so write `?` for a last ring that's known to be there. `--mirror URL` names a copy of the archive, `--exclude ID` leaves a reference out, and `--help` lists the thresholds. The report puts `(not found)` after an excluded id that no list placed within its circle.
 
 With ring 76 left out of that beam, there's no date, and the report says where to look:
 

@@ -13,6 +13,7 @@ pub table Problem | message: LogLine {
   attached_mark   | "write ? if this ring wasn't measured, or put a space after the # of a comment, above the first ring"
   late_comment    | "a comment below the first ring could hide a ring, so write the ring's width or ?, move a note to the top, or give each beam its own file"
   lone_return     | "a carriage return could hide a ring, so end each line with LF or CR LF"
+  closing_zero    | "zeros at the end would make the date late, so remove any padding, or write ? for a ring that's known to be there"
 }
 
 pub data BadLine { number: Int, problem: Problem }
@@ -39,6 +40,15 @@ spec fn ring_lines(lines: [Str]) -> [Str] {
 spec fn is_ring(line: Str) -> Bool {
   line.trim() == "?"
     or (line.trim().to_float() is some(number) and 0.0 <= number <= F64.max_value())
+}
+
+spec fn is_zero(line: Str) -> Bool {
+  line.trim() != "?" and line.trim().to_float() is some(number) and number == 0.0
+}
+
+spec fn is_sample(lines: [Str]) -> Bool {
+  (every line in ring_lines(lines) { is_ring(line) })
+    and (if ring_lines(lines).last() is some(line) { not is_zero(line) })
 }
 
 spec fn is_read_as(line: Str, ring: Ring) -> Bool {
@@ -87,15 +97,29 @@ fn parse_lines(lines: [Str]) -> List<Ring> fails BadLine {
   rings
 }
 
+fn count_closing_zeros(rings: [Ring]) -> Int {
+  claim (result > 0) == (rings.last() is some(some(width)) and width == 0.0)
+
+  last_other = rings.find_last_where(ring => ring != 0.0) else return rings.size
+  rings.size - 1 - last_other
+}
+
 // Reads a sample, which has any comments, and then a line for each ring from the innermost to the
 // outermost.
 pub fn parse_sample(text: Str) -> List<Ring> fails BadLine {
   spec lines = text.trim_prefix("\u{feff}").lines()
-  claim succeeds == every line in ring_lines(lines) { is_ring(line) }
+  claim succeeds == is_sample(lines)
   claim if succeeds { are_read_as(lines, result) }
 
   // The ring that gets the date is never a 0, which may only be padding.
   claim if succeeds and result.last() is some(some(width)) { width > 0.0 }
 
-  parse_lines(text.trim_prefix("\u{feff}").lines())
+  all_lines = text.trim_prefix("\u{feff}").lines()
+  rings = parse_lines(all_lines)
+  zeros = count_closing_zeros(rings)
+  if zeros > 0 {
+    fail BadLine { number: all_lines.size - zeros + 1, problem: :closing_zero }
+  }
+
+  rings
 }

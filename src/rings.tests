@@ -17,6 +17,10 @@ test "a missing measurement keeps its place, even at either end" {
   expect parse_sample("?\n1.5\n?\n?\n0\n2\n?") == [none, 1.5, none, none, 0.0, 2.0, none]
 }
 
+test "a sample of nothing but zeros is refused at its first ring" {
+  expect parse_sample("# Beam\n0\n0") fails BadLine { number: 2, problem: :closing_zero }
+}
+
 test "a file that was saved on Windows reads the same" {
   expect parse_sample("\u{feff}1.5\r\n?\r\n2\r\n") == [1.5, none, 2.0]
 }
@@ -75,7 +79,11 @@ test "no line after the first ring is skipped, whatever it says" (rest: Text, la
 
 test "what a laboratory writes reads back the same" (widths: List<u16?>) {
   lines = widths.map(width => if width is some(hundredths) { "{hundredths}\n" } else { "?\n" })
-  expect parse_sample(lines.join("")) == widths.map(width => width.map(each => Width(F64(each))))
+  if widths.last() is some(some(0)) {
+    expect parse_sample(lines.join("")) fails BadLine { problem: :closing_zero, .. }
+  } else {
+    expect parse_sample(lines.join("")) == widths.map(width => width.map(each => Width(F64(each))))
+  }
 }
 
 test "no zeros at the end add a year, however they're written" (widths: List<u8?>, extra: u8) {
@@ -85,6 +93,6 @@ test "no zeros at the end add a year, however they're written" (widths: List<u8?
   expect parse_sample(beam).size == widths.size + 1
   expect parse_sample(beam + "{zero}\n".repeat(1 + extra % 12)) fails BadLine {
     number: widths.size + 3,
-    ..,
+    problem: :closing_zero,
   }
 }
