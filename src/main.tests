@@ -117,7 +117,12 @@ test "two references that share only the last of many trees are one witness" {
 }
 
 test "a tree doesn't vouch twice under a Turkish capital or an invisible mark" {
-  (first, second) = each(("KIZILÇAM-1", "kızılçam-1"), ("\u{feff}oak-1", "oak-1"))
+  (first, second) = each(
+    ("KIZILÇAM-1", "kızılçam-1"),
+    ("\u{feff}oak-1", "oak-1"),
+    ("oak-1\u{0}", "oak-1"),
+    ("İ\u{323}-1", "i\u{323}-1"),
+  )
   hold_sites([10])
   Peers.hold(Reference { ..forest.site(2, 1350, 1520), trees: [first] }, 20)
   Peers.hold(Reference { ..forest.site(3, 1350, 1520), trees: [second] }, 30)

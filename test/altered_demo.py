@@ -37,12 +37,16 @@ def load_demo():
     return beam, entries, series
 
 
-def ringdate(beam, entries, series, *options):
+def run_on(beam, entries, series, *options):
     bodies.clear()
     bodies["/references.json"] = {"references": list(entries.values())}
     bodies.update({f"/references/{name}.json": body for name, body in series.items()})
     command = [os.environ["PROGRAM"], "-", "--latitude", "52.19", "--longitude", "-1.71", "--archive", os.environ["URL"]]
-    run = subprocess.run([*command, *options], input="\n".join(beam), capture_output=True, text=True, timeout=60)
+    return subprocess.run([*command, *options], input="\n".join(beam), capture_output=True, text=True, timeout=60)
+
+
+def ringdate(*arguments):
+    run = run_on(*arguments)
     assert run.stderr == "", run
     return run.returncode, run.stdout
 
@@ -306,6 +310,26 @@ Also: AD 1525, score 1.54, 0 witnesses
 """)
 
 
+def the_same_trees_do_not_vouch_twice_under_other_spellings():
+    beam, entries, series = load_demo()
+    exit_code, report = plain = ringdate(beam, entries, series, "--max-radius", "50")
+    assert exit_code == 1 and "3 references making 2 witnesses\n" in report, report
+    assert report.startswith("No date: too few independent witnesses agree on the best year.\n"), report
+
+    for mark in "\u0000\u001a\u001f\u007f\u0081\u2800\ufff9":
+        series["abbey-roofs"]["trees"] = [f"abbey-{number}{mark}" for number in (2, 3, 4)]
+        assert ringdate(beam, entries, series, "--max-radius", "50") == plain, ascii(mark)
+
+    series["abbey-roofs"]["trees"] = ["\u0130\u0323-1"]
+    series["abbey-nave"]["trees"] = ["i\u0323-1"]
+    assert ringdate(beam, entries, series, "--max-radius", "50") == plain
+
+    series["abbey-roofs"]["trees"] = ["\u0000"]
+    run = run_on(beam, entries, series, "--max-radius", "50")
+    assert (run.returncode, run.stdout) == (3, ""), run
+    assert "abbey-roofs" in run.stderr and "didn't name the reference's trees" in run.stderr, run
+
+
 one_narrow_ring_does_not_date_an_unrelated_beam()
 copies_of_one_series_are_one_witness()
 a_master_chronology_does_not_swallow_its_sites()
@@ -321,3 +345,4 @@ an_overlooked_ring_withholds_the_date_in_a_window()
 a_window_that_misses_the_true_year_gives_no_date()
 an_earlier_dating_of_the_beam_does_not_vouch_for_it()
 a_reference_with_the_beams_tree_does_not_vouch_for_it()
+the_same_trees_do_not_vouch_twice_under_other_spellings()
