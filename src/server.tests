@@ -45,9 +45,27 @@ test "no letter makes another tree by its case, in any language" {
 }
 
 test "no character that can't be seen makes another tree, or names one" {
-  for mark in chars_where(c => unicode.is_default_ignorable(c)) {
+  unseen = chars_where(c => {
+    unicode.is_default_ignorable(c) or unicode.category(c).label is "Cc" | "Cf" or Int(c) == 0x2800
+  })
+
+  for mark in unseen.filter(c => not c.is_space()) {
     expect tree_key("{mark} che{mark}\u{302}ne {mark} 1{mark}") == tree_key("chêne 1")
     expect tree_key("{mark}") == ""
+
+    // Nor does one that keeps accents apart, so that they can't be put in their usual order.
+    for name in ["I\u{307}|\u{323}", "I|\u{323}|\u{307}", "α\u{345}|\u{301}"] {
+      expect tree_key(name.replace("|", "{mark}")) == tree_key(name.replace("|", ""))
+    }
+  }
+}
+
+test "every kind of i is one letter, whatever accents it has" {
+  letter = each("İ", "I", "ı", "i\u{307}")
+  for mark in chars_where(c => unicode.category(c).label.starts_with("M")) {
+    for accents in ["{mark}", "{mark}\u{323}", "\u{328}{mark}"] {
+      expect tree_key("p{letter}{accents}ne") == tree_key("pi{accents}ne")
+    }
   }
 }
 
@@ -66,8 +84,15 @@ test "no other form of a character, such as a full-width one, makes another tree
 }
 
 test "names that differ in more than that are different trees" {
-  (first, second) =
-    each(("oak-1", "oak-2"), ("oak-1", "oak-10"), ("chêne-1", "chene-1"), ("oak 1 1", "oak 11"))
+  (first, second) = each(
+    ("oak-1", "oak-2"),
+    ("oak-1", "oak-10"),
+    ("chêne-1", "chene-1"),
+    ("oak 1 1", "oak 11"),
+    ("İ\u{323}-1", "i-1"),
+    ("iż-1", "iz-1"),
+    ("í\u{307}-1", "í-1"),
+  )
   expect trees_read_from(first) != trees_read_from(second)
 }
 
