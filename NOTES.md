@@ -5,7 +5,7 @@
 
 ## Rules that must always hold
 1. I am never given a date unless enough independent witnesses agree on that very year.
-2. The same trees never vouch for my beam twice, however many references they are in. No two witnesses have a tree in common, or references with the same widths, and every reference that's found but not used is named.
+2. The same trees never vouch for my beam twice, however many references they are in, and whatever invisible characters their names have. No two witnesses have a tree in common, or references with the same widths, and every reference that's found but not used is named.
 3. I am never given a date while another year fits about as well, or has more witnesses, even if that year is outside my window.
 4. A missing measurement keeps its year, in my sample and in a reference, so later rings never shift.
 5. Every long enough overlap is scored and no shorter one is, on year-to-year changes and not on slow growth trends. Only a reference that's named as not used is left out of the ranking.
@@ -39,7 +39,7 @@
 - With a window, a report that lists no years says that no year in the window has a long enough overlap, even if no reference was found at all.
 - A YEAR may have leading zeros, but no sign or space, and `BC` has to be in capitals.
 - References beyond the circle that gave a date are never seen. To hear them all, set `--first-radius` to `--max-radius`.
-- Trees' names are compared without regard to case (so I, i, İ and ı are one letter), to invisible characters, to spaces around them, to the kind or number of spaces between words, or to how a character was typed, such as an accented letter in two parts or a full-width digit. A reference that names no tree counts as damaged.
+- Trees' names are compared without regard to case (so I, i, İ and ı are one letter, even with a dot below), to invisible characters, to spaces around them, to the kind or number of spaces between words, or to how a character was typed, such as an accented letter in two parts or a full-width digit. The invisible characters are U+2800 and Unicode's control, format and default ignorable ones, except that whitespace such as a tab counts as a space. A name with nothing else is blank, and a reference that names no tree, or a blank one, counts as damaged.
 - A server gets three tries of 10 s each for every call if it's busy or silent, or fewer if it asks for more than about half a minute of waiting in all. Any failure or damaged answer sends the call on to the other server. Redirects aren't followed, and an answer may be up to 16 MiB.
 - Four references are downloaded at a time. If a server fails all of a batch, the other is asked first for the rest of that circle.
 - A mirror is trusted to be up to date. The report says how many references came from it, and whether it supplied the list for any circle.
