@@ -7,6 +7,14 @@ import ./server { Entry }
 // The building is at 52° N, 1° W, and each reference is some way due north of it.
 pub data Holding { reference: Reference, kilometers: Int }
 
+// Any call that comes within `gap` of the last one that was served gets a 429.
+pub data RateLimit { gap: Duration, retry_after_s: Int? }
+
+pub fn refusal(retry_after_s: Int?) -> FakeResponse {
+  seconds = retry_after_s else return FakeResponse { status: 429 }
+  FakeResponse { status: 429, headers: [("retry-after", "{seconds}")] }
+}
+
 pub shared type FakeArchive {
   pub holdings: List<Holding> = [],
   pub requests: List<Text> = [],  // such as "mirror site-1.json" or "archive within 50"
@@ -14,11 +22,21 @@ pub shared type FakeArchive {
   pub delays: Map<Text, Duration> = Map(),  // by peer
   pub busy_tries: Int = 0,  // how many tries of each download are turned away
   pub is_static: Bool = false,  // whether it lists everything, as a folder of files would
+  pub limits: Map<Text, RateLimit> = Map(),  // by peer
+  pub last_served: Map<Text, Moment> = Map(),  // by peer
 }
 
 pub FakeArchive is Peers {
   fn respond(edit self, request: PeerRequest) -> FakeResponse {
     delay_ms = @delays.get(request.peer)?.ms() else 0
+    if @limits.get(request.peer) is some(limit) {
+      if @last_served.get(request.peer) is some(served) and request.at - served < limit.gap {
+        return FakeResponse { ..refusal(limit.retry_after_s), delay_ms }
+      }
+
+      @last_served[request.peer] = request.at
+    }
+
     match request.route {
       ["GET", "references.json"] => {
         expect request.query.get("latitude") == "52" and request.query.get("longitude") == "-1"
@@ -80,3 +98,5 @@ pub fn FakeArchive.slow_down(edit self, peer: Str, delay: Duration) { @delays[pe
 pub fn FakeArchive.ignore_radius(edit self) { @is_static = true }
 
 pub fn FakeArchive.be_busy(edit self, tries: Int) { @busy_tries = tries }
+
+pub fn FakeArchive.limit_rate(edit self, peer: Str, limit: RateLimit) { @limits[peer] = limit }

@@ -1,6 +1,6 @@
 // These run the real main against a fake archive and mirror, in the year 2027.
 import server/scenarios { CommandResult, FakeResponse, Peers, peer_address, run_command, set_peer }
-import ./fake_archive { FakeArchive, Holding }
+import ./fake_archive { FakeArchive, Holding, RateLimit }
 import ./forest
 import ./references { Reference }
 
@@ -456,6 +456,16 @@ test "every download gets its three tries at the archive, however long the searc
     download = "archive {holding.reference.id}.json"
     expect Peers.requests.count(request => request == download) == busy_tries + 1
   }
+}
+
+test "an archive that allows a call a second gives the usual report" {
+  hold_sites([10, 20, 30, 40, 45])
+  with_beam(() => {
+    usual = ringdate("beam.txt")
+    expect summary(usual) == (0, dated_1487)
+    Peers.limit_rate("archive", RateLimit { gap: 1s, retry_after_s: each(some(1), none) })
+    expect ringdate("beam.txt") == usual
+  })
 }
 
 test "the report says what was excluded, and what came from the mirror" {
