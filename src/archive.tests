@@ -2,7 +2,7 @@ import settings
 import server/scenarios {
   Behavior, FakeResponse, Peers, peer_address, run_command, set_peer, set_peer_behavior,
 }
-import ./fake_archive { FakeArchive, Holding }
+import ./fake_archive { FakeArchive, Holding, RateLimit }
 import ./forest
 
 with scenarios
@@ -112,4 +112,50 @@ test "a list that neither can supply is a failure, and not an empty list" {
   })
 
   expect printed == "list [primary, mirror]"
+}
+
+test "a server that limits its callers supplies everything, if the other is down" {
+  (gap, retry_after_s) = each<(Duration, Int?)>(
+    (100ms, none),
+    (1s, none),
+    (1900ms, none),
+    (1s, 1),
+    (4500ms, 5),
+    (15s, 15),
+  )
+  (limited, down, expected) =
+    each(("archive", "mirror", "p pppppppppp"), ("mirror", "archive", "m mmmmmmmmmm"))
+  Peers.limit_rate(limited, RateLimit { gap, retry_after_s })
+  Peers.slow_down(limited, each(0ms, 700ms))
+  expect sources(() => set_peer(down, :drop, optional: true)) == expected
+}
+
+test "a download is only given up for a 429 after three in a row with no other call under way" {
+  (retry_after_s, wait) = each<(Int?, Duration)>((none, 1s), (4, 4s))
+  refused = "site-{each(0, 3, 9)}"
+  Peers.answer("archive", refused, fake_archive.refusal(retry_after_s))
+  Peers.withhold("mirror", refused)
+
+  // The rest of its batch are under way for longer than all of its waits together.
+  Peers.slow_down("archive", 9s)
+  expect sources(() => {}) == "reference(\"{refused}\") [primary, mirror]"
+
+  // The last request of all is the mirror's.
+  last = Peers.requests.size - 2
+  expect Peers.requests[last - 2..=last].all(request => request == "archive {refused}.json")
+  expect Peers.times[last - 1] - Peers.times[last - 2] >= wait
+  expect Peers.times[last] - Peers.times[last - 1] >= wait
+  for at in 0..last - 2 {
+    if Peers.requests[at] != "archive {refused}.json" {
+      expect Peers.times[last - 2] - Peers.times[at] >= 9s
+    }
+  }
+}
+
+test "the mirror stands in for an archive that refuses every download" {
+  for at in 0..10 {
+    Peers.answer("archive", "site-{at}", fake_archive.refusal(none))
+  }
+
+  expect sources(() => {}) == "p mmmmmmmmmm"
 }

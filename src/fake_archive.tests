@@ -18,6 +18,7 @@ pub fn refusal(retry_after_s: Int?) -> FakeResponse {
 pub shared type FakeArchive {
   pub holdings: List<Holding> = [],
   pub requests: List<Text> = [],  // such as "mirror site-1.json" or "archive within 50"
+  pub times: List<Moment> = [],  // when each of those was made
   pub replaced: Map<Text, FakeResponse> = Map(),  // calls that go wrong, in the same form
   pub delays: Map<Text, Duration> = Map(),  // by peer
   pub busy_tries: Int = 0,  // how many tries of each download are turned away
@@ -42,12 +43,14 @@ pub FakeArchive is Peers {
         expect request.query.get("latitude") == "52" and request.query.get("longitude") == "-1"
         radius = request.query.get("radius_km")?.to_int() else return FakeResponse { status: 400 }
         @requests.push("{request.peer} within {radius}")
+        @times.push(request.at)
         if @replaced.get("{request.peer} within {radius}") is some(response) { return response }
         listed = @holdings.filter(holding => @is_static or holding.kilometers <= radius)
         FakeResponse { body: catalog(listed), delay_ms }
       }
       ["GET", "references", name] => {
         @requests.push("{request.peer} {name}")
+        @times.push(request.at)
         if @requests.count(made => made == "{request.peer} {name}") <= @busy_tries {
           return FakeResponse { status: 503, delay_ms }
         }

@@ -177,6 +177,54 @@ test "a server that's busy or silent gets three tries, and no more" {
   expect http.sent.size == 3
 }
 
+table Trouble     | status: u16 | retry_after_s: Int? {
+  refused         | 429         | none
+  refused_for_3s  | 429         | 3
+  refused_for_18s | 429         | 18
+  busy            | 503         | none
+  busy_for_18s    | 503         | 18
+  broken          | 500         | none
+}
+
+fn Trouble.reply(self) -> web.SendResult {
+  seconds = @retry_after_s else return web.reply(@status)
+  web.reply(@status, "", [("retry-after", "{seconds}")])
+}
+
+// Follows NOTES.md, and returns how many tries a lone call gets, and how long it's asked to wait
+// between them. The try after the last trouble succeeds.
+fn tries_and_waiting(troubles: [Trouble]) -> (Int, Duration) {
+  var refusals = 0, failures = 0, waiting = 0s
+  for at, trouble in troubles {
+    is_refusal = trouble.status == 429
+    refusals = if is_refusal { refusals + 1 } else { 0 }
+    if not is_refusal { failures += 1 }
+    wait = Duration.from_seconds(trouble.retry_after_s else if is_refusal { 1 } else { 0 })
+    if trouble is :broken or refusals == 3 or failures == 3 or waiting + wait > 36s {
+      return (at + 1, waiting)
+    }
+
+    waiting += wait
+  }
+
+  (troubles.size + 1, waiting)
+}
+
+test "a call waits as it's asked to, and is given up just when a plain model says" (
+  troubles: List<Trouble>,
+) {
+  replies = troubles.map(trouble => trouble.reply()) + [web.reply(200, oak)]
+  var http = web.FakeHttp { replies }, is_fetched = true
+  start = Clock.monotonic()
+  with Http = edit http {
+    _ = at("https://archive.example").download("oak") catch _ { is_fetched = false }
+  }
+
+  (tries, waiting) = tries_and_waiting(troubles)
+  expect http.sent.size == tries and is_fetched == (tries == replies.size)
+  expect waiting <= Clock.monotonic() - start < waiting + 900ms
+}
+
 test "an id can't lead to another path" {
   var http = web.FakeHttp { replies: [web.reply(404)] }
   with Http = edit http {
