@@ -40,6 +40,8 @@
 - A YEAR may have leading zeros, but no sign or space, and `BC` has to be in capitals.
 - References beyond the circle that gave a date are never seen. To hear them all, set `--first-radius` to `--max-radius`.
 - Trees' names are compared without regard to case (so I, i, İ and ı are one letter, even with a dot below), to invisible characters, to spaces around them, to the kind or number of spaces between words, or to how a character was typed, such as an accented letter in two parts or a full-width digit. The invisible characters are U+2800 and Unicode's control, format and default ignorable ones, except that whitespace such as a tab counts as a space. A name with nothing else is blank, and a reference that names no tree, or a blank one, counts as damaged.
-- A server gets three tries of 10 s each for every call if it's busy or silent, or fewer if it asks for more than about half a minute of waiting in all. Any failure or damaged answer sends the call on to the other server. Redirects aren't followed, and an answer may be up to 16 MiB.
+- A server gets three tries of 10 s each for every call if it's busy or silent. A 429 isn't one of those: the call waits until no other is under way, holds the others back, and is given up after three 429s running that it got while alone. Between those it waits as long as `Retry-After` asks, or a second if there's none.
+- A call is given up sooner if a server asks it for more than 36 s of waiting in all, for whatever reason. Time spent waiting for other calls doesn't count.
+- Any failure or damaged answer sends the call on to the other server. Redirects aren't followed, and an answer may be up to 16 MiB.
 - Four references are downloaded at a time. If a server fails all of a batch, the other is asked first for the rest of that circle.
 - A mirror is trusted to be up to date. The report says how many references came from it, and whether it supplied the list for any circle.

@@ -89,6 +89,8 @@ Two mistakes in the data go unnoticed:
 
     {"id": "tithe-barn", "trees": ["barn-1", "barn-2"], "first_year": 1385, "last_year": 1388, "widths": [2.1, null, 1.84, 2.3]}
 
+A server may limit its callers by answering 429. The command then makes that call alone, and waits as long as `Retry-After` asks, or a second if there's none. It gives up on that server after three such refusals running, or if the call is asked to wait more than 36 s in all.
+
 ## What's proved
 
 The proofs show that the command follows its method, and not that the method finds the true year. They cover every input on which it doesn't panic. All of the rules below rely on these things, which are only tested:

@@ -5,22 +5,17 @@ import web
 import ./places { Latitude, Longitude, Place, Radius }
 import ./references { Reference }
 import ./rings { Ring }
+import ./tries
 
 pub type Server { api: web.Client }
 
 // The server couldn't be reached, refused the call, or sent something that can't be trusted.
 pub data Failure { reason: Text }
 
-// Every call only reads, so one that fails can simply be made again.
-pub fn at(url: Url) -> Server {
-  // A budget would stop the retries partway through a long search, where one lost call ends it all.
-  // The load stays low without one, since only a few calls are made at a time.
-  retry = web.Retry { max_attempts: 3, budget: false }
-  Server { api: web.Client { site: web.site(url), retry } }
-}
+pub fn at(url: Url) -> Server { Server { api: web.Client { site: web.site(url) } } }
 
 fn Server.get<T: Json + Owned>(self, path: Url) -> T fails Failure {
-  @api.get_json<T>(path) catch e { fail Failure { reason: e.operator_message() } }
+  tries.get(@api, path).parse_json<T>() catch e { fail Failure { reason: e.operator_message() } }
 }
 
 pub data Entry { id: Text, latitude: Latitude, longitude: Longitude }

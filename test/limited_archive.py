@@ -23,7 +23,7 @@ class Archive(http.server.SimpleHTTPRequestHandler):
         self.send_response(429)
         if server.retry_after is not None:
             self.send_header("Retry-After", server.retry_after)
-        self.send_header("Content-Length", "0")
+        self.send_header("Content-Length", str(server.lost_bytes))
         self.end_headers()
 
     def log_message(self, *_):
@@ -36,7 +36,8 @@ threading.Thread(target=server.serve_forever, daemon=True).start()
 
 
 # `refuses` takes a call's path, and the seconds since the last call that was served.
-def ringdate(refuses, retry_after=None):
+def ringdate(refuses, retry_after=None, lost_bytes=0):
+    server.lost_bytes = lost_bytes
     server.refuses, server.retry_after, server.last_served = refuses, retry_after, float("-inf")
     options = ["--latitude", "52.19", "--longitude", "-1.71", "--archive", os.environ["URL"]]
     run = subprocess.run([os.environ["PROGRAM"], demo / "beam.txt", *options], capture_output=True, text=True, timeout=60)
@@ -52,3 +53,8 @@ for retry_after in ["1", None]:
 
 refused = ringdate(lambda path, seconds: path.startswith("/references/"), "1")
 assert refused[:2] == (3, "") and "429" in refused[2], refused
+
+# Retry-After counts even if the refusal's body breaks off.
+start = time.monotonic()
+refused = ringdate(lambda path, seconds: True, "2", lost_bytes=50)
+assert refused[:2] == (3, "") and time.monotonic() - start >= 4, refused

@@ -53,3 +53,4 @@ assert "\nBest year: AD 1999, " in longest.stdout, longest.stdout
 too_long = ringdate(limit + 1)
 assert (too_long.returncode, too_long.stdout) == (3, ""), too_long
 assert too_long.stderr.startswith("ringdate: can't get the reference long, "), too_long.stderr
+assert "the response was too large" in too_long.stderr, too_long.stderr
