@@ -330,6 +330,35 @@ def the_same_trees_do_not_vouch_twice_under_other_spellings():
     assert "abbey-roofs" in run.stderr and "didn't name the reference's trees" in run.stderr, run
 
 
+def a_window_casts_no_doubt_on_a_good_count():
+    beam, entries, series = load_demo()
+    window = ["--earliest", "1450", "--latest", "1486"]
+    assert ringdate(beam, entries, series, *window) == (1, """\
+No date: too few independent witnesses agree on the best year.
+
+Sample:   88 rings, 86 of them usable
+Searched: 400 km, and found 6 references making 5 witnesses
+Needed:   3 witnesses with t >= 3.50, and a lead of 2.00 over the rival
+Recounts: a gain of 0.30 withholds the date
+Window:   AD 1450 to AD 1486
+
+Best year: AD 1486, score 1.71, 0 witnesses
+
+Strongest rival: AD 1476, score 1.47, 0 witnesses
+
+Also: AD 1470, score 1.35, 0 witnesses
+
+Also: AD 1469, score 1.29, 0 witnesses
+
+Also: AD 1467, score 1.22, 0 witnesses
+""")
+
+    del beam[44]
+    exit_code, report = ringdate(beam, entries, series, *window)
+    assert exit_code == 1, report
+    assert "\nRecount: AD 1487, score 7.40, 4 witnesses, with 1 ring added after ring 44\n" in report, report
+
+
 one_narrow_ring_does_not_date_an_unrelated_beam()
 copies_of_one_series_are_one_witness()
 a_master_chronology_does_not_swallow_its_sites()
@@ -346,3 +375,4 @@ a_window_that_misses_the_true_year_gives_no_date()
 an_earlier_dating_of_the_beam_does_not_vouch_for_it()
 a_reference_with_the_beams_tree_does_not_vouch_for_it()
 the_same_trees_do_not_vouch_twice_under_other_spellings()
+a_window_casts_no_doubt_on_a_good_count()
