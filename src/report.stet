@@ -155,6 +155,14 @@ table change_in_words(change: Change) -> Str {
 // Some recount often gains a little by chance, so one is only shown if it withheld the date, or
 // is as convincing as a date has to be.
 fn recounts_shown(outcome: Outcome, rules: Rules) -> List<Recount> {
+  // A recount casts no doubt on the count unless it clearly beats the sample as it was written.
+  claim every recount in result {
+    (outcome.finding.verdict is :miscounted and outcome.moving == recount)
+      or every year in outcome.finding.ranking + outcome.finding.outside {
+        recount.candidate.score.units - year.score.units >= rules.min_lead.units
+      }
+  }
+
   best = outcome.finding.ranking.first() else return []
   var shown = List<Recount>()
   if outcome.moving is some(recount)

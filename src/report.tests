@@ -265,3 +265,12 @@ test "a report lists no years if none in the window is scored" {
   expect report.starts_with("No date: no year in the window has a long enough overlap.\n")
   expect report.ends_with("withholds the date\nWindow:   AD 1 to AD 9")
 }
+
+test "a window changes nothing about which recounts are convincing" {
+  t_values = List.filled_by(3, _ => each(Score(1), 5, 5.01))
+  years: [(Str, Str, List<Score>)] = [("a", "a", t_values), ("b", "b", t_values)]
+  recount = recount_with(:add_one, 1, [6.5, 6.5])
+  window = each(between("", ""), between("", "1BC"), between("1", "1"), between("1", ""))
+  report = report_on(years, moving: recount, keeping: recount, window: window)
+  expect report.count("Recount: ") == if t_values.has(5.01) { 0 } else { 2 }
+}
