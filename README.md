@@ -66,7 +66,7 @@ A window changes no year's figures within a circle. But the search may go on to 
 8. The best year in the window, or of all if there's no window, is proposed if three witnesses agree on it, it scores at least 2 above every other year, no other year has more witnesses, and it isn't in the future. The other years include those outside the window.
 9. Even then, the date is withheld if a recount that moves it scores at least 0.30 (`--min-gain`) above the best year.
 
-A recount is the sample with 1 or 2 unmeasured rings added after some ring, or the next 1 or 2 taken out, and at least 5 usable rings left on each side. Rings are numbered from 1 at the innermost, counting each `?`, and keep their indexes. A recount moves the date if the innermost ring keeps the year that the best year gives it, and keeps the date if the outermost does. It's scored as a year is, from just the references that are scored in the best year, but is never a rival or a date. The strongest of each kind has the highest score, and a tie goes to fewer rings changed, then to adding, then to the outer place. The report shows it if it withheld the date, or if it gains at least `--min-lead` and has as many witnesses as a date needs.
+A recount is the sample with 1 or 2 unmeasured rings added after some ring, or the next 1 or 2 taken out, and at least 5 usable rings left on each side. Rings are numbered from 1 at the innermost, counting each `?`, and keep their indexes. A recount moves the date if the innermost ring keeps the year that the best year gives it, and keeps the date if the outermost does. It's scored as a year is, from just the references that are scored in the best year, but is never a rival or a date. The strongest of each kind has the highest score, and a tie goes to fewer rings changed, then to adding, then to the outer place. The report shows it if it withheld the date, or if it scores at least `--min-lead` above every scored year, in the window or not, and has as many witnesses as a date needs.
 
 A proposed date is statistical evidence, and is the year of the last ring, which may be well before the felling. In trials on made-up data, about one unrelated beam in 1,500 got a date from 3 references, and one in 250 from 60. A ring that's 100 times narrower or wider than usual still makes a false date likelier, since it bends its neighbors' trends, so run such a sample again with `?` for that ring. The command hasn't been tried on real timber.
 

@@ -7,7 +7,7 @@ import ./recounts { Change, Recount }
 import ./references
 import ./search { Outcome, Plan }
 import ./sliding { Fit }
-import ./verdict { Rules, Verdict }
+import ./verdict { Finding, Rules, Verdict }
 import ./window { Window }
 import ./witnesses
 
@@ -163,22 +163,24 @@ fn recounts_shown(outcome: Outcome, rules: Rules) -> List<Recount> {
       }
   }
 
-  best = outcome.finding.ranking.first() else return []
+  finding = outcome.finding
   var shown = List<Recount>()
   if outcome.moving is some(recount)
-      and (outcome.finding.verdict is :miscounted or is_convincing(recount, best, rules)) {
+      and (finding.verdict is :miscounted or is_convincing(recount, finding, rules)) {
     shown.push(recount)
   }
 
-  if outcome.keeping is some(recount) and is_convincing(recount, best, rules) {
+  if outcome.keeping is some(recount) and is_convincing(recount, finding, rules) {
     shown.push(recount)
   }
 
   shown
 }
 
-fn is_convincing(recount: Recount, best: Candidate, rules: Rules) -> Bool {
-  recount.gain_over(best) >= rules.min_lead and recount.candidate.support.size >= rules.quorum
+fn is_convincing(recount: Recount, finding: Finding, rules: Rules) -> Bool {
+  recount.candidate.support.size >= rules.quorum
+    and finding.ranking.all(year => recount.gain_over(year) >= rules.min_lead)
+    and finding.outside.all(year => recount.gain_over(year) >= rules.min_lead)
 }
 
 table rank_title(rank: Int) -> Str {
