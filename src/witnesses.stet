@@ -89,6 +89,10 @@ pub fn own_series(comparisons: [Comparison]) -> Set<WidthsKey> {
 }
 
 fn pools_of_other_trees(comparisons: [Comparison]) -> Map<WidthsKey, Set<Text>> {
+  claim every widths, pool in result {
+    identical(pool_trees(comparisons).get(widths), some(pool))
+  }
+
   own = own_series(comparisons)
   var pools = pool_trees(comparisons)
   pools.retain((widths, _) => not own.has(widths))
