@@ -49,6 +49,10 @@ pub fn assign(comparisons: [Comparison]) -> List<Witness> {
   comparisons.map(comparison => witnesses[try pools.position(comparison.widths)])
 }
 
+fn is_the_sample(comparison: Comparison) -> Bool {
+  comparison.fits.any(found => found is some(fit) and fit.is_perfect())
+}
+
 // Returns the series that are the sample itself, or share a tree with one that is.
 pub fn own_series(comparisons: [Comparison]) -> Set<WidthsKey> {
   claim every comparison in comparisons {
@@ -69,7 +73,7 @@ pub fn own_series(comparisons: [Comparison]) -> Set<WidthsKey> {
       }
     }
 
-    if comparison.fits.any(found => found is some(fit) and fit.is_perfect()) {
+    if is_the_sample(comparison) {
       beams.add(comparison.widths)
       own_trees.add_all(pools[comparison.widths])
     }
@@ -89,13 +93,16 @@ pub fn own_series(comparisons: [Comparison]) -> Set<WidthsKey> {
 }
 
 fn pools_of_other_trees(comparisons: [Comparison]) -> Map<WidthsKey, Set<Text>> {
-  claim every widths, pool in result {
-    identical(pool_trees(comparisons).get(widths), some(pool))
+  claim every widths, pool in result { identical(pool_trees(comparisons).get(widths), some(pool)) }
+
+  var pools = pool_trees(comparisons)
+
+  // Most archives don't have the sample, and a second look at a large one's trees takes time.
+  if comparisons.any(is_the_sample) {
+    own = own_series(comparisons)
+    pools.retain((widths, _) => not own.has(widths))
   }
 
-  own = own_series(comparisons)
-  var pools = pool_trees(comparisons)
-  pools.retain((widths, _) => not own.has(widths))
   pools
 }
 
