@@ -1,7 +1,7 @@
 # Notes
 
 ## Open questions about the spec
-- Should a year outside the window still be able to block a date? The ticket for `--earliest` and `--latest` speaks of the rival in the window, but doesn't lift rule 3, so it can. The report then names that year. If years that you've ruled out shouldn't count, a window could settle a close call, but a wrong window could also turn a chance match into a date.
+None.
 
 ## Rules that must always hold
 1. I am never given a date unless enough independent witnesses agree on that very year.
@@ -15,7 +15,7 @@
 9. I am never given a date while a recount that moves it gains `--min-gain` or more.
 10. A recount never gives me a date: only my sample as I wrote it can.
 11. I am never given a date outside my window.
-12. A window never changes a year's t-values, score or witnesses.
+12. From the same references, a window never changes a year's t-values, score or witnesses.
 13. Without `--earliest` or `--latest`, no year is left out for being early or late, and the report says nothing of a window.
 14. A reference that matches my beam perfectly never vouches for it, nor does one that shares its tree.
 15. Closing zeros never move my date.
@@ -23,7 +23,7 @@
 ## Other rules that a user would notice
 - A blank line in a sample is refused, even at the end, since it may be a spreadsheet's empty cell for a ring. So is a `#` with text attached, such as `#N/A`, and a line with a lone carriage return inside it.
 - Any width of 0 but a closing one is a ring that's absent on the measured radius. It keeps its year, but isn't usable. Nor is a ring with fewer than two other widths above 0 within five years of it.
-- A `?` at the end of the sample counts as the outermost ring, so the date is that ring's.
+- A `?` at the end of the sample counts as the outermost ring, so the date is that ring's, even if zeros come before it.
 - A sample with fewer usable rings than the minimum overlap is refused before any server is called.
 - t-values and scores are rounded down to two places before they're compared, and t stops at 99.99. An overlap with no variation has a t of 0. So does any with a series in which most rings lie right on their trend, since its limit is 0.
 - A year that only an unused reference overlaps isn't ranked. If that leaves no year, the report says that no reference has a long enough overlap.

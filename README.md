@@ -73,11 +73,13 @@ A proposed date is statistical evidence, and is the year of the last ring, which
 Recounts have their limits:
 - A recount only says roughly where to look, and its year can be wrong. Check the wood, correct the sample and run it again.
 - A slip in the last few rings often goes unnoticed.
+- Recounts can miss a slip of three or more rings, one beyond the references' years, or a false ring when the overlap is barely long enough.
 - A well-counted beam is sometimes refused, as about one in eight was in a trial on made-up data. Once the wood is checked, a higher `--min-gain` dates it.
 
-Two mistakes in the data go unnoticed:
+Some mistakes in the data go unnoticed:
 - An end mark such as `9.99` is read as a width, and makes the date a year late, so take it off.
-- `oak-01` and `oak-1` are two trees, so references that spell one tree both ways can count as two witnesses.
+- A name must stand for one tree throughout the archive. A placeholder such as `unknown` counts as a tree. `oak-01` and `oak-1` are two trees, so references that spell one tree both ways can count as two witnesses.
+- A trimmed or remeasured copy of your beam may fall short of a t of 99.99, and need `--exclude`.
 
 ## The archive's protocol
 
@@ -107,7 +109,8 @@ The proofs show that the command follows its method, and not that the method fin
 
 **The witnesses**
 - No two witnesses have a tree in common, or references with the same widths. "The same widths" means exactly equal lists, so a copy that's trimmed or in another unit is only recognized by its trees' names. Which spellings make the same tree is only tested.
-- Each reference starts a witness, joins one or goes unused just as step 5 says. That the nearest goes first in a tie, and then the first by id, is only tested.
+- A reference whose t reaches 99.99 in any scored year is in no witness, and nor is one that shares a tree with it. That a copy of the sample reaches 99.99 is only tested.
+- Each reference is set aside, starts a witness, joins one or goes unused just as step 5 says. That the nearest goes first in a tie, and then the first by id, is only tested.
 - A reference that isn't used adds no year to the ranking, and nothing to a year's score or witnesses. That the report names it, and leaves it out of the tables, is only tested.
 
 **The window**
@@ -120,12 +123,13 @@ The proofs show that the command follows its method, and not that the method fin
 - No date is given while any recount that moves it gains `--min-gain` or more. That doesn't prove the count right: recounts can miss a slip of three or more rings, or one in rings that no reference covers.
 - A date is withheld as miscounted only if the best year meets all the other conditions, and such a recount does gain that much.
 - A proposed year is always the best year of the sample as it was written, so a recount never gives a date.
-- The strongest recount of each kind leaves 5 usable rings on each side, and is scored as a year is. No other of its kind beats it, in score or in a tie. Which recounts the report shows is only tested.
+- The strongest recount of each kind leaves 5 usable rings on each side, and is scored as a year is. No other of its kind beats it, in score or in a tie.
+- A recount is only picked for the report if it withheld the date, or has the required lead over every scored year, in the window or not. That it also needs a date's witnesses, and that each such recount is shown, are only tested.
 - A recount is scored against just the references that are scored in the best year and share enough rings with it. Each ring is compared in the year that the recount gives it. The rings on each side of the change are added up separately, and it's only tested that this gives the same t as writing the recounted sample out.
 
 **The rings**
 - Each line of the sample from the first ring on takes one year, with that line's width, or a gap for a `?`. So no comment can hide a ring there, and a value such as `#N/A` is never taken for a comment.
-- A sample in UTF-8 is refused just when a line below the opening comments isn't a ring, or it has fewer usable rings than the minimum overlap.
+- A sample in UTF-8 is refused just when a line below the opening comments isn't a ring, its last ring is 0, or it has fewer usable rings than the minimum overlap. So closing zeros never move a date. Which line the message names is only tested.
 - A reference keeps every tree that the server named, and every width in its year. Once its JSON is read, it's refused just when it has another id, its widths don't fill its years, or it names no tree or a blank one.
 - A ring gets an index just when it and two others within five years have widths above 0. The index comes from its own width and the 11 years around it, and is cut back to the series' limit only if it's beyond it. That the limit is three times the median is only tested.
 - A year is scored against a reference just when they share enough usable rings, and its t comes from those rings alone.
@@ -142,6 +146,6 @@ Besides what's named above:
 - The figures in the demo's report, which are compared with a plain model of trends, t-values and scores.
 - How witnesses are formed from start to finish, which is compared with a plain model, and how they're numbered.
 - That the circles start at the first radius, double, and stop at the first date.
-- The retries, time limits and size limit, and which server is asked first. That includes simulated faults.
+- The retries, time limits and size limit, and which server is asked first. That includes simulated faults, and servers that limit their callers.
 - The options' defaults, and the report's tables.
 - Size: a 300-ring sample against 1,000 references of 1,000 years each takes about 1.5 s of computing, and 70 MB. It can take nearly twice as long if all the references overlap the best year and the date is withheld. The tests run both, and one reference of 16 MiB, but don't check time or memory.

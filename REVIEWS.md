@@ -26,6 +26,8 @@ The spec was silent on these, and they're described as the review found them. Th
 **I found no bug.** I compared the built program's whole report with a separate model, written from README.md and the tickets, on 600 made-up archives with windows, BC and future years, gaps, slips, copies and shared trees. All 600 agreed. I also tried odd YEARs and extreme options; odd cells, encodings and links for the sample; 1 to 5 rings deleted, or 1 to 3 added, all along the demo's beam; odd ids, URLs and trees' names; damaged, silent and redirecting servers, with and without a mirror; and 5,000 references over 16 circles (7 s). Nothing panicked. Output to a full disk ends it with a message and exit code 101.
 
 ### For the owner to decide
+The owner has since had 3 and 4 mended, 5 reworded and the limits in 1 and 2 put in README.md, and has settled 10 as it stands. README.md says what holds today.
+
 These follow the tickets, or the tickets are silent, but each could hurt a user. The worst come first. They start from the demo, whose beam is from AD 1487, and ring n is on line n + 1. I've left out the limits that the owner has already accepted.
 
 1. **A slip of three or more rings can get a wrong date, with no warning.** Delete rings 65 to 68, and it proposes AD 1483, though the last 20 rings are four years out. Deleting any four in a row from there to rings 84 to 87 also gives a wrong date. Deleting rings 78 to 80 gives AD 1484. A rotten stretch whose length was guessed could do this. Should recounts try more than 2 rings?
@@ -46,7 +48,7 @@ These follow the tickets, or the tickets are silent, but each could hurt a user.
 
 The inputs below start from the demo, whose beam is from AD 1487, and ring n is on line n + 1.
 
-### Bug, not yet fixed
+### Bug, since fixed
 1. **The same trees vouch twice if a name has a control character in it,** such as the NUL that pads a fixed-width field.
    - **Input:** in abbey-roofs.json, set `"trees": ["abbey-2\u0000", "abbey-3\u0000", "abbey-4\u0000"]`, and add `--max-radius 50`.
    - **Right answer:** `No date: too few independent witnesses agree on the best year.`, with 2 witnesses and exit code 1, as it is with the plain names, or with `\u200b` in place of `\u0000`. `abbey-nave` has two of those trees. NOTES.md says that names are compared without regard to invisible characters, and its rule 2 that the same trees never vouch twice. Refusing the reference as damaged would also keep that rule.
@@ -54,6 +56,8 @@ The inputs below start from the demo, whose beam is from AD 1487, and ring n is 
    - **Also seen:** `\u001a` (the end mark of a DOS file), `\u001f`, `\u007f`, `\u0081`, `\u2800` and `\ufff9` each make another tree too. So does `İ` for `i` when a dot below (`\u0323`) follows, though NOTES.md calls them one letter. And `"trees": ["\u0000"]` is accepted as a witness, where `["\u200b"]` is refused as naming no tree.
 
 ### For the owner to decide
+The owner has since had 2 and 4 mended, and the limits in 1 and 3 put in README.md.
+
 These follow README.md and NOTES.md, or those are silent, but each could hurt a user. The worst come first.
 
 1. **A false ring isn't caught in a sample with just the minimum overlap.** Keep rings 19 to 69, which end in AD 1468, and add a false ring of `1.0` after ring 64. It proposes AD 1469, since taking a ring out would leave 49 usable, so that recount scores 0. With `--min-overlap 49` it withholds the date, and points to that very ring. Of 200 made-up beams of 50 rings, with a false one near the bark, 10 were dated a year late, and 1 with `--min-overlap 48`. Should a recount's overlap be allowed to fall short by the rings that it takes out?
