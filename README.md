@@ -148,4 +148,4 @@ Besides what's named above:
 - That the circles start at the first radius, double, and stop at the first date.
 - The retries, time limits and size limit, and which server is asked first. That includes simulated faults, and servers that limit their callers.
 - The options' defaults, and the report's tables.
-- Size: a 300-ring sample against 1,000 references of 1,000 years each takes about 1.5 s of computing, and 70 MB. It can take nearly twice as long if all the references overlap the best year and the date is withheld. The tests run both, and one reference of 16 MiB, but don't check time or memory.
+- Size: a 300-ring sample against 1,000 references of 1,000 years each takes about 1.5 s of computing, and 70 MB, or up to 90 MB if some aren't used. It can take nearly twice as long if all the references overlap the best year and the date is withheld. The tests run both, and one reference of 16 MiB, but don't check time or memory.

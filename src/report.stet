@@ -47,6 +47,8 @@ fn witnesses_nearest_first(outcome: Outcome) -> List<Size> {
 
 // Names the references that are in no witness, on a line for each reason.
 fn unused_lines(outcome: Outcome) -> List<Text> {
+  if outcome.finding.witnesses.all(witness => witness is not none) { return [] }
+
   own_series = witnesses.own_series(outcome.comparisons)
   var own = List<Text>(), shared = List<Text>()
   for at, comparison in outcome.comparisons {
