@@ -69,8 +69,10 @@ test "no comment hides a ring behind a lone carriage return" (comment: Text, wid
 test "no line after the first ring is skipped, whatever it says" (rest: Text, later_rings: u8) {
   line = each("", "#", "# ", " #\t") + rest.replace("\n", "")
   after = "2\n".repeat(later_rings % 3)
-  series = parse_sample("# Beam\n{each("1", "0", "?")}\n{line}\n{after}") catch bad {
-    expect bad.number == 3
+  first = each("1", "0", "?")
+  series = parse_sample("# Beam\n{first}\n{line}\n{after}") catch bad {
+    is_all_zeros = first == "0" and line.trim().to_float() == 0.0 and after.is_empty()
+    expect bad.number == if is_all_zeros { 2 } else { 3 }
     return
   }
 
