@@ -32,7 +32,7 @@ Once the server has started, that prints the following, and then three weaker ca
             3   3.57     83    70  water-mill
             4   3.90     67    74  guildhall
 
-The sample has one width on each line, innermost ring first, in any unit. Write `?` for a ring that wasn't measured. A comment line begins with `#` and a space, and may only stand above the first ring, where a `?` is a ring too. A file holds one beam. Its last ring can't be 0, since padding would make the date late, so write `?` for a last ring that's known to be there. `--mirror URL` names a copy of the archive, `--exclude ID` leaves a reference out, and `--help` lists the thresholds. The report puts `(not found)` after an excluded id that no list placed within its circle.
+The sample has one width on each line, innermost ring first, in any unit. Write `?` for a ring that wasn't measured. A comment line begins with `#` and a space, and may only stand above the first ring, where a `?` is a ring too. A file holds one beam. Its last ring can't be 0, since padding would make the date late, so write `?` for a last ring that's known to be there. `--mirror URL` names a copy of the archive, `--exclude ID` leaves a reference out, and `--help` lists the thresholds. The report puts `(not found)` after an excluded id that no list placed within its circle, so one that lies beyond the last circle is marked too.
 
 With ring 76 left out of that beam, there's no date, and the report says where to look:
 
@@ -91,7 +91,13 @@ Some mistakes in the data go unnoticed:
 
     {"id": "tithe-barn", "trees": ["barn-1", "barn-2"], "first_year": 1385, "last_year": 1388, "widths": [2.1, null, 1.84, 2.3]}
 
-A server may limit its callers by answering 429. The command then makes that call alone, and waits as long as `Retry-After` asks, or a second if there's none. It gives up on that server after three such refusals running, or if the call is asked to wait more than 36 s in all.
+A server that's busy or silent gets three tries of 10 s each for every call.
+
+A server may limit its callers by answering 429, which doesn't use up one of those tries. The command then waits until no other call is under way, and holds the others back while it repeats that one. Before each repeat it waits as long as `Retry-After` asks, or a second if there's none. It gives up on that server after three 429s running that the call got while it was alone.
+
+A call is given up sooner if the server asks it for more than 36 s of waiting in all, for whatever reason. Time spent waiting for other calls doesn't count.
+
+No date is proposed while a reference can't be fetched from either server, since it might have supported a rival. To go on without it, name it with `--exclude`.
 
 ## What's proved
 

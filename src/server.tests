@@ -191,7 +191,7 @@ fn Trouble.reply(self) -> web.SendResult {
   web.reply(@status, "", [("retry-after", "{seconds}")])
 }
 
-// Follows NOTES.md, and returns how many tries a lone call gets, and how long it's asked to wait
+// Follows README.md, and returns how many tries a lone call gets, and how long it's asked to wait
 // between them. The try after the last trouble succeeds.
 fn tries_and_waiting(troubles: [Trouble]) -> (Int, Duration) {
   var refusals = 0, failures = 0, waiting = 0s
