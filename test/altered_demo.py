@@ -1,32 +1,11 @@
 #!/usr/bin/env python3
 # Runs the built program on the demo, with its beam, archive or options altered in ways that could
 # give a false date or lose a true one.
-import http.server
 import json
-import os
-import pathlib
 import re
-import subprocess
-import threading
 
-demo = pathlib.Path(__file__).resolve().parent.parent / "demo"
-bodies = {}
-
-
-class Archive(http.server.BaseHTTPRequestHandler):
-    def do_GET(self):
-        body = json.dumps(bodies[self.path.partition("?")[0]]).encode()
-        self.send_response(200)
-        self.send_header("Content-Length", str(len(body)))
-        self.end_headers()
-        self.wfile.write(body)
-
-    def log_message(self, *_):
-        pass
-
-
-server = http.server.ThreadingHTTPServer(("127.0.0.1", int(os.environ["PORT"])), Archive)
-threading.Thread(target=server.serve_forever, daemon=True).start()
+import harness
+from harness import demo
 
 
 # Returns the beam's rings, and each reference's entry in the list and its series, by id.
@@ -38,11 +17,8 @@ def load_demo():
 
 
 def run_on(beam, entries, series, *options):
-    bodies.clear()
-    bodies["/references.json"] = {"references": list(entries.values())}
-    bodies.update({f"/references/{name}.json": body for name, body in series.items()})
-    command = [os.environ["PROGRAM"], "-", "--latitude", "52.19", "--longitude", "-1.71", "--archive", os.environ["URL"]]
-    return subprocess.run([*command, *options], input="\n".join(beam), capture_output=True, text=True, timeout=60)
+    harness.serve_references(entries.values(), series.values())
+    return harness.ringdate(*options, rings=beam)
 
 
 def ringdate(*arguments):

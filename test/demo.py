@@ -1,29 +1,12 @@
 #!/usr/bin/env python3
 # Dates the demo's beam with the built program over real sockets, and checks each figure in the
 # report against a plain model that's written from README.md's description of the method.
-import functools
-import http.server
 import json
 import math
-import os
-import pathlib
 import re
 import statistics
-import subprocess
-import threading
 
-demo = pathlib.Path(__file__).resolve().parent.parent / "demo"
-port = int(os.environ["PORT"])
-live, dead = f"http://127.0.0.1:{port}", f"http://127.0.0.1:{port + 1}"
-
-handler = functools.partial(http.server.SimpleHTTPRequestHandler, directory=demo / "archive")
-server = http.server.ThreadingHTTPServer(("127.0.0.1", port), handler)
-threading.Thread(target=server.serve_forever, daemon=True).start()
-
-
-def ringdate(*arguments):
-    command = [os.environ["PROGRAM"], demo / "beam.txt", "--latitude", "52.19", "--longitude", "-1.71"]
-    return subprocess.run([*command, *arguments], capture_output=True, text=True, timeout=60)
+from harness import dead_url, demo, live_url, ringdate, serve_demo
 
 
 def indexes_by_year(widths, last_year):
@@ -63,7 +46,8 @@ def score(year):
     return sum(sorted(voices)[-3:]) // 3
 
 
-run = ringdate("--archive", live)
+serve_demo()
+run = ringdate()
 assert (run.returncode, run.stderr) == (0, ""), run
 assert run.stdout.startswith("Proposed date: the outermost ring grew in AD 1487.\n"), run.stdout
 assert "Searched: 100 km, and found 5 references making 4 witnesses\n" in run.stdout, run.stdout
@@ -77,12 +61,12 @@ for year, section in zip(best_five, run.stdout.split("\n\n")[2:], strict=True):
     assert reported == expected, (year, reported, expected)
 
 # The two references from the abbey share trees, so within 50 km there are only two witnesses.
-near = ringdate("--archive", live, "--max-radius", "50")
+near = ringdate("--max-radius", "50")
 assert near.returncode == 1 and near.stdout.startswith("No date: too few"), near
 
-mirrored = ringdate("--archive", dead, "--mirror", live)
+mirrored = ringdate("--mirror", live_url, archive=dead_url)
 assert (mirrored.returncode, mirrored.stderr) == (0, ""), mirrored
 assert mirrored.stdout.replace("Mirror:   supplied the list and 5 references\n", "") == run.stdout, mirrored
 
-failed = ringdate("--archive", dead)
+failed = ringdate(archive=dead_url)
 assert (failed.returncode, failed.stdout) == (3, ""), failed

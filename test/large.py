@@ -2,13 +2,10 @@
 # Runs the built program on a large archive: 1,000 references of 1,000 years each, and a sample of
 # 300 rings. Only the three farthest references are from the sample's climate, so it has to fetch
 # and score them all, and weigh those three against the chance matches of the others.
-import http.server
-import json
 import math
-import os
 import random
-import subprocess
-import threading
+
+from harness import ringdate, serve_references
 
 count = 1000
 rng = random.Random(1)
@@ -21,10 +18,10 @@ def widths(weather, first_year, years):
 
 
 entries = [{"id": f"site-{at}", "latitude": 3.5 * at / count, "longitude": 0} for at in range(count)]
-bodies = {"/references.json": json.dumps({"references": entries})}
+series = []
 for at, entry in enumerate(entries):
     weather, first_year = (our_weather, -600) if at >= count - 3 else (other_weather, rng.randrange(-2000, 1000))
-    bodies[f"/references/{entry['id']}.json"] = json.dumps({
+    series.append({
         "id": entry["id"],
         "trees": [f"{at // 2 if at < 500 else at}-{tree}" for tree in range(40)],
         "first_year": first_year,
@@ -32,28 +29,13 @@ for at, entry in enumerate(entries):
         "widths": widths(weather, first_year, 1000),
     })
 
-
-class Archive(http.server.BaseHTTPRequestHandler):
-    def do_GET(self):
-        body = bodies[self.path.partition("?")[0]].encode()
-        self.send_response(200)
-        self.send_header("Content-Length", str(len(body)))
-        self.end_headers()
-        self.wfile.write(body)
-
-    def log_message(self, *_):
-        pass
-
-
-server = http.server.ThreadingHTTPServer(("127.0.0.1", int(os.environ["PORT"])), Archive)
-threading.Thread(target=server.serve_forever, daemon=True).start()
-
-sample = "".join(f"{width or '?'}\n" for width in widths(our_weather, -342, 300))
-command = [os.environ["PROGRAM"], "-", "--latitude", "0", "--longitude", "0", "--archive", os.environ["URL"]]
+serve_references(entries, series)
+sample = [f"{width or '?'}" for width in widths(our_weather, -342, 300)]
+building = ("0", "0")
 
 
 def check(options, exit_code, headline):
-    run = subprocess.run(command + options, input=sample, capture_output=True, text=True, timeout=120)
+    run = ringdate(*options, rings=sample, building=building, timeout=120)
     assert (run.returncode, run.stderr) == (exit_code, ""), run
     assert run.stdout.startswith(headline), run.stdout
     assert "Searched: 400 km, and found 1,000 references making 750 witnesses\n" in run.stdout, run.stdout
@@ -67,14 +49,12 @@ check(["--latest", "1BC"], 1, "No date: more witnesses agree on 947 BC than on t
 check(["--earliest", "44BC", "--latest", "44BC"], 1, "No date: more witnesses agree on AD 962 than on the best year.\n")
 
 # Recounts have most to do when every reference overlaps the best year, and no circle gives a date.
-for entry in entries:
-    path = f"/references/{entry['id']}.json"
-    series = {"first_year": -600, "last_year": 399, "widths": widths(our_weather, -600, 1000)}
-    bodies[path] = json.dumps(json.loads(bodies[path]) | series)
+for each in series:
+    each.update(first_year=-600, last_year=399, widths=widths(our_weather, -600, 1000))
 
-rings = sample.splitlines()
-del rings[269]
-run = subprocess.run(command, input="\n".join(rings), capture_output=True, text=True, timeout=120)
+serve_references(entries, series)
+del sample[269]
+run = ringdate(rings=sample, building=building, timeout=120)
 assert (run.returncode, run.stderr) == (1, ""), run
 headline, _, recount, best = [section.splitlines()[0] for section in run.stdout.split("\n\n")[:4]]
 assert headline == "No date: the sample may be miscounted.", headline

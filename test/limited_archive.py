@@ -1,46 +1,26 @@
 #!/usr/bin/env python3
 # Runs the built program, in real time, on the demo's archive when that limits its callers.
-import functools
-import http.server
-import os
-import pathlib
-import subprocess
 import threading
 import time
 
-demo = pathlib.Path(__file__).resolve().parent.parent / "demo"
-lock = threading.Lock()
-
-
-class Archive(http.server.SimpleHTTPRequestHandler):
-    def do_GET(self):
-        with lock:
-            is_refused = server.refuses(self.path, time.monotonic() - server.last_served)
-            if not is_refused:
-                server.last_served = time.monotonic()
-        if not is_refused:
-            return super().do_GET()
-        self.send_response(429)
-        if server.retry_after is not None:
-            self.send_header("Retry-After", server.retry_after)
-        self.send_header("Content-Length", str(server.lost_bytes))
-        self.end_headers()
-
-    def log_message(self, *_):
-        pass
-
-
-handler = functools.partial(Archive, directory=demo / "archive")
-server = http.server.ThreadingHTTPServer(("127.0.0.1", int(os.environ["PORT"])), handler)
-threading.Thread(target=server.serve_forever, daemon=True).start()
+import harness
+from harness import Answer
 
 
 # `refuses` takes a call's path, and the seconds since the last call that was served.
 def ringdate(refuses, retry_after=None, lost_bytes=0):
-    server.lost_bytes = lost_bytes
-    server.refuses, server.retry_after, server.last_served = refuses, retry_after, float("-inf")
-    options = ["--latitude", "52.19", "--longitude", "-1.71", "--archive", os.environ["URL"]]
-    run = subprocess.run([os.environ["PROGRAM"], demo / "beam.txt", *options], capture_output=True, text=True, timeout=60)
+    lock, last_served = threading.Lock(), float("-inf")
+
+    def answer_for(path):
+        nonlocal last_served
+        with lock:
+            if refuses(path, time.monotonic() - last_served):
+                return Answer(status=429, retry_after=retry_after, lost_bytes=lost_bytes)
+            last_served = time.monotonic()
+        return None
+
+    harness.serve(answer_for)
+    run = harness.ringdate()
     return run.returncode, run.stdout, run.stderr
 
 

@@ -1,12 +1,10 @@
 #!/usr/bin/env python3
 # Runs the built program on the longest reference that a server may send, whose answer is 16 MiB,
 # and on one that's a byte longer.
-import http.server
 import json
-import os
 import random
-import subprocess
-import threading
+
+import harness
 
 limit = 16 << 20
 rng = random.Random(1)
@@ -14,36 +12,16 @@ widths = [round(rng.uniform(0.5, 3), 13) for _ in range(1_000_000)]
 series = {"id": "long", "trees": ["a"], "first_year": -998_000, "last_year": 1999, "widths": widths}
 reference = json.dumps(series, separators=(",", ":")).encode()
 assert 0.9 * limit < len(reference) <= limit, len(reference)
-bodies = {"/references.json": b'{"references": [{"id": "long", "latitude": 0, "longitude": 0}]}'}
-
-
-class Archive(http.server.BaseHTTPRequestHandler):
-    def do_GET(self):
-        body = bodies[self.path.partition("?")[0]]
-        self.send_response(200)
-        self.send_header("Content-Length", str(len(body)))
-        self.end_headers()
-        try:
-            self.wfile.write(body)
-        except ConnectionError:
-            pass  # The program hangs up on an answer that's too long.
-
-    def log_message(self, *_):
-        pass
-
-
-server = http.server.ThreadingHTTPServer(("127.0.0.1", int(os.environ["PORT"])), Archive)
-threading.Thread(target=server.serve_forever, daemon=True).start()
-
+catalog = b'{"references": [{"id": "long", "latitude": 0, "longitude": 0}]}'
 
 # The sample grew beside the reference's last 60 rings, so it only fits if the whole answer was read.
-sample = "".join(f"{width * rng.uniform(0.9, 1.1)}\n" for width in widths[-60:])
+sample = [f"{width * rng.uniform(0.9, 1.1)}" for width in widths[-60:]]
 
 
 def ringdate(answer_size):
-    bodies["/references/long.json"] = reference.ljust(answer_size)
-    options = ["--latitude", "0", "--longitude", "0", "--max-radius", "50", "--archive", os.environ["URL"]]
-    return subprocess.run([os.environ["PROGRAM"], "-", *options], input=sample, capture_output=True, text=True, timeout=120)
+    bodies = {"/references.json": catalog, "/references/long.json": reference.ljust(answer_size)}
+    harness.serve(lambda path: harness.Answer(bodies[path]))
+    return harness.ringdate("--max-radius", "50", rings=sample, building=("0", "0"), timeout=120)
 
 
 longest = ringdate(limit)
