@@ -1,19 +1,10 @@
 #!/usr/bin/env python3
 # Runs the built program on the demo, with its beam, archive or options altered in ways that could
-# give a false date or lose a true one.
-import json
+# give a false date or lose a true one. Each function that has no parameters is a check, and is run.
 import re
 
 import harness
-from harness import demo
-
-
-# Returns the beam's rings, and each reference's entry in the list and its series, by id.
-def load_demo():
-    beam = (demo / "beam.txt").read_text().splitlines()[1:]
-    entries = {entry["id"]: entry for entry in json.loads((demo / "archive/references.json").read_text())["references"]}
-    series = {name: json.loads((demo / f"archive/references/{name}.json").read_text()) for name in entries}
-    return beam, entries, series
+from harness import load_demo
 
 
 def run_on(beam, entries, series, *options):
@@ -335,20 +326,4 @@ Also: AD 1467, score 1.22, 0 witnesses
     assert "\nRecount: AD 1487, score 7.40, 4 witnesses, with 1 ring added after ring 44\n" in report, report
 
 
-one_narrow_ring_does_not_date_an_unrelated_beam()
-copies_of_one_series_are_one_witness()
-a_master_chronology_does_not_swallow_its_sites()
-an_exclusion_that_left_nothing_out_is_marked()
-a_well_counted_beam_shows_no_recount()
-an_overlooked_ring_withholds_the_date()
-a_ring_that_is_counted_twice_withholds_the_date()
-a_slip_near_the_middle_is_pointed_out()
-a_window_lists_only_its_own_years()
-a_window_includes_its_ends()
-a_window_with_no_scored_year_lists_none()
-an_overlooked_ring_withholds_the_date_in_a_window()
-a_window_that_misses_the_true_year_gives_no_date()
-an_earlier_dating_of_the_beam_does_not_vouch_for_it()
-a_reference_with_the_beams_tree_does_not_vouch_for_it()
-the_same_trees_do_not_vouch_twice_under_other_spellings()
-a_window_casts_no_doubt_on_a_good_count()
+harness.run_checks(globals())

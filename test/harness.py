@@ -1,6 +1,7 @@
 # What the scripts in this folder share: an archive on the loopback address, and the command line.
 import functools
 import http.server
+import inspect
 import json
 import os
 import pathlib
@@ -61,9 +62,27 @@ def serve_references(entries, series):
     serve(lambda path: Answer(bodies[path]))
 
 
+# Returns the demo's rings, and each reference's entry in the list and its series, by id.
+def load_demo():
+    beam = (demo / "beam.txt").read_text().splitlines()[1:]
+    entries = {entry["id"]: entry for entry in json.loads((demo / "archive/references.json").read_text())["references"]}
+    series = {name: json.loads((demo / f"archive/references/{name}.json").read_text()) for name in entries}
+    return beam, entries, series
+
+
 # Runs the built program on these lines, which go to its standard input, or else on the demo's file.
 def ringdate(*options, rings=None, building=demo_building, archive=live_url, timeout=60):
     sample, text = (demo / "beam.txt", "") if rings is None else ("-", "\n".join(rings))
     latitude, longitude = building
     command = [os.environ["PROGRAM"], sample, "--latitude", latitude, "--longitude", longitude, "--archive", archive]
     return subprocess.run([*command, *options], input=text, capture_output=True, text=True, timeout=timeout)
+
+
+# Takes a script's globals(), and runs each of its own functions that has no parameters. So there's
+# no list, prefix or mark that a new check could be left without.
+def run_checks(names):
+    functions = [each for each in names.values() if inspect.isfunction(each) and each.__globals__ is names]
+    checks = [each for each in functions if not inspect.signature(each).parameters]
+    assert checks, "the script has no checks"
+    for check in checks:
+        check()
