@@ -413,6 +413,14 @@ test "the mirror stands in for an archive that's down" {
   })
 }
 
+test "if the mirror is down too, the message says so" {
+  with_beam(() => {
+    for peer in ["archive", "mirror"] { set_peer(peer, :drop) }
+    run = with_mirror("- --min-overlap 5", six_rings)
+    expect (run.exit_code, run.stdout) == (3, "") and run.stderr.contains("from the mirror: ")
+  })
+}
+
 test "one reference that can't be had stops a date, however good the rest are" {
   hold_sites([10, 20, 30, 40])
   Peers.withhold("archive", "site-4")
@@ -645,6 +653,28 @@ test "only the zeros that close a sample are refused, from the first of them" {
     set_peer("archive", :drop, optional: true)
     run = ringdate("- --min-overlap 5", text)
     expect (run.exit_code, run.stdout) == (exit_code, "") and run.stderr.contains(message)
+  })
+}
+
+test "a cell that isn't a ring is refused at its line, and so is a sample with too few usable rings" {
+  (text, min_overlap, message) = each(
+    ("1.2\n1.4\n#N/A\n0.9\n1.1\n1.7\n1.3\n", 5, "line 3 "),
+    ("{six_rings}\n", 5, "line 7 "),
+    ("{six_rings}?\n?\n?\n?\n1.5\n", 7, "has 6 usable"),
+  )
+  with_beam(() => {
+    scenarios.write_file("short.txt", text)
+    run = ringdate("short.txt --min-overlap {min_overlap}")
+    expect (run.exit_code, run.stdout) == (2, "") and run.stderr.contains(message)
+  })
+}
+
+test "a sample from Windows is accepted, and its last ring is usable across three gaps" {
+  text = "\u{feff}{six_rings}?\n?\n?\n1.5\n".replace("\n", "\r\n")
+  with_beam(() => {
+    set_peer("archive", :drop)
+    run = ringdate("- --min-overlap 7", text)
+    expect (run.exit_code, run.stdout) == (3, "") and run.stderr.contains("can't get the list")
   })
 }
 

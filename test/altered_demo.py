@@ -143,6 +143,31 @@ def a_slip_near_the_middle_is_pointed_out():
     assert best.startswith("Best year: AD 1487, score 3.76, 2 witnesses\n"), report
 
 
+def a_recount_that_keeps_the_date_is_shown_beside_it():
+    beam, entries, series = load_demo()
+    del beam[25]
+    exit_code, report = ringdate(beam, entries, series)
+    assert exit_code == 0, report
+    assert report.startswith("""\
+Proposed date: the outermost ring grew in AD 1487.
+
+Sample:   87 rings, 85 of them usable
+Searched: 100 km, and found 5 references making 4 witnesses
+Needed:   3 witnesses with t >= 3.50, and a lead of 2.00 over the rival
+Recounts: a gain of 0.30 withholds the date
+
+Recount: AD 1487, score 7.25, 4 witnesses, with 1 ring added after ring 27
+  witness      t  rings    km  reference
+        1   6.48     85    13  abbey-nave
+        1   8.80     85    13  abbey-roofs
+        2   6.96     83    32  tithe-barn
+        3   5.99     75    70  water-mill
+        4   5.90     73    74  guildhall
+
+Best year: AD 1487, score 5.17, 4 witnesses
+"""), report
+
+
 def years_in(report):
     return [int(year) for year in re.findall(r"^(?:Best year|Strongest rival|Also): AD (\d+)", report, re.MULTILINE)]
 
@@ -275,6 +300,33 @@ Also: AD 1445, score 1.79, 0 witnesses
 
 Also: AD 1525, score 1.54, 0 witnesses
 """)
+
+
+def each_unused_reference_is_named_with_its_own_reason():
+    beam, entries, series = load_demo()
+    add_old_beam(entries, series, "abbey-4", [None if ring == "?" else float(ring) for ring in beam])
+    entries["north-tower"].update(latitude=52.19, longitude=-1.71)
+    series["north-tower"]["trees"] = ["tower-1", "barn-1", "guild-1", "mill-1"]
+
+    exit_code, report = ringdate(beam, entries, series)
+    assert exit_code == 0, report
+    assert report.startswith("""\
+Proposed date: the outermost ring grew in AD 1487.
+
+Sample:   88 rings, 86 of them usable
+Searched: 100 km, and found 7 references making 4 witnesses
+Needed:   3 witnesses with t >= 3.50, and a lead of 2.00 over the rival
+Recounts: a gain of 0.30 withholds the date
+Not used: old-beam, abbey-roofs (the sample's own tree)
+Not used: north-tower (trees shared with several witnesses)
+
+Best year: AD 1487, score 6.42, 4 witnesses
+"""), report
+
+    exit_code, report = ringdate(beam, entries, series, "--max-radius", "50")
+    assert exit_code == 1 and " 5 references making 2 witnesses\n" in report, report
+    unused = [line for line in report.splitlines() if line.startswith("Not used:")]
+    assert unused == ["Not used: old-beam, abbey-roofs (the sample's own tree)"], report
 
 
 def the_same_trees_do_not_vouch_twice_under_other_spellings():
