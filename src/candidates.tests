@@ -1,6 +1,8 @@
+import ./fake_fits { fits_with, fitting }
+
 // Each reference has one fit, in the year 1500.
 fn weigh_1500(t_values: [Score], witnesses: [Witness]) -> Candidate {
-  weigh(t_values.map(t => some(Fit { rings: 50, t })), witnesses, 1500, 3.5, 3)
+  weigh(fits_with(t_values), witnesses, 1500, 3.5, 3)
 }
 
 test "the score is the mean of the three best witnesses, and the support has all who agree" {
@@ -29,33 +31,10 @@ test "a witness that disagrees counts as one that's lacking" {
 
 test "only the years with a long enough overlap are candidates, and each is listed once" {
   fit = Fit { rings: 50, t: -1 }
-  expect scored_years(
-    [
-      Comparison {
-        id: "a",
-        trees: [],
-        widths: [],
-        first_year: 10,
-        indexes: [],
-        fits: [none, fit, none, fit],
-      },
-      Comparison {
-        id: "b",
-        trees: [],
-        widths: [],
-        first_year: 9,
-        indexes: [],
-        fits: [fit, none, fit],
-      },
-      Comparison {
-        id: "unused",
-        trees: [],
-        widths: [],
-        first_year: 11,
-        indexes: [],
-        fits: [fit, fit],
-      },
-    ],
-    [0, 1, none],
-  ) == [9, 11, 13]
+  comparisons = [
+    Comparison { ..fitting("a", []), first_year: 10, fits: [none, fit, none, fit] },
+    Comparison { ..fitting("b", []), first_year: 9, fits: [fit, none, fit] },
+    Comparison { ..fitting("c", []), first_year: 11, fits: [fit, fit] },
+  ]
+  expect scored_years(comparisons, [0, 1, none]) == [9, 11, 13]
 }

@@ -1,8 +1,9 @@
+import ./fake_fits { fits_with, fitting }
 import ./places { Place }
 import ./references { Comparison }
 import ./search { Origin }
-import ./sliding { Fit, Score }
-import ./window { Year }
+import ./sliding { Score }
+import ./window { between }
 
 test calendar_year {
   1487 => "AD 1487"
@@ -15,8 +16,8 @@ test "an id can't add a line or steer the terminal" {
   expect not shown_id("oak\nProposed\r\u{1b}[2J").bytes.any(byte => byte < ' ')
 }
 
-// Reports on references that are 10 km apart, each with an id, its trees, and t-values from 1 BC
-// on. The recounts are only shown, and have no say in the verdict.
+// Reports on references that are 10 km apart, each with an id, a letter for each of its trees, and
+// t-values from 1 BC on. The recounts are only shown, and have no say in the verdict.
 fn report_on(
   references: [(Str, Str, List<Score>)],
   moving: Recount? = none,
@@ -28,16 +29,8 @@ fn report_on(
   plan = Plan { building, first_radius: 50, max_radius: 400, excluded: [], min_overlap: 50, rules }
   var comparisons = List<Comparison>(), origins = Map<Text, Origin>()
   for at, (id, trees, t_values) in references {
-    fits = t_values.map(t => some(Fit { rings: 50 + at, t }))
-    comparisons.push(Comparison {
-      id,
-      trees: trees.words().map(tree => Text(tree)),
-      widths: [u64(at)],
-      first_year: 0,
-      indexes: [],
-      fits,
-    })
-
+    fitted = fitting(trees, t_values, rings: 50 + at)
+    comparisons.push(Comparison { ..fitted, id, widths: [u64(at)], first_year: 0 })
     origins[id] = Origin { kilometers: 10.0 * F64(at), source: :primary }
   }
 
@@ -90,10 +83,10 @@ test "the report has the best five years, and every reference that supports each
 
 test "unused references are named nearest first, and take no witness's number or row" {
   report = report_on([
-    ("region", "a b c", [20]),
-    ("abbey-roof", "a x", [5]),
+    ("region", "abc", [20]),
+    ("abbey-roof", "ax", [5]),
     ("barn", "b", [6]),
-    ("county", "a b", [20]),
+    ("county", "ab", [20]),
     ("abbey", "a", [7]),
   ])
   expect report == """
@@ -118,8 +111,8 @@ test "unused references are named nearest first, and take no witness's number or
 test "the sample's own tree is named first, even if it's only a perfect match outside the window" {
   report = report_on(
     [
-      ("region", "a b", [0, 20]),
-      ("county", "a b s", [0, 20]),
+      ("region", "ab", [0, 20]),
+      ("county", "abs", [0, 20]),
       ("abbey", "a", [0, 7]),
       ("old\nbeam", "s", [99.99, 9]),
       ("barn", "b", [0, 6]),
@@ -156,7 +149,7 @@ test "a year with more witnesses is shown even from below the best five" {
 test "an id can't add a line to a report or to a failure" {
   forged = "oak\nProposed date: AD 1066"
   expect report_on([(forged, "a", [9])]).lines().size == report_on([("oak", "a", [9])]).lines().size
-  master = report_on([("a", "a", [9]), ("b", "b", [9]), (forged, "a b", [9])])
+  master = report_on([("a", "a", [9]), ("b", "b", [9]), (forged, "ab", [9])])
   expect not master.contains("\nProposed")
   expect unavailable(Unavailable { wanted: :reference(forged), reasons: [] }).lines().size == 2
 }
@@ -168,7 +161,7 @@ test "a report says so if there's no rival" {
 
 // Takes the t-value for each of two independent references.
 fn recount_with(change: Change, year: Int, t_values: [Score]) -> Recount {
-  fits = t_values.map(t => some(Fit { rings: 55, t }))
+  fits = fits_with(t_values, rings: 55)
   Recount { change, after_ring: 30, fits, candidate: candidates.weigh(fits, [0, 1], year, 3.5, 2) }
 }
 
@@ -202,10 +195,6 @@ test "a recount that just lacks the lead or a witness isn't shown" {
 }
 
 // ## Windows
-
-fn between(earliest: Str, latest: Str) -> Window {
-  Window { earliest: Year.read(earliest), latest: Year.read(latest) }
-}
 
 test "a window is worded by the ends that it has" {
   expect window_in_words(between("50BC", "1490")) == "50 BC to AD 1490"

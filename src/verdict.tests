@@ -1,23 +1,11 @@
+import ./fake_fits { fitting }
 import ./forest
 import ./growth
 import ./rings { Ring, Width }
-import ./sliding { Fit, Score }
+import ./sliding { Score }
 import ./window { Year }
 
 const example_rules = Rules { min_t: 3.5, quorum: 3, min_lead: 1.5, min_gain: 0.3, this_year: 2027 }
-
-// A reference with these t-values for 1500 and the years after it. Each letter names a tree, and
-// references with the same letters have the same widths.
-fn fitting(trees: Str, t_values: [Score]) -> Comparison {
-  Comparison {
-    id: trees,
-    trees: trees.char_list().map(letter => "{letter}"),
-    widths: trees.bytes.map(letter => some(u64(letter))),
-    first_year: 1500,
-    indexes: [],
-    fits: t_values.map(t => some(Fit { rings: 50, t })),
-  }
-}
 
 // An empty sample has no recounts.
 fn judge_years(comparisons: [Comparison], rules: Rules) -> Finding {

@@ -21,7 +21,8 @@ test "every year is read back from its text" {
   for number in -9998..=9999 { expect year_number("{Year { number }}") == number }
 }
 
-fn between(earliest: Str, latest: Str) -> Window {
+// An empty text leaves that end open.
+pub fn between(earliest: Str, latest: Str) -> Window {
   Window { earliest: Year.read(earliest), latest: Year.read(latest) }
 }
 

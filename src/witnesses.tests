@@ -1,6 +1,7 @@
+import ./fake_fits { fits_with }
 import ./references { Reference }
 import ./rings { Ring }
-import ./sliding { Fit, Score }
+import ./sliding { Score }
 
 fn grouped(trees: [List<Text>]) -> List<Witness> { group(trees.map(each => Set.of(each))) }
 
@@ -131,11 +132,6 @@ test "the witnesses are those that a plain model forms" (sketches: List<Sketch>)
   expect members_of(witnesses_of(found)) == model(found).map(each => each.sorted()).sorted()
 }
 
-fn fitting(reference: Reference, t_values: [Score]) -> Comparison {
-  fits = t_values.map(t => some(Fit { rings: 50, t }))
-  Comparison { ..references.compare([], reference, 50), fits }
-}
-
 test "the witnesses are formed as if the sample's own tree weren't there" (
   sketches: List<Sketch>,
   first: u8,
@@ -149,7 +145,7 @@ test "the witnesses are formed as if the sample's own tree weren't there" (
   comparisons = List.filled_by(found.size, at => {
     var t_values: List<Score> = [99.98, -99.99, 0]
     if beams.has(at) { t_values[year % 3] = 99.99 }
-    fitting(found[at], t_values)
+    Comparison { ..references.compare([], found[at], 50), fits: fits_with(t_values) }
   })
 
   expect members_of(assign(comparisons)) == model(found, beams).map(each => each.sorted()).sorted()
