@@ -84,6 +84,10 @@ pub fn series(reference: Reference) -> Text {
     .finish()
 }
 
+pub fn FakeArchive.hold(edit self, take reference: Reference, kilometers: Int) {
+  @holdings.push(Holding { reference, kilometers })
+}
+
 pub fn FakeArchive.answer(edit self, peer: Str, id: Str, take response: FakeResponse) {
   @replaced["{peer} {id}.json"] = response
 }

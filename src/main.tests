@@ -9,6 +9,7 @@ with Peers = FakeArchive {}
 
 const dated_1487 = "Proposed date: the outermost ring grew in AD 1487."
 const too_few = "No date: too few independent witnesses agree on the best year."
+const six_rings = "1.2\n1.4\n0.9\n1.1\n1.7\n1.3\n"
 
 fn sample_text(series: [rings.Ring]) -> Text {
   series.map(ring => if ring is some(width) { "{width.to_fixed(2)}\n" } else { "?\n" }).join("")
@@ -21,13 +22,16 @@ fn beam() -> Text {
   sample_text(series)
 }
 
-fn FakeArchive.hold(edit self, take reference: Reference, kilometers: Int) {
-  @holdings.push(Holding { reference, kilometers })
-}
-
 // Adds site-1, site-2 and so on, at these distances.
 fn hold_sites(distances: [Int]) {
   for at, kilometers in distances { Peers.hold(forest.site(u64(at + 1), 1350, 1520), kilometers) }
+}
+
+// Adds site-4, site-5 and site-6 at 40 km. They're dated a year late, so they put the beam in 1488.
+fn hold_misdated_sites() {
+  for seed in 4..=6 {
+    Peers.hold(Reference { ..forest.site(u64(seed), 1350, 1520), first_year: 1351 }, 40)
+  }
 }
 
 fn with_beam(scene: fn()) {
@@ -131,10 +135,7 @@ test "a tree doesn't vouch twice under a Turkish capital or an invisible mark" {
 
 test "misdated references make a rival, until they're excluded" {
   hold_sites([10, 20, 30])
-  for seed in 4..=6 {
-    Peers.hold(Reference { ..forest.site(u64(seed), 1350, 1520), first_year: 1351 }, 40)
-  }
-
+  hold_misdated_sites()
   with_beam(() => {
     expect summary(ringdate("beam.txt"))
       == (1, "No date: the best year doesn't clearly beat its rival.")
@@ -320,7 +321,7 @@ test "the gain has to be above 0, with at most two places" {
   (gain, exit_code, message) = each(("0", 2, "above"), ("0.305", 2, "decimal"), ("1.5", 3, "list"))
   with_beam(() => {
     set_peer("archive", :drop, optional: true)
-    run = ringdate("- --min-overlap 5 --min-gain {gain}", "1.2\n1.4\n0.9\n1.1\n1.7\n1.3\n")
+    run = ringdate("- --min-overlap 5 --min-gain {gain}", six_rings)
     expect (run.exit_code, run.stdout) == (exit_code, "") and run.stderr.contains(message)
   })
 }
@@ -355,10 +356,7 @@ test "a window includes its ends on either side of 1 BC" {
 
 test "a window doesn't date the beam by leaving out its rival" {
   hold_sites([10, 20, 30])
-  for seed in 4..=6 {
-    Peers.hold(Reference { ..forest.site(u64(seed), 1350, 1520), first_year: 1351 }, 40)
-  }
-
+  hold_misdated_sites()
   (option, rival) = each(("--earliest 1488", 1487), ("--latest 1487", 1488))
   with_beam(() => {
     expect summary(ringdate("beam.txt {option}"))
@@ -373,8 +371,6 @@ test "the window comes straight after the recounts' line" {
       .contains(" withholds the date\nWindow:   AD 1490 or earlier\nExcluded: site-4\n")
   })
 }
-
-const six_rings = "1.2\n1.4\n0.9\n1.1\n1.7\n1.3\n"
 
 test "a bad year or a backward window is refused before any call is made" {
   (options, message) = each(
@@ -543,10 +539,7 @@ fn gave_up(run: CommandResult, message: Str) -> Bool {
 test "whatever fails, the report is the same or there's none" {
   set_time_limit(120s)
   hold_sites([10, 20, 30])
-  for seed in 4..=6 {
-    Peers.hold(Reference { ..forest.site(u64(seed), 1350, 1520), first_year: 1351 }, 40)
-  }
-
+  hold_misdated_sites()
   with_beam(() => {
     calm = with_mirror("- --max-radius 100", beam())
     expect calm.exit_code == 1
@@ -645,9 +638,9 @@ test "zeros that pad a sample are refused, and don't make the date late" {
 
 test "only the zeros that close a sample are refused, from the first of them" {
   (text, exit_code, message) = each(
-    ("# tie beam\n1.2\n1.4\n0.9\n1.1\n1.7\n1.3\n0\n0.00\n", 2, "line 8 "),
+    ("# tie beam\n{six_rings}0\n0.00\n", 2, "line 8 "),
     ("1.2\n1.4\n0\n0.9\n1.1\n1.7\n1.3\n?\n0.0\n", 2, "line 9 "),
-    ("0\n1.2\n1.4\n0.9\n1.1\n1.7\n1.3\n0\n?\n", 3, "list"),
+    ("0\n{six_rings}0\n?\n", 3, "list"),
   )
   with_beam(() => {
     set_peer("archive", :drop, optional: true)
