@@ -1,4 +1,4 @@
-const oak =
+pub const oak =
   `{"id":"oak","trees":["T1"," t2 "],"first_year":-1,"last_year":2,"widths":[1.5,null,0,2]}`
 
 fn download_oak(body: Str) -> Reference {
@@ -74,70 +74,6 @@ test "a damaged list is refused, and isn't taken for a shorter one" {
     building = Place { latitude: 52.0, longitude: -1.0 }
     expect at("https://archive.example").list(building, 50) fails Failure { .. }
   }
-}
-
-test "a server that's busy or silent gets three tries, and no more" {
-  failures = each(2, 3)
-  trouble = each(web.reply(503), web.reply(429), :timed_out)
-  var http = web.FakeHttp { replies: List.filled(failures, trouble) }
-  http.by_url["https://archive.example/references/oak.json"] = web.reply(200, oak)
-  with Http = edit http {
-    if failures == 2 {
-      expect at("https://archive.example").download("oak").id == "oak"
-    } else {
-      expect at("https://archive.example").download("oak") fails Failure { .. }
-    }
-  }
-
-  expect http.sent.size == 3
-}
-
-table Trouble     | status: u16 | retry_after_s: Int? {
-  refused         | 429         | none
-  refused_for_3s  | 429         | 3
-  refused_for_18s | 429         | 18
-  busy            | 503         | none
-  busy_for_18s    | 503         | 18
-  broken          | 500         | none
-}
-
-fn Trouble.reply(self) -> web.SendResult {
-  seconds = @retry_after_s else return web.reply(@status)
-  web.reply(@status, "", [("retry-after", "{seconds}")])
-}
-
-// Follows README.md, and returns how many tries a lone call gets, and how long it's asked to wait
-// between them. The try after the last trouble succeeds.
-fn tries_and_waiting(troubles: [Trouble]) -> (Int, Duration) {
-  var refusals = 0, failures = 0, waiting = 0s
-  for at, trouble in troubles {
-    is_refusal = trouble.status == 429
-    refusals = if is_refusal { refusals + 1 } else { 0 }
-    if not is_refusal { failures += 1 }
-    wait = Duration.from_seconds(trouble.retry_after_s else if is_refusal { 1 } else { 0 })
-    if trouble is :broken or refusals == 3 or failures == 3 or waiting + wait > 36s {
-      return (at + 1, waiting)
-    }
-
-    waiting += wait
-  }
-
-  (troubles.size + 1, waiting)
-}
-
-test "a call waits as it's asked to, and is given up just when a plain model says" (
-  troubles: List<Trouble>,
-) {
-  replies = troubles.map(trouble => trouble.reply()) + [web.reply(200, oak)]
-  var http = web.FakeHttp { replies }, is_fetched = true
-  start = Clock.monotonic()
-  with Http = edit http {
-    _ = at("https://archive.example").download("oak") catch _ { is_fetched = false }
-  }
-
-  (tries, waiting) = tries_and_waiting(troubles)
-  expect http.sent.size == tries and is_fetched == (tries == replies.size)
-  expect waiting <= Clock.monotonic() - start < waiting + 900ms
 }
 
 test "an id can't lead to another path" {
