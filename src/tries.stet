@@ -1,5 +1,12 @@
 // Makes one call to a server, and tries it again if the server is busy, silent or limits its
 // callers. Every call only reads, so that's always safe.
+//
+// There are two loops of retries, one inside the other:
+// - The outer one, in `get`, counts failures. Those are a 502, 503 or 504, and an answer that never
+//   comes or breaks off. It starts a new round after each.
+// - The inner one, in `Call.repeat_alone`, counts refusals, which are 429s. It runs within a round,
+//   so a failure starts its count afresh. If it gives up, there are no more rounds.
+// The waiting that the server asks for is added up over both.
 import tasks
 import web
 import ./traffic
@@ -22,15 +29,15 @@ const request = web.Request {
 type Call {
   api: read web.Client,
   path: Url,
-  answer: web.SendResult = :canceled(none),  // to the latest try
+  answer: web.SendResult? = none,  // to the latest try, if there has been one
   next_try_at: MonotonicTime,
   waiting: Duration = 0s,  // all that the server has asked for
 }
 
-fn Call.is_refused(self) -> Bool { @answer.status() == 429 }
+fn Call.is_refused(self) -> Bool { @answer?.status() == 429 }
 
 fn Call.asked_wait(self) -> Duration {
-  if @answer is :response(response) and response.retry_after(Clock.now()) is some(wait) {
+  if @answer is some(:response(response)) and response.retry_after(Clock.now()) is some(wait) {
     return wait
   }
 
@@ -49,19 +56,24 @@ fn Call.wait(self) -> Bool {
   @waiting <= max_waiting and tasks.sleep(max(@next_try_at - Clock.monotonic(), 0s)) is :woke
 }
 
-// A refusal may only be due to our other calls, so it counts just when there were none.
-fn Call.try_until_heard(edit self) {
+// The inner loop. It ends at an answer that isn't a refusal, or else gives up with the refusal.
+fn Call.repeat_alone(edit self, refusals_so_far: Int) {
+  var refusals = refusals_so_far
+  while @is_refused() and refusals < max_refusals_alone and @wait() {
+    @send()
+    refusals += 1
+  }
+}
+
+// Tries once beside the other calls, and then alone if that's refused. If it can't wait for its
+// turn, it sends nothing, and the last round's answer stands.
+fn Call.try_one_round(edit self) {
   if not @wait() { return }
   was_alone = traffic.among_others(() => @send())
   if not @is_refused() { return }
 
-  traffic.alone(() => {
-    var refusals = if was_alone { 1 } else { 0 }
-    while @is_refused() and refusals < max_refusals_alone and @wait() {
-      @send()
-      refusals += 1
-    }
-  })
+  // A refusal may only be due to our other calls, so it counts just when there were none.
+  traffic.alone(() => @repeat_alone(refusals_so_far: if was_alone { 1 } else { 0 }))
 }
 
 // truncate_body also cuts a good answer that's over the size limit, which has to stay a failure.
@@ -75,7 +87,8 @@ fn whole_or_too_large(take answer: web.SendResult) -> web.SendResult {
 
 // Fails unless the last try gets a whole answer whose status is 2xx.
 pub fn get(api: web.Client, path: Url) -> web.Response {
-  // This leaves 429 and Retry-After to Call, so that all of the waiting comes under one limit.
+  // The outer loop. It leaves 429 and Retry-After to Call, so that all of the waiting comes under
+  // one limit.
   retry = web.Retry {
     max_attempts: max_failures,
     statuses: [502, 503, 504],
@@ -85,8 +98,10 @@ pub fn get(api: web.Client, path: Url) -> web.Response {
 
   var call = Call { api, path, next_try_at: Clock.monotonic() }
   answer = web.with_retries(request, retry, () => {
-    call.try_until_heard()
-    call.answer
+    call.try_one_round()
+
+    // Only a task that's canceled before its first try has no answer.
+    call.answer else :canceled(none)
   })
 
   whole_or_too_large(answer).require_success(request)
