@@ -1,7 +1,7 @@
 // Weighs what the witnesses say about each year in which the outermost ring might have grown.
 import ./references { Comparison }
 import ./sliding { Fit, Score }
-import ./witnesses { Witness }
+import ./witnesses { Role, Witness }
 
 pub type Threshold = Score where it > 0, "must be above 0"
 pub type Quorum = Int where it >= 2, "must be at least 2, since one witness can't agree with itself"
@@ -9,22 +9,22 @@ pub type Quorum = Int where it >= 2, "must be at least 2, since one witness can'
 // `support` has one reference, by its position, for each witness that agrees on the year.
 pub data Candidate { year: Int, score: Score, support: List<Size> }
 
-data Match { reference: Size, witness: Size, t: Score }
+data Match { reference: Size, witness: Witness, t: Score }
 
 pub fn supports(found: Fit?, min_t: Threshold) -> Bool { found is some(fit) and fit.t >= min_t }
 
 // Returns the used references that correlate positively with the sample, best first.
-fn positive_matches(fits: [Fit?], witnesses: [Witness]) -> List<Match> {
-  require witnesses.size == fits.size
+fn positive_matches(fits: [Fit?], roles: [Role]) -> List<Match> {
+  require roles.size == fits.size
   claim every found in result {
     found.reference < fits.size
       and found.t > 0
-      and found.witness == witnesses[found.reference]
+      and roles[found.reference] == :in_witness(found.witness)
       and fits[found.reference]?.t == found.t
   }
 
   claim every at, found in fits {
-    if witnesses[at] is some(witness) and found is some(fit) and fit.t > 0 {
+    if roles[at] is :in_witness(witness) and found is some(fit) and fit.t > 0 {
       result.has(Match { reference: at, witness, t: fit.t })
     }
   }
@@ -35,7 +35,7 @@ fn positive_matches(fits: [Fit?], witnesses: [Witness]) -> List<Match> {
 
   var matches = List<Match>()
   for reference, found in fits {
-    if found is some(fit) and fit.t > 0 and witnesses[reference] is some(witness) {
+    if found is some(fit) and fit.t > 0 and roles[reference] is :in_witness(witness) {
       matches.push(Match { reference, witness, t: fit.t })
     }
   }
@@ -62,7 +62,7 @@ fn first_of_each_witness(matches: [Match]) -> List<Match> {
     any kept in result { kept.witness == found.witness and kept.t >= found.t }
   }
 
-  var firsts = List<Match>(), heard = Set<Size>()
+  var firsts = List<Match>(), heard = Set<Witness>()
   for at, found in matches {
     invariant every kept in firsts { heard.has(kept.witness) and matches[..at].has(kept) }
     invariant every witness in heard {
@@ -76,10 +76,10 @@ fn first_of_each_witness(matches: [Match]) -> List<Match> {
 }
 
 // Whether these are at most `size` references, each from a different witness.
-pub spec fn is_panel(panel: [Size], witnesses: [Witness], size: Int) -> Bool {
+pub spec fn is_panel(panel: [Size], roles: [Role], size: Int) -> Bool {
   panel.size <= size
-    and (every at in panel { at < witnesses.size and witnesses[at] is not none })
-    and panel.all_distinct(at => witnesses.get(at))
+    and (every at in panel { at < roles.size and roles[at] is :in_witness(_) })
+    and panel.all_distinct(at => roles.get(at))
 }
 
 // A reference's t in hundredths, which is 0 if it doesn't overlap.
@@ -95,84 +95,82 @@ pub spec fn total_t(fits: [Fit?], panel: [Size]) -> Int { panel.sum(at => t_unit
 // look like no rival at all.
 pub fn weigh(
   fits: [Fit?],
-  witnesses: [Witness],
+  roles: [Role],
   year: Int,
   min_t: Threshold,
   quorum: Quorum,
 ) -> Candidate {
-  require witnesses.size == fits.size
+  require roles.size == fits.size
   claim result.year == year
   claim every at in result.support {
-    at < fits.size and witnesses[at] is not none and supports(fits[at], min_t)
+    at < fits.size and roles[at] is :in_witness(_) and supports(fits[at], min_t)
   }
 
   claim every b in 0..result.support.size {
-    every a in 0..b { witnesses[result.support[a]] != witnesses[result.support[b]] }
+    every a in 0..b { roles[result.support[a]] != roles[result.support[b]] }
   }
 
   // No witness that agrees is left out.
   claim every at, fit in fits {
-    if witnesses[at] is not none and supports(fit, min_t) {
-      any listed in result.support { witnesses[listed] == witnesses[at] }
+    if roles[at] is :in_witness(_) and supports(fit, min_t) {
+      any listed in result.support { roles[listed] == roles[at] }
     }
   }
 
   // The score is the mean t of the best panel, rounded down: no panel does better, and one does as
   // well.
   claim every panel: List<Size> {
-    if is_panel(panel, witnesses, quorum) {
-      total_t(fits, panel) < (result.score.units + 1) * quorum
-    }
+    if is_panel(panel, roles, quorum) { total_t(fits, panel) < (result.score.units + 1) * quorum }
   }
 
   claim any panel: List<Size> {
-    is_panel(panel, witnesses, quorum) and total_t(fits, panel) >= result.score.units * quorum
+    is_panel(panel, roles, quorum) and total_t(fits, panel) >= result.score.units * quorum
   }
 
-  voices = first_of_each_witness(positive_matches(fits, witnesses))
+  voices = first_of_each_witness(positive_matches(fits, roles))
   total = voices.first_items(min(quorum, voices.size)).sum(voice => voice.t)
 
   // Every positive match has a voice at least as loud, so the first voices make the best panel.
   prove every voice in voices { voice.t > 0 }
   prove every at in 0..fits.size {
     t = t_units(fits, at)
-    t <= 0
-      or witnesses[at] is none
-      or any voice in voices { voice.witness == witnesses[at] and voice.t.units >= t }
+    t <= 0 or roles[at] is not :in_witness(_) or any voice in voices {
+      roles[at] == :in_witness(voice.witness) and voice.t.units >= t
+    }
   }
 
   spec best = voices[..min(quorum, voices.size)].map(voice => voice.reference)
   prove total.units == voices[..min(quorum, voices.size)].sum(voice => voice.t.units)
-  prove is_panel(best, witnesses, quorum) and total_t(fits, best) == total.units
+  prove is_panel(best, roles, quorum) and total_t(fits, best) == total.units
   prove every panel: List<Size> {
-    if is_panel(panel, witnesses, quorum) { total_t(fits, panel) <= total.units }
+    if is_panel(panel, roles, quorum) { total_t(fits, panel) <= total.units }
   } by {
-    no_panel_beats(voices, fits, witnesses, panel, quorum)
+    no_panel_beats(voices, fits, roles, panel, quorum)
   }
 
   support = voices.filter(voice => voice.t >= min_t).map(voice => voice.reference)
   Candidate { year, score: total.div(quorum, :floor), support }
 }
 
-pub spec fn is_scored(comparisons: [Comparison], witnesses: [Witness], year: Int) -> Bool {
+pub spec fn is_scored(comparisons: [Comparison], roles: [Role], year: Int) -> Bool {
   any at, comparison in comparisons {
-    witnesses.get(at) is some(some(_)) and comparison.fit(year) is not none
+    roles.get(at) is some(:in_witness(_)) and comparison.fit(year) is not none
   }
 }
 
 // Returns each year that has a long enough overlap with some reference that's used, in order.
-pub fn scored_years(comparisons: [Comparison], witnesses: [Witness]) -> List<Int> {
-  require witnesses.size == comparisons.size
-  claim every year: Int { result.has(year) == is_scored(comparisons, witnesses, year) }
+pub fn scored_years(comparisons: [Comparison], roles: [Role]) -> List<Int> {
+  require roles.size == comparisons.size
+  claim every year: Int { result.has(year) == is_scored(comparisons, roles, year) }
   claim result.all_distinct(year => year)
 
   var years = Set<Int>()
   for at, comparison in comparisons {
-    if witnesses[at] is none { continue }
+    if roles[at] is not :in_witness(_) { continue }
     for offset, fit in comparison.fits {
       invariant every year: Int {
         is_new = year < comparison.first_year + offset and comparison.fit(year) is not none
-        years.has(year) == (is_scored(comparisons[..at], witnesses, year) or is_new)
+        years.has(year) == (is_scored(comparisons[..at], roles, year) or is_new)
       }
 
       if fit is not none { years.add(comparison.first_year + offset) }
@@ -183,14 +181,8 @@ pub fn scored_years(comparisons: [Comparison], witnesses: [Witness]) -> List<Int
 }
 
 // No panel adds up to more than as many of the loudest voices do.
-proof fn no_panel_beats(
-  voices: [Match],
-  fits: [Fit?],
-  witnesses: [Witness],
-  panel: [Size],
-  size: Int,
-) {
-  require is_panel(panel, witnesses, size)
+proof fn no_panel_beats(voices: [Match], fits: [Fit?], roles: [Role], panel: [Size], size: Int) {
+  require is_panel(panel, roles, size)
   require every voice in voices { voice.t > 0 }
   require every b in 0..voices.size {
     every a in 0..b { voices[a].t >= voices[b].t }
@@ -198,7 +190,9 @@ proof fn no_panel_beats(
 
   require every at in panel {
     t = t_units(fits, at)
-    t <= 0 or any voice in voices { voice.witness == witnesses[at] and voice.t.units >= t }
+    t <= 0 or any voice in voices {
+      roles[at] == :in_witness(voice.witness) and voice.t.units >= t
+    }
   }
 
   decreases voices.size
@@ -206,7 +200,7 @@ proof fn no_panel_beats(
 
   if voices.size > 0 and panel.size > 0 {
     // Match the loudest voice with its own witness's reference, or else with any.
-    matched = panel.find_where(at => witnesses.get(at) == some(some(voices[0].witness))) else 0
-    no_panel_beats(voices[1..], fits, witnesses, panel.without(matched), size - 1)
+    matched = panel.find_where(at => roles.get(at) == some(:in_witness(voices[0].witness))) else 0
+    no_panel_beats(voices[1..], fits, roles, panel.without(matched), size - 1)
   }
 }

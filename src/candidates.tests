@@ -1,8 +1,8 @@
-import ./fake_fits { fits_with, fitting }
+import ./fake_fits { fits_with, fitting, in_witnesses }
 
 // Each reference has one fit, in the year 1500.
 fn weigh_1500(t_values: [Score], witnesses: [Witness]) -> Candidate {
-  weigh(fits_with(t_values), witnesses, 1500, 3.5, 3)
+  weigh(fits_with(t_values), in_witnesses(witnesses), 1500, 3.5, 3)
 }
 
 test "the score is the mean of the three best witnesses, and the support has all who agree" {
@@ -16,7 +16,9 @@ test "a witness counts once, through its best reference" {
 }
 
 test "a reference that isn't used adds nothing to a score or to the support" {
-  expect weigh_1500([6, 20, 3], [0, none, 2]) == Candidate { year: 1500, score: 3, support: [0] }
+  roles: [Role] = [:in_witness(0), each(Role.own_tree, :shared_trees), :in_witness(2)]
+  expect weigh(fits_with([6, 20, 3]), roles, 1500, 3.5, 3)
+    == Candidate { year: 1500, score: 3, support: [0] }
 }
 
 test "matches that just miss the threshold still score" {
@@ -36,5 +38,6 @@ test "only the years with a long enough overlap are candidates, and each is list
     Comparison { ..fitting("b", []), first_year: 9, fits: [fit, none, fit] },
     Comparison { ..fitting("c", []), first_year: 11, fits: [fit, fit] },
   ]
-  expect scored_years(comparisons, [0, 1, none]) == [9, 11, 13]
+  roles: [Role] = [:in_witness(0), :in_witness(1), each(Role.own_tree, :shared_trees)]
+  expect scored_years(comparisons, roles) == [9, 11, 13]
 }

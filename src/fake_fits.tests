@@ -1,6 +1,7 @@
-// Fits and comparisons for tests, which have chosen t-values and no rings behind them.
+// Fits, comparisons and roles for tests, which are made to order and have no rings behind them.
 import ./references { Comparison }
 import ./sliding { Fit, Score }
+import ./witnesses { Role, Witness }
 
 pub fn fits_with(t_values: [Score], rings: Size = 50) -> List<Fit?> {
   t_values.map(t => some(Fit { rings, t }))
@@ -17,4 +18,9 @@ pub fn fitting(trees: Str, t_values: [Score], rings: Size = 50) -> Comparison {
     indexes: [],
     fits: fits_with(t_values, rings),
   }
+}
+
+// Puts each reference in the witness with this number.
+pub fn in_witnesses(numbers: [Witness]) -> List<Role> {
+  numbers.map(number => Role.in_witness(number))
 }

@@ -3,7 +3,7 @@ import ./candidates { Candidate, Quorum, Threshold }
 import ./growth { Index }
 import ./references { Comparison }
 import ./sliding { Fit, MinOverlap, Score, Split }
-import ./witnesses { Witness }
+import ./witnesses { Role }
 
 const min_usable_on_each_side = 5
 
@@ -28,7 +28,7 @@ pub fn Recount.gain_over(self, best: Candidate) -> Score { @candidate.score - be
 pub data Evidence {
   sample: [Index],
   comparisons: [Comparison],
-  witnesses: [Witness],
+  roles: [Role],
   best_year: Int,
   min_overlap: MinOverlap,
   min_t: Threshold,
@@ -103,7 +103,7 @@ fn consider(
   after_ring: Size,
   take fits: List<Fit?>,
 ) {
-  require evidence.witnesses.size == fits.size
+  require evidence.roles.size == fits.size
   claim best is some(kept) and holds_against(kept, evidence, old fits, change, after_ring)
   claim best == old best
     or (best is some(kept)
@@ -117,13 +117,13 @@ fn consider(
   // Weighing is the slow part, and most recounts can be ruled out without it.
   if best is some(so_far) and cannot_reach(fits, so_far.candidate.score) { return }
 
-  candidate = candidates.weigh(fits, evidence.witnesses, year, evidence.min_t, evidence.quorum)
+  candidate = candidates.weigh(fits, evidence.roles, year, evidence.min_t, evidence.quorum)
   recount = Recount { change, after_ring, fits, candidate }
   if best is not some(so_far) or recount.strength() > so_far.strength() { best = recount }
 }
 
 fn try_everywhere(edit best: Recount?, evidence: Evidence, kind: Kind, change: Change) {
-  require evidence.witnesses.size == evidence.comparisons.size
+  require evidence.roles.size == evidence.comparisons.size
   claim best == old best or (best is some(kept) and is_recount(kept, evidence, kind))
   claim if old best is some(earlier) { best is some(kept) and is_as_strong(kept, earlier) }
   claim every ring: Size {
@@ -152,7 +152,7 @@ fn try_everywhere(edit best: Recount?, evidence: Evidence, kind: Kind, change: C
 
 // Returns none if the sample has too few usable rings for any recount.
 pub fn strongest(evidence: Evidence, kind: Kind) -> Recount? {
-  require evidence.witnesses.size == evidence.comparisons.size
+  require evidence.roles.size == evidence.comparisons.size
   claim if result is some(recount) { is_recount(recount, evidence, kind) }
   claim every change: Change {
     every ring: Size {
@@ -225,10 +225,10 @@ pub spec fn fits_of(evidence: Evidence, kind: Kind, change: Change, ring: Int) -
 }
 
 spec fn is_weighed(recount: Recount, evidence: Evidence) -> Bool {
-  Evidence { witnesses: witness_of, min_t, quorum, .. } = evidence
-  recount.fits.size == witness_of.size
+  Evidence { roles, min_t, quorum, .. } = evidence
+  recount.fits.size == roles.size
     and recount.candidate
-      == candidates.weigh(recount.fits, witness_of, recount.candidate.year, min_t, quorum)
+      == candidates.weigh(recount.fits, roles, recount.candidate.year, min_t, quorum)
 }
 
 // Whether it may be tried, and is scored as a year is.
@@ -242,7 +242,7 @@ spec fn is_recount(recount: Recount, evidence: Evidence, kind: Kind) -> Bool {
 // Whether these fits score less than so many hundredths, whichever witnesses are heard.
 pub spec fn scores_below(evidence: Evidence, fits: [Fit?], units: Int) -> Bool {
   every panel: List<Size> {
-    if candidates.is_panel(panel, evidence.witnesses, evidence.quorum) {
+    if candidates.is_panel(panel, evidence.roles, evidence.quorum) {
       candidates.total_t(fits, panel) < units * evidence.quorum
     }
   }

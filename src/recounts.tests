@@ -6,9 +6,9 @@ import ./rings { Ring }
 // Each reference is a witness of its own.
 fn strongest_against(sites: [Reference], sample: [Index], best_year: Int, kind: Kind) -> Recount? {
   comparisons = sites.map(site => references.compare(sample, site, 10))
-  witnesses = List<Witness>.filled_by(sites.size, at => some(at))
+  roles = List<Role>.filled_by(sites.size, at => :in_witness(at))
   strongest(
-    Evidence { sample, comparisons, witnesses, best_year, min_overlap: 10, min_t: 3.5, quorum: 2 },
+    Evidence { sample, comparisons, roles, best_year, min_overlap: 10, min_t: 3.5, quorum: 2 },
     kind,
   )
 }
@@ -92,7 +92,7 @@ fn model(evidence: Evidence, sites: [Reference], kind: Kind) -> Recount? {
         references.compare(written, site, min_overlap).fit(year)
       })
 
-      candidate = candidates.weigh(fits, evidence.witnesses, year, evidence.min_t, evidence.quorum)
+      candidate = candidates.weigh(fits, evidence.roles, year, evidence.min_t, evidence.quorum)
       if candidate.score > (best?.candidate.score else -1) {
         best = Recount { change, after_ring, fits, candidate }
       }
@@ -118,11 +118,15 @@ test "the strongest recount matches a plain model" (seed: u64, kind: Kind) {
 
   min_overlap = MinOverlap(6 + rng.below(8))
   comparisons = sites.map(site => references.compare(sample, site, min_overlap))
-  witnesses = List<Witness>.filled_by(sites.size, _ => Size.of(rng.below(5) - 1))
+  roles = List<Role>.filled_by(sites.size, _ => {
+    if Size.of(rng.below(5) - 1) is some(witness) { return :in_witness(witness) }
+    if rng.chance(0.5) { :own_tree } else { :shared_trees }
+  })
+
   evidence = Evidence {
     sample,
     comparisons,
-    witnesses,
+    roles,
     best_year: 1422 + rng.below(5),
     min_overlap,
     min_t: 2,

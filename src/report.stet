@@ -9,9 +9,14 @@ import ./search { Outcome, Plan }
 import ./sliding { Fit }
 import ./verdict { Finding, Rules, Verdict }
 import ./window { Window }
-import ./witnesses
+import ./witnesses { Role, Witness }
 
 const candidates_shown = 5
+
+const reasons_not_used: List<(Role, Text)> = [
+  (:own_tree, "the sample's own tree"),
+  (:shared_trees, "trees shared with several witnesses"),
+]
 
 // There's no year 0 in the calendar, so the year that the archive numbers 0 is 1 BC.
 fn calendar_year(year: Int) -> Text {
@@ -41,26 +46,18 @@ fn count_witnesses(count: Int) -> Text { count.with_noun("witness", "witnesses")
 fn count_references(count: Int) -> Text { count.with_noun("reference", "references") }
 
 // The witnesses in order of their nearest references, which is how the report numbers them.
-fn witnesses_nearest_first(outcome: Outcome) -> List<Size> {
-  Set.of(outcome.finding.witnesses.filter_map(witness => witness)).keys()
+fn witnesses_nearest_first(outcome: Outcome) -> List<Witness> {
+  Set.of(outcome.finding.roles.filter_map(role => role.witness())).keys()
 }
 
-// Names the references that are in no witness, on a line for each reason.
-fn unused_lines(outcome: Outcome) -> List<Text> {
-  if outcome.finding.witnesses.all(witness => witness is not none) { return [] }
-
-  own_series = witnesses.own_series(outcome.comparisons)
-  var own = List<Text>(), shared = List<Text>()
+// Names the references that have this role, and gives the reason why they aren't used.
+fn unused_line(outcome: Outcome, role: Role, reason: Str) -> Text? {
+  var ids = List<Text>()
   for at, comparison in outcome.comparisons {
-    if outcome.finding.witnesses[at] is not none { continue }
-
-    id = shown_id(comparison.id)
-    if own_series.has(comparison.widths) { own.push(id) } else { shared.push(id) }
+    if outcome.finding.roles[at] == role { ids.push(shown_id(comparison.id)) }
   }
 
-  [(own, "the sample's own tree"), (shared, "trees shared with several witnesses")]
-    .filter(((ids, _)) => not ids.is_empty())
-    .map(((ids, reason)) => "Not used: {ids.join(", ")} ({reason})")
+  if ids.is_empty() { none } else { "Not used: {ids.join(", ")} ({reason})" }
 }
 
 fn window_in_words(window: Window) -> Text? {
@@ -95,7 +92,9 @@ fn basis(sample: [Index], plan: Plan, outcome: Outcome) -> List<Text> {
     lines.push("Excluded: {excluded.join(", ")}")
   }
 
-  lines.append(unused_lines(outcome))
+  for (role, reason) in reasons_not_used {
+    if unused_line(outcome, role, reason) is some(line) { lines.push(line) }
+  }
 
   // A mirror may be out of date, so the reader should know what came from it.
   var mirrored = List<Text>()
@@ -110,11 +109,13 @@ fn basis(sample: [Index], plan: Plan, outcome: Outcome) -> List<Text> {
 // A row for each reference that supports the year, with those of one witness together. A witness
 // has the same number under every year.
 fn supporting_rows(fits: [Fit?], rules: Rules, outcome: Outcome) -> List<Text> {
-  witness_of = outcome.finding.witnesses
+  roles = outcome.finding.roles
   var rows = List<Text>()
   for position, witness in witnesses_nearest_first(outcome) {
     for at, comparison in outcome.comparisons {
-      if witness_of[at] != witness or not candidates.supports(fits[at], rules.min_t) { continue }
+      if roles[at].witness() != witness or not candidates.supports(fits[at], rules.min_t) {
+        continue
+      }
 
       fit = fits[at] else panic("a supporting reference overlaps")
       origin = outcome.origins.get(comparison.id) else panic("every reference has an origin")

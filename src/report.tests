@@ -1,4 +1,4 @@
-import ./fake_fits { fits_with, fitting }
+import ./fake_fits { fits_with, fitting, in_witnesses }
 import ./places { Place }
 import ./references { Comparison }
 import ./search { Origin }
@@ -162,7 +162,8 @@ test "a report says so if there's no rival" {
 // Takes the t-value for each of two independent references.
 fn recount_with(change: Change, year: Int, t_values: [Score]) -> Recount {
   fits = fits_with(t_values, rings: 55)
-  Recount { change, after_ring: 30, fits, candidate: candidates.weigh(fits, [0, 1], year, 3.5, 2) }
+  candidate = candidates.weigh(fits, in_witnesses([0, 1]), year, 3.5, 2)
+  Recount { change, after_ring: 30, fits, candidate }
 }
 
 test "convincing recounts are shown even beside a date, and the one that moves it comes first" {

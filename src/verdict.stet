@@ -5,7 +5,7 @@ import ./recounts { Change, Evidence, Kind, Recount }
 import ./references { Comparison }
 import ./sliding { MinOverlap }
 import ./window { Window }
-import ./witnesses { Witness }
+import ./witnesses { Role }
 
 pub data Rules {
   min_t: Threshold,
@@ -26,10 +26,10 @@ pub type Verdict =
   | in_the_future
   | miscounted
 
-// `witnesses` has each reference's witness. `ranking` has every year in the window that was scored,
+// `roles` has each reference's role. `ranking` has every year in the window that was scored,
 // best first, so the second is the strongest rival there. `outside` has the rest, best first too.
 pub data Finding {
-  witnesses: List<Witness>,
+  roles: List<Role>,
   ranking: List<Candidate>,
   outside: List<Candidate>,
   verdict: Verdict,
@@ -106,24 +106,19 @@ fn split_by_window(years: [Int], window: Window) -> (List<Int>, List<Int>) {
 spec fn are_weighed(
   ranking: [Candidate],
   comparisons: [Comparison],
-  witness_of: [Witness],
+  roles: [Role],
   rules: Rules,
 ) -> Bool {
-  witness_of.size == comparisons.size and every ranked in ranking {
+  roles.size == comparisons.size and every ranked in ranking {
     fits = references.fits_in(comparisons, ranked.year)
-    ranked == candidates.weigh(fits, witness_of, ranked.year, rules.min_t, rules.quorum)
+    ranked == candidates.weigh(fits, roles, ranked.year, rules.min_t, rules.quorum)
   }
 }
 
 // Returns the years best first. A tie keeps their order.
-fn rank(
-  years: [Int],
-  comparisons: [Comparison],
-  witness_of: [Witness],
-  rules: Rules,
-) -> List<Candidate> {
-  require witness_of.size == comparisons.size
-  claim is_ranked(result) and are_weighed(result, comparisons, witness_of, rules)
+fn rank(years: [Int], comparisons: [Comparison], roles: [Role], rules: Rules) -> List<Candidate> {
+  require roles.size == comparisons.size
+  claim is_ranked(result) and are_weighed(result, comparisons, roles, rules)
   claim every ranked in result { years.has(ranked.year) }
   claim every year in years {
     any ranked in result { ranked.year == year }
@@ -133,7 +128,7 @@ fn rank(
 
   var ranking = years.map(year => {
     fits = references.fits_in(comparisons, year)
-    candidates.weigh(fits, witness_of, year, rules.min_t, rules.quorum)
+    candidates.weigh(fits, roles, year, rules.min_t, rules.quorum)
   })
 
   ranking.sort_with((a, b) => a.score > b.score)
@@ -189,7 +184,7 @@ pub fn judge(
   // No year is left out, and each is on its own side of the window.
   claim is_ranked(result.ranking) and is_ranked(result.outside)
   claim every year: Int {
-    if candidates.is_scored(comparisons, result.witnesses, year) {
+    if candidates.is_scored(comparisons, result.roles, year) {
       if is_within(rules.window, year) {
         any ranked in result.ranking { ranked.year == year }
       } else {
@@ -200,20 +195,20 @@ pub fn judge(
 
   // Nor is one made up, or ranked twice so that it's its own rival.
   claim every ranked in result.ranking {
-    candidates.is_scored(comparisons, result.witnesses, ranked.year)
+    candidates.is_scored(comparisons, result.roles, ranked.year)
       and is_within(rules.window, ranked.year)
   }
 
   claim every ranked in result.outside {
-    candidates.is_scored(comparisons, result.witnesses, ranked.year)
+    candidates.is_scored(comparisons, result.roles, ranked.year)
       and not is_within(rules.window, ranked.year)
   }
 
   claim result.ranking.all_distinct(ranked => ranked.year)
 
-  claim result.witnesses == witnesses.assign(comparisons)
-  claim are_weighed(result.ranking, comparisons, result.witnesses, rules)
-  claim are_weighed(result.outside, comparisons, result.witnesses, rules)
+  claim result.roles == witnesses.assign(comparisons)
+  claim are_weighed(result.ranking, comparisons, result.roles, rules)
+  claim are_weighed(result.outside, comparisons, result.roles, rules)
 
   // A year is proposed just when it deserves to be on the sample as given, and isn't withheld.
   claim every at, candidate in result.ranking {
@@ -237,7 +232,7 @@ pub fn judge(
 
   // There's no date while any recount that moves it gains enough.
   claim if result.verdict is :dated(year) {
-    evidence = evidence_for(year, sample, comparisons, result.witnesses, min_overlap, rules)
+    evidence = evidence_for(year, sample, comparisons, result.roles, min_overlap, rules)
     no_recount_reaches(evidence, result.ranking[0].score.units + rules.min_gain.units)
   }
 
@@ -257,11 +252,11 @@ pub fn judge(
       and every other in result.outside { other.score < result.ranking[0].score }
   }
 
-  witness_of = witnesses.assign(comparisons)
-  years = candidates.scored_years(comparisons, witness_of)
+  roles = witnesses.assign(comparisons)
+  years = candidates.scored_years(comparisons, roles)
   (years_within, years_outside) = split_by_window(years, rules.window)
-  ranking = rank(years_within, comparisons, witness_of, rules)
-  outside = rank(years_outside, comparisons, witness_of, rules)
+  ranking = rank(years_within, comparisons, roles, rules)
+  outside = rank(years_outside, comparisons, roles, rules)
 
   var verdict = decide(ranking, outside, rules)
   prove if verdict is :dated(year) {
@@ -270,29 +265,29 @@ pub fn judge(
 
   // Recounts take time, so they're only tried here if there's a date to withhold.
   if verdict is :dated(year) {
-    evidence = evidence_for(year, sample, comparisons, witness_of, min_overlap, rules)
+    evidence = evidence_for(year, sample, comparisons, roles, min_overlap, rules)
     if may_be_miscounted(evidence, ranking[0], rules.min_gain) { verdict = :miscounted }
   }
 
-  Finding { witnesses: witness_of, ranking, outside, verdict }
+  Finding { roles, ranking, outside, verdict }
 }
 
 fn evidence_for(
   best_year: Int,
   sample: [Index],
   comparisons: [Comparison],
-  witness_of: [Witness],
+  roles: [Role],
   min_overlap: MinOverlap,
   rules: Rules,
 ) -> Evidence {
   claim identical(result.sample, sample) and identical(result.comparisons, comparisons)
-  claim result.witnesses == witness_of and result.best_year == best_year
+  claim result.roles == roles and result.best_year == best_year
   claim result.min_overlap == min_overlap
     and result.min_t == rules.min_t
     and result.quorum == rules.quorum
 
   Rules { min_t, quorum, .. } = rules
-  Evidence { sample, comparisons, witnesses: witness_of, best_year, min_overlap, min_t, quorum }
+  Evidence { sample, comparisons, roles, best_year, min_overlap, min_t, quorum }
 }
 
 // Takes what was judged. Returns none if there's no best year, or the sample is too short.
@@ -305,8 +300,5 @@ pub fn Finding.strongest_recount(
   kind: Kind,
 ) -> Recount? {
   best = try @ranking.first()
-  recounts.strongest(
-    evidence_for(best.year, sample, comparisons, @witnesses, min_overlap, rules),
-    kind,
-  )
+  recounts.strongest(evidence_for(best.year, sample, comparisons, @roles, min_overlap, rules), kind)
 }

@@ -223,7 +223,7 @@ test "a window changes no year's standing, and gives just the date within it tha
   last = each(first..=1502)
   open = judge_years(comparisons, example_rules)
   bounded = judge_years(comparisons, within(first, last))
-  expect open.outside.is_empty() and bounded.witnesses == open.witnesses
+  expect open.outside.is_empty() and bounded.roles == open.roles
   expect bounded.ranking == open.ranking.filter(candidate => first <= candidate.year <= last)
   if open.verdict is :dated(year) and first <= year <= last {
     expect bounded.verdict == open.verdict

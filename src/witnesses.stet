@@ -1,27 +1,39 @@
 // Groups references into witnesses. Two references that share a tree would agree with each other
 // about a wrong date as readily as about a right one, so they get one voice between them. One that
-// has the sample's own tree would agree with it about a wrong date too, so it gets no voice.
+// has the sample's own tree would agree with it about a wrong date too, so it gets no voice. That
+// tree is known by a perfect match, which is a reference whose t reaches 99.99 in some year.
 import ./references { Comparison, WidthsKey }
 
-// The witness that a reference is in, or none if it isn't used. The number only tells witnesses
-// apart.
-pub type Witness = Size?
+// The number only tells witnesses apart.
+pub type Witness = Size
+
+// The witness that a reference is in, or else why it isn't used.
+pub type Role =
+  | in_witness(Witness)
+  | own_tree      // it's a perfect match, or shares a tree with one
+  | shared_trees  // it shares trees with several witnesses
+
+pub fn Role.witness(self) -> Witness? {
+  if self is :in_witness(witness) { witness } else { none }
+}
 
 pub spec fn share_a_tree(first: [Text], second: [Text]) -> Bool {
   any tree in first { second.has(tree) }
 }
 
-// Takes the references nearest first, and returns each one's witness. Copies of a series count as
+// Takes the references nearest first, and returns each one's role. Copies of a series count as
 // having all of one another's trees, so they fare alike, and are grouped as one in the nearest's
 // turn.
-pub fn assign(comparisons: [Comparison]) -> List<Witness> {
+pub fn assign(comparisons: [Comparison]) -> List<Role> {
   claim result.size == comparisons.size
   claim every at, comparison in comparisons {
     pools = pools_of_other_trees(comparisons)
     if is_own_tree(comparisons, comparison) {
-      result[at] is none
+      result[at] is :own_tree
     } else {
-      pools.position(comparison.widths) is some(pool) and result[at] == group(pools.values())[pool]
+      result[at] is not :own_tree
+        and pools.position(comparison.widths) is some(pool)
+        and result[at].witness() == group(pools.values())[pool]
     }
   }
 
@@ -29,52 +41,53 @@ pub fn assign(comparisons: [Comparison]) -> List<Witness> {
   claim every a, first in comparisons {
     every b, second in comparisons {
       if first.widths == second.widths or share_a_tree(first.trees, second.trees) {
-        result[a] is none or result[b] is none or result[a] == result[b]
+        result[a] is not :in_witness(_) or result[b] is not :in_witness(_) or result[a] == result[b]
       }
     }
   }
 
-  // Neither a perfect match for the sample nor a reference that shares its tree is in a witness.
-  claim every beam in comparisons {
+  // Neither a perfect match nor a reference that shares its tree is in a witness.
+  claim every perfect in comparisons {
     every at, other in comparisons {
-      if matches_perfectly(beam)
-          and (other.widths == beam.widths or share_a_tree(other.trees, beam.trees)) {
-        result[at] is none
+      if matches_perfectly(perfect)
+          and (other.widths == perfect.widths or share_a_tree(other.trees, perfect.trees)) {
+        result[at] is :own_tree
       }
     }
   }
 
   pools = pools_of_other_trees(comparisons)
   witnesses = group(pools.values())
-  comparisons.map(comparison => witnesses[try pools.position(comparison.widths)])
+  comparisons.map(comparison => {
+    pool = pools.position(comparison.widths) else return Role.own_tree
+    if witnesses[pool] is some(witness) { :in_witness(witness) } else { :shared_trees }
+  })
 }
 
-fn is_the_sample(comparison: Comparison) -> Bool {
-  comparison.fits.any(found => found is some(fit) and fit.is_perfect())
-}
-
-// Returns the series that are the sample itself, or share a tree with one that is.
-pub fn own_series(comparisons: [Comparison]) -> Set<WidthsKey> {
+// Returns the trees of each series that isn't a perfect match, and shares no tree with one.
+fn pools_of_other_trees(comparisons: [Comparison]) -> Map<WidthsKey, Set<Text>> {
+  claim every widths, pool in result { identical(pool_trees(comparisons).get(widths), some(pool)) }
   claim every comparison in comparisons {
-    result.has(comparison.widths) == is_own_tree(comparisons, comparison)
+    result.has(comparison.widths) != is_own_tree(comparisons, comparison)
   }
 
-  pools = pool_trees(comparisons)
-  var beams = Set<WidthsKey>(), own_trees = Set<Text>()
+  var pools = pool_trees(comparisons)
+  var perfect_series = Set<WidthsKey>(), own_trees = Set<Text>()
   for at, comparison in comparisons {
     invariant every widths: WidthsKey {
-      beams.has(widths)
-        == any beam in comparisons[..at] { matches_perfectly(beam) and beam.widths == widths }
-    }
-
-    invariant every tree: Text {
-      own_trees.has(tree) == any beam in comparisons[..at] {
-        matches_perfectly(beam) and counts_as_having(comparisons, beam, tree)
+      perfect_series.has(widths) == any perfect in comparisons[..at] {
+        matches_perfectly(perfect) and perfect.widths == widths
       }
     }
 
-    if is_the_sample(comparison) {
-      beams.add(comparison.widths)
+    invariant every tree: Text {
+      own_trees.has(tree) == any perfect in comparisons[..at] {
+        matches_perfectly(perfect) and counts_as_having(comparisons, perfect, tree)
+      }
+    }
+
+    if is_perfect_match(comparison) {
+      perfect_series.add(comparison.widths)
       own_trees.add_all(pools[comparison.widths])
     }
   }
@@ -85,25 +98,16 @@ pub fn own_series(comparisons: [Comparison]) -> Set<WidthsKey> {
   }
 
   prove every comparison in comparisons {
-    (beams.has(comparison.widths) or pools[comparison.widths].has_any(own_trees))
+    (perfect_series.has(comparison.widths) or pools[comparison.widths].has_any(own_trees))
       == is_own_tree(comparisons, comparison)
   }
 
-  Set.of(pools.keys().filter(widths => beams.has(widths) or pools[widths].has_any(own_trees)))
+  pools.retain((widths, trees) => not perfect_series.has(widths) and not trees.has_any(own_trees))
+  pools
 }
 
-fn pools_of_other_trees(comparisons: [Comparison]) -> Map<WidthsKey, Set<Text>> {
-  claim every widths, pool in result { identical(pool_trees(comparisons).get(widths), some(pool)) }
-
-  var pools = pool_trees(comparisons)
-
-  // Most archives don't have the sample, and a second look at a large one's trees takes time.
-  if comparisons.any(is_the_sample) {
-    own = own_series(comparisons)
-    pools.retain((widths, _) => not own.has(widths))
-  }
-
-  pools
+fn is_perfect_match(comparison: Comparison) -> Bool {
+  comparison.fits.any(found => found is some(fit) and fit.is_perfect())
 }
 
 // Returns the trees of each different series, from all the references that have its widths.
@@ -127,10 +131,11 @@ fn pool_trees(comparisons: [Comparison]) -> Map<WidthsKey, Set<Text>> {
   pools
 }
 
-// Takes the trees of each series, and returns each one's witness, which is named by the position of
-// the series that started it. Those with the fewest trees go first, so that sites are witnesses
-// before a master chronology that was built from them could join them into one.
-fn group(pools: [Set<Text>]) -> List<Witness> {
+// Takes the trees of each series, and returns each one's witness, or none if it shares trees with
+// several. A witness is named by the position of the series that started it. Those with the fewest
+// trees go first, so that sites are witnesses before a master chronology that was built from them
+// could join them into one.
+fn group(pools: [Set<Text>]) -> List<Witness?> {
   claim result.size == pools.size
   claim every at in 0..pools.size { is_placed_rightly(pools, result, at) }
   claim every a in 0..pools.size {
@@ -141,7 +146,7 @@ fn group(pools: [Set<Text>]) -> List<Witness> {
     }
   }
 
-  var witnesses = List<Witness>.filled(pools.size, none), witness_with = Map<Text, Size>()
+  var witnesses = List<Witness?>.filled(pools.size, none), witness_with = Map<Text, Witness>()
   order = fewest_trees_first(pools)
   for turn, at in order {
     invariant witnesses.size == pools.size
@@ -186,13 +191,13 @@ fn fewest_trees_first(pools: [Set<Text>]) -> List<Size> {
 }
 
 // Returns the witness of each of these trees that's in one.
-fn witnesses_with_any(trees: Set<Text>, witness_with: Map<Text, Size>) -> List<Size> {
+fn witnesses_with_any(trees: Set<Text>, witness_with: Map<Text, Witness>) -> List<Witness> {
   claim are_witnesses_of(result, trees, witness_with)
 
   trees.filter_map(tree => witness_with.get(tree))
 }
 
-fn bring_trees(edit witness_with: Map<Text, Size>, trees: Set<Text>, witness: Size) {
+fn bring_trees(edit witness_with: Map<Text, Witness>, trees: Set<Text>, witness: Witness) {
   claim every tree: Text {
     witness_with.get(tree)
       == if trees.has(tree) { some(witness) } else { (old witness_with).get(tree) }
@@ -214,10 +219,10 @@ spec fn counts_as_having(comparisons: [Comparison], comparison: Comparison, tree
 }
 
 spec fn is_own_tree(comparisons: [Comparison], comparison: Comparison) -> Bool {
-  any beam in comparisons {
-    matches_perfectly(beam)
-      and (beam.widths == comparison.widths or any tree: Text {
-        counts_as_having(comparisons, beam, tree)
+  any perfect in comparisons {
+    matches_perfectly(perfect)
+      and (perfect.widths == comparison.widths or any tree: Text {
+        counts_as_having(comparisons, perfect, tree)
           and counts_as_having(comparisons, comparison, tree)
       })
   }
@@ -235,7 +240,7 @@ spec fn goes_before(pools: [Set<Text>], a: Int, b: Int) -> Bool {
 
 // Whether the series at `other` was already in a witness when this one's turn came, and shares a
 // tree with it.
-spec fn meets(pools: [Set<Text>], witnesses: [Witness], at: Int, other: Int) -> Bool {
+spec fn meets(pools: [Set<Text>], witnesses: [Witness?], at: Int, other: Int) -> Bool {
   goes_before(pools, other, at)
     and witnesses.get(other) is some(some(_))
     and overlap(pools[at], pools[other])
@@ -243,7 +248,7 @@ spec fn meets(pools: [Set<Text>], witnesses: [Witness], at: Int, other: Int) -> 
 
 // A series starts a witness if it meets none, joins one if it meets just that, and is otherwise
 // unused.
-spec fn is_placed_rightly(pools: [Set<Text>], witnesses: [Witness], at: Int) -> Bool {
+spec fn is_placed_rightly(pools: [Set<Text>], witnesses: [Witness?], at: Int) -> Bool {
   if witnesses.get(at) is some(some(witness)) {
     (every other in 0..witnesses.size {
       if meets(pools, witnesses, at, other) { witnesses[other] == witness }
@@ -261,9 +266,9 @@ spec fn is_placed_rightly(pools: [Set<Text>], witnesses: [Witness], at: Int) -> 
 
 // Whether the map has the trees of the used series and no others, each with its series' witness.
 spec fn has_just_their_trees(
-  witness_with: Map<Text, Size>,
+  witness_with: Map<Text, Witness>,
   pools: [Set<Text>],
-  witnesses: [Witness],
+  witnesses: [Witness?],
 ) -> Bool {
   witnesses.size == pools.size
     and (every at in 0..pools.size {
@@ -274,7 +279,11 @@ spec fn has_just_their_trees(
     }
 }
 
-spec fn are_witnesses_of(met: [Size], trees: Set<Text>, witness_with: Map<Text, Size>) -> Bool {
+spec fn are_witnesses_of(
+  met: [Witness],
+  trees: Set<Text>,
+  witness_with: Map<Text, Witness>,
+) -> Bool {
   (every tree in trees {
     if witness_with.get(tree) is some(witness) { met.has(witness) }
   })
@@ -285,10 +294,10 @@ spec fn are_witnesses_of(met: [Size], trees: Set<Text>, witness_with: Map<Text, 
 
 proof fn shared_trees_lead_to_those_met(
   pools: [Set<Text>],
-  witnesses: [Witness],
-  witness_with: Map<Text, Size>,
+  witnesses: [Witness?],
+  witness_with: Map<Text, Witness>,
   at: Size,
-  met: [Size],
+  met: [Witness],
 ) {
   require at < pools.size, has_just_their_trees(witness_with, pools, witnesses)
   require are_witnesses_of(met, pools[at], witness_with)
@@ -309,8 +318,8 @@ proof fn shared_trees_lead_to_those_met(
 
 proof fn later_turn_changes_nothing(
   pools: [Set<Text>],
-  before: [Witness],
-  after: [Witness],
+  before: [Witness?],
+  after: [Witness?],
   done: Int,
   at: Int,
 ) {

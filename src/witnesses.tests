@@ -1,9 +1,9 @@
-import ./fake_fits { fits_with }
+import ./fake_fits { fits_with, fitting, in_witnesses }
 import ./references { Reference }
 import ./rings { Ring }
 import ./sliding { Score }
 
-fn grouped(trees: [List<Text>]) -> List<Witness> { group(trees.map(each => Set.of(each))) }
+fn grouped(trees: [List<Text>]) -> List<Witness?> { group(trees.map(each => Set.of(each))) }
 
 test "references with no tree in common are separate witnesses" {
   expect grouped([["a", "b"], ["c"], ["d", "d"]]) == [0, 1, 2]
@@ -37,7 +37,7 @@ test "copies of a series are one witness whatever their years, and bring one ano
     series(["c"], [3.0]),
     series(["b"], [1.0, none, 2.0], first_year: 900),
     series(["b"], [4.0]),
-  ]) == [2, 1, 2, 2]
+  ]) == in_witnesses([2, 1, 2, 2])
 }
 
 test "a series that differs by one width or one gap isn't a copy" {
@@ -47,13 +47,20 @@ test "a series that differs by one width or one gap isn't a copy" {
     [1.0, 2.0],
     [1.0, none, 2.0, none],
   ]
-  expect assign([series(["a"], [1.0, none, 2.0]), series(["b"], each(others))]) == [0, 1]
+  expect assign([series(["a"], [1.0, none, 2.0]), series(["b"], each(others))])
+    == in_witnesses([0, 1])
 }
 
 test "copies take their turn by all the trees that they have between them" {
   sites = [series(["a", "x"], [2.0]), series(["b", "y"], [3.0])]
   copies = [series(["a"], [1.0]), series(["b"], [1.0]), series(["c"], [1.0])]
-  expect assign(copies[..] + sites) == [none, none, none, 1, 2]
+  expect assign(copies[..] + sites) == List.filled(3, Role.shared_trees) + in_witnesses([1, 2])
+}
+
+test "a reference that isn't used has its own reason, and the sample's own tree comes first" {
+  sites = [fitting("a", [5]), fitting("b", [5])]
+  others = [fitting("ab", [5]), fitting("abs", [5]), fitting("s", [99.99])]
+  expect assign(sites[..] + others) == in_witnesses([0, 1]) + [:shared_trees, :own_tree, :own_tree]
 }
 
 // With so few widths, trees and years, references often have some in common.
@@ -79,13 +86,13 @@ fn Sketch.reference(self) -> Reference {
   }
 }
 
-fn witnesses_of(found: [Reference]) -> List<Witness> {
+fn roles_of(found: [Reference]) -> List<Role> {
   assign(found.map(each => references.compare([], each, 50)))
 }
 
 test "no two witnesses have a tree in common, or the same widths" (sketches: List<Sketch>) {
   found = sketches.map(sketch => sketch.reference())
-  witness_of = witnesses_of(found)
+  witness_of = roles_of(found).map(role => role.witness())
   for a, first in found {
     for b, second in found {
       if witness_of[a] is none or witness_of[b] is none or witness_of[a] == witness_of[b] {
@@ -98,15 +105,15 @@ test "no two witnesses have a tree in common, or the same widths" (sketches: Lis
 }
 
 // Follows README.md word for word, a reference at a time, and returns each witness's references.
-// `beams` has the positions of those whose t reaches 99.99.
-fn model(found: [Reference], beams: [Int] = []) -> List<List<Int>> {
+// `perfect_matches` has the positions of those whose t reaches 99.99.
+fn model(found: [Reference], perfect_matches: [Int] = []) -> List<List<Int>> {
   trees = found.map(each => {
     Set.of(found.filter(other => other.rings == each.rings).flat_map(other => other.trees))
   })
 
   var formed = List<List<Int>>()
   for (_, at) in List.filled_by(found.size, at => (trees[at].size, at)).sorted() {
-    if beams.any(beam => trees[beam].has_any(trees[at])) { continue }
+    if perfect_matches.any(perfect => trees[perfect].has_any(trees[at])) { continue }
 
     shared = List
       .filled_by(formed.size, witness => witness)
@@ -118,10 +125,10 @@ fn model(found: [Reference], beams: [Int] = []) -> List<List<Int>> {
   formed
 }
 
-fn members_of(witness_of: [Witness]) -> List<List<Int>> {
-  var members = Map<Size, List<Int>>()
-  for at, witness in witness_of {
-    if witness is some(number) { members.get_or_insert(number, []).push(at) }
+fn members_of(roles: [Role]) -> List<List<Int>> {
+  var members = Map<Witness, List<Int>>()
+  for at, role in roles {
+    if role is :in_witness(number) { members.get_or_insert(number, []).push(at) }
   }
 
   members.values()
@@ -129,7 +136,7 @@ fn members_of(witness_of: [Witness]) -> List<List<Int>> {
 
 test "the witnesses are those that a plain model forms" (sketches: List<Sketch>) {
   found = sketches.map(sketch => sketch.reference())
-  expect members_of(witnesses_of(found)) == model(found).map(each => each.sorted()).sorted()
+  expect members_of(roles_of(found)) == model(found).map(each => each.sorted()).sorted()
 }
 
 test "the witnesses are formed as if the sample's own tree weren't there" (
@@ -141,12 +148,13 @@ test "the witnesses are formed as if the sample's own tree weren't there" (
   found = sketches.map(sketch => sketch.reference())
   if found.is_empty() { return }
 
-  beams = [first, second else first].map(pick => Int(pick) % found.size)
+  perfect_matches = [first, second else first].map(pick => Int(pick) % found.size)
   comparisons = List.filled_by(found.size, at => {
     var t_values: List<Score> = [99.98, -99.99, 0]
-    if beams.has(at) { t_values[year % 3] = 99.99 }
+    if perfect_matches.has(at) { t_values[year % 3] = 99.99 }
     Comparison { ..references.compare([], found[at], 50), fits: fits_with(t_values) }
   })
 
-  expect members_of(assign(comparisons)) == model(found, beams).map(each => each.sorted()).sorted()
+  expect members_of(assign(comparisons))
+    == model(found, perfect_matches).map(each => each.sorted()).sorted()
 }
