@@ -10,10 +10,10 @@ import ./growth { Index }
 import ./places { Latitude, Longitude, Place, Radius }
 import ./report
 import ./rings
+import ./rules { Rules }
 import ./search { Outcome, Plan }
 import ./server { Server }
 import ./sliding { MinOverlap }
-import ./verdict { Rules }
 import ./window { Window, Year }
 
 // Finds the year in which a timber sample's outermost ring grew.
@@ -117,8 +117,8 @@ fn plan_for(options: Options) -> Plan {
     first_radius: options.first_radius,
     max_radius: options.max_radius,
     excluded: options.exclude,
-    min_overlap: options.min_overlap,
     rules: Rules {
+      min_overlap: options.min_overlap,
       min_t: options.min_t,
       quorum: options.witnesses,
       min_lead: options.min_lead,
@@ -134,7 +134,7 @@ spec fn follows_options(plan: Plan, options: Options) -> Bool {
     and plan.first_radius == options.first_radius
     and plan.max_radius == options.max_radius
     and plan.excluded == options.exclude
-    and plan.min_overlap == options.min_overlap
+    and plan.rules.min_overlap == options.min_overlap
     and plan.rules.min_t == options.min_t
     and plan.rules.quorum == options.witnesses
     and plan.rules.min_lead == options.min_lead

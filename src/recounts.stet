@@ -1,8 +1,9 @@
 // Tries the sample as it would be if a ring or two had been overlooked, or counted in error.
-import ./candidates { Candidate, Quorum, Threshold }
+import ./candidates { Candidate }
 import ./growth { Index }
 import ./references { Comparison }
-import ./sliding { Fit, MinOverlap, Score, Split }
+import ./rules { Rules }
+import ./sliding { Fit, Score, Split }
 import ./witnesses { Role }
 
 const min_usable_on_each_side = 5
@@ -30,9 +31,7 @@ pub data Evidence {
   comparisons: [Comparison],
   roles: [Role],
   best_year: Int,
-  min_overlap: MinOverlap,
-  min_t: Threshold,
-  quorum: Quorum,
+  rules: Rules,
 }
 
 fn outermost_year(best_year: Int, kind: Kind, change: Change) -> Int {
@@ -81,7 +80,7 @@ fn fits_by_place(
   outer_shift = year - (evidence.sample.size - 1) - comparison.first_year
   inner_shift = outer_shift - change.added + change.taken_out
   split = Split { inner_shift, outer_shift, skipped: change.taken_out }
-  sliding.split_fits(evidence.sample, comparison.indexes, split, evidence.min_overlap)
+  sliding.split_fits(evidence.sample, comparison.indexes, split, evidence.rules.min_overlap)
 }
 
 // A tie in score goes to fewer rings changed, then to adding, and then to the outer place.
@@ -117,7 +116,8 @@ fn consider(
   // Weighing is the slow part, and most recounts can be ruled out without it.
   if best is some(so_far) and cannot_reach(fits, so_far.candidate.score) { return }
 
-  candidate = candidates.weigh(fits, evidence.roles, year, evidence.min_t, evidence.quorum)
+  Rules { min_t, quorum, .. } = evidence.rules
+  candidate = candidates.weigh(fits, evidence.roles, year, min_t, quorum)
   recount = Recount { change, after_ring, fits, candidate }
   if best is not some(so_far) or recount.strength() > so_far.strength() { best = recount }
 }
@@ -216,7 +216,7 @@ spec fn fit_of(
     shift,
     resumes_at(change, ring),
     shift + years_gained(change),
-    evidence.min_overlap,
+    evidence.rules.min_overlap,
   )
 }
 
@@ -225,7 +225,8 @@ pub spec fn fits_of(evidence: Evidence, kind: Kind, change: Change, ring: Int) -
 }
 
 spec fn is_weighed(recount: Recount, evidence: Evidence) -> Bool {
-  Evidence { roles, min_t, quorum, .. } = evidence
+  roles = evidence.roles
+  Rules { min_t, quorum, .. } = evidence.rules
   recount.fits.size == roles.size
     and recount.candidate
       == candidates.weigh(recount.fits, roles, recount.candidate.year, min_t, quorum)
@@ -242,8 +243,8 @@ spec fn is_recount(recount: Recount, evidence: Evidence, kind: Kind) -> Bool {
 // Whether these fits score less than so many hundredths, whichever witnesses are heard.
 pub spec fn scores_below(evidence: Evidence, fits: [Fit?], units: Int) -> Bool {
   every panel: List<Size> {
-    if candidates.is_panel(panel, evidence.roles, evidence.quorum) {
-      candidates.total_t(fits, panel) < units * evidence.quorum
+    if candidates.is_panel(panel, evidence.roles, evidence.rules.quorum) {
+      candidates.total_t(fits, panel) < units * evidence.rules.quorum
     }
   }
 }

@@ -1,16 +1,17 @@
 import random
+import ./candidates { Quorum }
 import ./forest
 import ./references { Reference }
 import ./rings { Ring }
+import ./sliding { MinOverlap }
+import ./verdict { example_rules }
 
 // Each reference is a witness of its own.
 fn strongest_against(sites: [Reference], sample: [Index], best_year: Int, kind: Kind) -> Recount? {
   comparisons = sites.map(site => references.compare(sample, site, 10))
   roles = List<Role>.filled_by(sites.size, at => :in_witness(at))
-  strongest(
-    Evidence { sample, comparisons, roles, best_year, min_overlap: 10, min_t: 3.5, quorum: 2 },
-    kind,
-  )
+  rules = Rules { ..example_rules, min_overlap: 10, quorum: 2 }
+  strongest(Evidence { sample, comparisons, roles, best_year, rules }, kind)
 }
 
 // The sample as it would be written out after the recount.
@@ -72,7 +73,8 @@ test "a tie goes to fewer rings, and then to adding" {
 // Writes out every recount, and scores it as a sample of its own. They're tried in the order that
 // wins a tie.
 fn model(evidence: Evidence, sites: [Reference], kind: Kind) -> Recount? {
-  Evidence { sample, best_year, min_overlap, .. } = evidence
+  Evidence { sample, best_year, .. } = evidence
+  Rules { min_overlap, min_t, quorum, .. } = evidence.rules
   var best: Recount? = none
   for (rings, change) in [
     (1, Change.add_one),
@@ -92,7 +94,7 @@ fn model(evidence: Evidence, sites: [Reference], kind: Kind) -> Recount? {
         references.compare(written, site, min_overlap).fit(year)
       })
 
-      candidate = candidates.weigh(fits, evidence.roles, year, evidence.min_t, evidence.quorum)
+      candidate = candidates.weigh(fits, evidence.roles, year, min_t, quorum)
       if candidate.score > (best?.candidate.score else -1) {
         best = Recount { change, after_ring, fits, candidate }
       }
@@ -128,9 +130,7 @@ test "the strongest recount matches a plain model" (seed: u64, kind: Kind) {
     comparisons,
     roles,
     best_year: 1422 + rng.below(5),
-    min_overlap,
-    min_t: 2,
-    quorum: Quorum(2 + rng.below(2)),
+    rules: Rules { ..example_rules, min_overlap, min_t: 2, quorum: Quorum(2 + rng.below(2)) },
   }
 
   expect strongest(evidence, kind) == model(evidence, sites, kind)

@@ -5,9 +5,10 @@ import ./candidates { Candidate }
 import ./growth { Index }
 import ./recounts { Change, Recount }
 import ./references
+import ./rules { Rules }
 import ./search { Outcome, Plan }
 import ./sliding { Fit }
-import ./verdict { Finding, Rules, Verdict }
+import ./verdict { Finding, Verdict }
 import ./window { Window }
 import ./witnesses { Role, Witness }
 

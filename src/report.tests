@@ -24,9 +24,9 @@ fn report_on(
   keeping: Recount? = none,
   window: Window = Window {},
 ) -> Text {
-  rules = Rules { min_t: 3.5, quorum: 2, min_lead: 1.5, min_gain: 0.3, this_year: 2027, window }
+  rules = Rules { ..verdict.example_rules, quorum: 2, window }
   building = Place { latitude: 0.0, longitude: 0.0 }
-  plan = Plan { building, first_radius: 50, max_radius: 400, excluded: [], min_overlap: 50, rules }
+  plan = Plan { building, first_radius: 50, max_radius: 400, excluded: [], rules }
   var comparisons = List<Comparison>(), origins = Map<Text, Origin>()
   for at, (id, trees, t_values) in references {
     fitted = fitting(trees, t_values, rings: 50 + at)
@@ -35,7 +35,7 @@ fn report_on(
   }
 
   sample = List.filled_by(61, at => if at == 7 { none } else { some(0.0) })
-  finding = verdict.judge(sample, comparisons, 50, rules)
+  finding = verdict.judge(sample, comparisons, rules)
   findings(sample, plan, Outcome {
     radius: 100,
     list_source: :primary,

@@ -5,16 +5,15 @@ import ./growth { Index }
 import ./places { Place, Radius }
 import ./recounts { Recount }
 import ./references { Comparison }
+import ./rules { Rules }
 import ./server { Entry, Server }
-import ./sliding { MinOverlap }
-import ./verdict { Finding, Rules }
+import ./verdict { Finding }
 
 pub data Plan {
   building: Place,
   first_radius: Radius,
   max_radius: Radius,
   excluded: List<Text>,
-  min_overlap: MinOverlap,
   rules: Rules,
 }
 
@@ -119,7 +118,7 @@ fn sort_nearest_first(edit comparisons: List<Comparison>, origins: Map<Text, Ori
 spec fn were_downloaded(comparisons: [Comparison], sample: [Index], plan: Plan) -> Bool {
   every comparison in comparisons {
     any Server.download returned reference {
-      identical(comparison, references.compare(sample, reference, plan.min_overlap))
+      identical(comparison, references.compare(sample, reference, plan.rules.min_overlap))
     }
   }
 }
@@ -169,15 +168,13 @@ pub fn search(sample: [Index], from: Archive, plan: Plan) -> Outcome fails archi
   }
 
   claim if succeeds {
-    result.finding == verdict.judge(sample, result.comparisons, plan.min_overlap, plan.rules)
+    result.finding == verdict.judge(sample, result.comparisons, plan.rules)
   }
 
   claim if succeeds {
-    Plan { min_overlap, rules, .. } = plan
     Outcome { finding, comparisons, .. } = result
-    result.moving == finding.strongest_recount(sample, comparisons, min_overlap, rules, :moves_date)
-      and result.keeping
-        == finding.strongest_recount(sample, comparisons, min_overlap, rules, :keeps_date)
+    result.moving == finding.strongest_recount(sample, comparisons, plan.rules, :moves_date)
+      and result.keeping == finding.strongest_recount(sample, comparisons, plan.rules, :keeps_date)
   }
 
   // Each circle is around the building, and the one that's reported is the last and the largest.
@@ -224,7 +221,7 @@ pub fn search(sample: [Index], from: Archive, plan: Plan) -> Outcome fails archi
       invariant were_downloaded(comparisons, sample, plan)
       invariant have_just_these_origins(comparisons, origins)
 
-      comparisons.push(references.compare(sample, download.value, plan.min_overlap))
+      comparisons.push(references.compare(sample, download.value, plan.rules.min_overlap))
       origins[added[at].id] = Origin { kilometers: added[at].kilometers, source: download.source }
     }
 
@@ -233,15 +230,14 @@ pub fn search(sample: [Index], from: Archive, plan: Plan) -> Outcome fails archi
     prove are_just_those_wanted(comparisons, plan)
 
     // Everything found so far is judged together, since a whole circle may hold a rival.
-    finding = verdict.judge(sample, comparisons, plan.min_overlap, plan.rules)
+    finding = verdict.judge(sample, comparisons, plan.rules)
     if finding.verdict is not :dated(_) and places.widen(radius, plan.max_radius) is some(wider) {
       radius = wider
       continue
     }
 
-    Plan { min_overlap, rules, .. } = plan
-    moving = finding.strongest_recount(sample, comparisons, min_overlap, rules, :moves_date)
-    keeping = finding.strongest_recount(sample, comparisons, min_overlap, rules, :keeps_date)
+    moving = finding.strongest_recount(sample, comparisons, plan.rules, :moves_date)
+    keeping = finding.strongest_recount(sample, comparisons, plan.rules, :keeps_date)
     return Outcome {
       radius,
       list_source,

@@ -3,8 +3,7 @@ const example_plan = Plan {
   first_radius: 50,
   max_radius: 400,
   excluded: ["struck"],
-  min_overlap: 50,
-  rules: Rules { min_t: 3.5, quorum: 3, min_lead: 2, min_gain: 0.3, this_year: 2027 },
+  rules: verdict.example_rules,
 }
 
 // Takes each entry's id and its distance due east of the building, and returns the ids in 50 km.

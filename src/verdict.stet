@@ -1,20 +1,11 @@
 // Ranks the candidate years, and decides whether the best one may be proposed as the date.
-import ./candidates { Candidate, Quorum, Threshold }
+import ./candidates { Candidate, Threshold }
 import ./growth { Index }
 import ./recounts { Change, Evidence, Kind, Recount }
 import ./references { Comparison }
-import ./sliding { MinOverlap }
+import ./rules { Rules }
 import ./window { Window }
 import ./witnesses { Role }
-
-pub data Rules {
-  min_t: Threshold,
-  quorum: Quorum,
-  min_lead: Threshold,
-  min_gain: Threshold,
-  this_year: Int,
-  window: Window = Window {},
-}
 
 pub type Verdict =
   | dated(year: Int)
@@ -175,12 +166,7 @@ fn may_be_miscounted(evidence: Evidence, best: Candidate, min_gain: Threshold) -
   recounts.strongest(evidence, :moves_date) is some(recount) and recount.gain_over(best) >= min_gain
 }
 
-pub fn judge(
-  sample: [Index],
-  comparisons: [Comparison],
-  min_overlap: MinOverlap,
-  rules: Rules,
-) -> Finding {
+pub fn judge(sample: [Index], comparisons: [Comparison], rules: Rules) -> Finding {
   // No year is left out, and each is on its own side of the window.
   claim is_ranked(result.ranking) and is_ranked(result.outside)
   claim every year: Int {
@@ -213,7 +199,7 @@ pub fn judge(
   // A year is proposed just when it deserves to be on the sample as given, and isn't withheld.
   claim every at, candidate in result.ranking {
     if deserves_date(result.ranking, result.outside, at, rules) {
-      moving = result.strongest_recount(sample, comparisons, min_overlap, rules, :moves_date)
+      moving = result.strongest_recount(sample, comparisons, rules, :moves_date)
       is_withheld = moving is some(recount)
         and recount.candidate.score.units - candidate.score.units >= rules.min_gain.units
       result.verdict == if is_withheld { :miscounted } else { :dated(candidate.year) }
@@ -232,7 +218,7 @@ pub fn judge(
 
   // There's no date while any recount that moves it gains enough.
   claim if result.verdict is :dated(year) {
-    evidence = evidence_for(year, sample, comparisons, result.roles, min_overlap, rules)
+    evidence = Evidence { sample, comparisons, roles: result.roles, best_year: year, rules }
     no_recount_reaches(evidence, result.ranking[0].score.units + rules.min_gain.units)
   }
 
@@ -265,29 +251,11 @@ pub fn judge(
 
   // Recounts take time, so they're only tried here if there's a date to withhold.
   if verdict is :dated(year) {
-    evidence = evidence_for(year, sample, comparisons, roles, min_overlap, rules)
+    evidence = Evidence { sample, comparisons, roles, best_year: year, rules }
     if may_be_miscounted(evidence, ranking[0], rules.min_gain) { verdict = :miscounted }
   }
 
   Finding { roles, ranking, outside, verdict }
-}
-
-fn evidence_for(
-  best_year: Int,
-  sample: [Index],
-  comparisons: [Comparison],
-  roles: [Role],
-  min_overlap: MinOverlap,
-  rules: Rules,
-) -> Evidence {
-  claim identical(result.sample, sample) and identical(result.comparisons, comparisons)
-  claim result.roles == roles and result.best_year == best_year
-  claim result.min_overlap == min_overlap
-    and result.min_t == rules.min_t
-    and result.quorum == rules.quorum
-
-  Rules { min_t, quorum, .. } = rules
-  Evidence { sample, comparisons, roles, best_year, min_overlap, min_t, quorum }
 }
 
 // Takes what was judged. Returns none if there's no best year, or the sample is too short.
@@ -295,10 +263,12 @@ pub fn Finding.strongest_recount(
   self,
   sample: [Index],
   comparisons: [Comparison],
-  min_overlap: MinOverlap,
   rules: Rules,
   kind: Kind,
 ) -> Recount? {
   best = try @ranking.first()
-  recounts.strongest(evidence_for(best.year, sample, comparisons, @roles, min_overlap, rules), kind)
+  recounts.strongest(
+    Evidence { sample, comparisons, roles: @roles, best_year: best.year, rules },
+    kind,
+  )
 }

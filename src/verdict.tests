@@ -5,12 +5,17 @@ import ./rings { Ring, Width }
 import ./sliding { Score }
 import ./window { Year }
 
-const example_rules = Rules { min_t: 3.5, quorum: 3, min_lead: 1.5, min_gain: 0.3, this_year: 2027 }
+pub const example_rules = Rules {
+  min_overlap: 50,
+  min_t: 3.5,
+  quorum: 3,
+  min_lead: 1.5,
+  min_gain: 0.3,
+  this_year: 2027,
+}
 
 // An empty sample has no recounts.
-fn judge_years(comparisons: [Comparison], rules: Rules) -> Finding {
-  judge([], comparisons, 50, rules)
-}
+fn judge_years(comparisons: [Comparison], rules: Rules) -> Finding { judge([], comparisons, rules) }
 
 fn verdict_of(comparisons: [Comparison]) -> Verdict {
   judge_years(comparisons, example_rules).verdict
@@ -87,13 +92,12 @@ fn compare_with_forest(sample: [Index]) -> List<Comparison> {
 
 fn judge_in_forest(beam: [Ring], rules: Rules = example_rules) -> Finding {
   sample = growth.detrend(beam)
-  judge(sample, compare_with_forest(sample), 50, rules)
+  judge(sample, compare_with_forest(sample), rules)
 }
 
 fn recount_in_forest(beam: [Ring], kind: Kind) -> Recount {
   sample = growth.detrend(beam)
-  judge_in_forest(beam)
-      .strongest_recount(sample, compare_with_forest(sample), 50, example_rules, kind)
+  judge_in_forest(beam).strongest_recount(sample, compare_with_forest(sample), example_rules, kind)
     else panic("the beam is long enough")
 }
 
@@ -168,7 +172,7 @@ test "a ring that's up to 20 times off, in a region with such a year, dates no u
     references.compare(stranger, references.Reference { ..site, rings }, 50)
   })
 
-  expect judge(stranger, comparisons, 50, example_rules).verdict is not :dated(_) | :miscounted
+  expect judge(stranger, comparisons, example_rules).verdict is not :dated(_) | :miscounted
 }
 
 // ## Windows
