@@ -162,7 +162,7 @@ fn recounts_shown(outcome: Outcome, rules: Rules) -> List<Recount> {
   // A recount casts no doubt on the count unless it clearly beats the sample as it was written.
   claim every recount in result {
     (outcome.finding.verdict is :miscounted and outcome.moving == recount)
-      or every year in outcome.finding.ranking + outcome.finding.outside {
+      or every year in outcome.finding.ranking.within + outcome.finding.ranking.outside {
         recount.candidate.score.units - year.score.units >= rules.min_lead.units
       }
   }
@@ -183,8 +183,8 @@ fn recounts_shown(outcome: Outcome, rules: Rules) -> List<Recount> {
 
 fn is_convincing(recount: Recount, finding: Finding, rules: Rules) -> Bool {
   recount.candidate.support.size >= rules.quorum
-    and finding.ranking.all(year => recount.gain_over(year) >= rules.min_lead)
-    and finding.outside.all(year => recount.gain_over(year) >= rules.min_lead)
+    and finding.ranking.within.all(year => recount.gain_over(year) >= rules.min_lead)
+    and finding.ranking.outside.all(year => recount.gain_over(year) >= rules.min_lead)
 }
 
 table rank_title(rank: Int) -> Str {
@@ -214,17 +214,18 @@ pub fn findings(sample: [Index], plan: Plan, outcome: Outcome) -> Text {
     lines.append(support_table(recount.candidate, recount.fits, plan.rules, outcome))
   }
 
-  if finding.outside.first_where(other => is_blamed(other, finding.verdict)) is some(blamed) {
+  if finding.ranking.outside.first_where(other => is_blamed(other, finding.verdict))
+      is some(blamed) {
     lines.append(year_section("Outside the window", blamed, plan.rules, outcome))
   }
 
-  for rank, candidate in finding.ranking {
+  for rank, candidate in finding.ranking.within {
     if rank < candidates_shown or is_blamed(candidate, finding.verdict) {
       lines.append(year_section(rank_title(rank), candidate, plan.rules, outcome))
     }
   }
 
-  if finding.ranking.size == 1 {
+  if finding.ranking.within.size == 1 {
     rival = if plan.rules.window.is_given() {
       "none in the window"
     } else {

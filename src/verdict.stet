@@ -1,10 +1,10 @@
-// Ranks the candidate years, and decides whether the best one may be proposed as the date.
+// Decides whether the best year may be proposed as the date.
 import ./candidates { Candidate, Threshold }
 import ./growth { Index }
+import ./ranking { Ranking }
 import ./recounts { Change, Evidence, Kind, Recount }
 import ./references { Comparison }
 import ./rules { Rules }
-import ./window { Window }
 import ./witnesses { Role }
 
 pub type Verdict =
@@ -17,37 +17,22 @@ pub type Verdict =
   | in_the_future
   | miscounted
 
-// `roles` has each reference's role. `ranking` has every year in the window that was scored,
-// best first, so the second is the strongest rival there. `outside` has the rest, best first too.
-pub data Finding {
-  roles: List<Role>,
-  ranking: List<Candidate>,
-  outside: List<Candidate>,
-  verdict: Verdict,
-}
-
-spec fn is_within(window: Window, year: Int) -> Bool {
-  (if window.earliest is some(first) { year >= first.number })
-    and (if window.latest is some(last) { year <= last.number })
-}
-
-spec fn is_ranked(ranking: [Candidate]) -> Bool {
-  every b in 0..ranking.size {
-    every a in 0..b { ranking[a].score >= ranking[b].score }
-  }
-}
+// `roles` has each reference's role.
+pub data Finding { roles: List<Role>, ranking: Ranking, verdict: Verdict }
 
 spec fn clearly_beats(best: Candidate, rival: Candidate, rules: Rules) -> Bool {
   best.score.units - rival.score.units >= rules.min_lead.units
     and best.support.size >= rival.support.size
 }
 
-spec fn deserves_date(ranking: [Candidate], outside: [Candidate], at: Int, rules: Rules) -> Bool {
-  ranking[at].support.size >= rules.quorum
-    and ranking[at].year <= rules.this_year
-    and (every other in outside { clearly_beats(ranking[at], other, rules) })
-    and every other in 0..ranking.size {
-      other == at or clearly_beats(ranking[at], ranking[other], rules)
+// Whether the year at this position in the window meets every condition but the recounts'.
+spec fn deserves_date(years: Ranking, at: Int, rules: Rules) -> Bool {
+  years.within.get(at) is some(best)
+    and best.support.size >= rules.quorum
+    and best.year <= rules.this_year
+    and (every other in years.outside { clearly_beats(best, other, rules) })
+    and every other in 0..years.within.size {
+      other == at or clearly_beats(best, years.within[other], rules)
     }
 }
 
@@ -60,16 +45,17 @@ fn year_with_more_witnesses(best: Candidate, others: [Candidate]) -> Int? {
   others.first_where(other => other.support.size > best.support.size)?.year
 }
 
-fn decide(ranking: [Candidate], outside: [Candidate], rules: Rules) -> Verdict {
-  proved require is_ranked(ranking) and is_ranked(outside)
+fn decide(years: Ranking, rules: Rules) -> Verdict {
+  proved require ranking.is_ranked(years.within) and ranking.is_ranked(years.outside)
   claim if result is :dated(year) {
-    ranking.size > 0 and ranking[0].year == year and deserves_date(ranking, outside, 0, rules)
+    deserves_date(years, 0, rules) and years.within[0].year == year
   }
 
-  best = ranking.first() else return :no_overlap
+  Ranking { within, outside } = years
+  best = within.first() else return :no_overlap
   if best.support.size < rules.quorum { return :too_few_witnesses }
-  if ranking.get(1) is some(rival) and is_too_close(best, rival, rules) { return :too_close }
-  if year_with_more_witnesses(best, ranking) is some(year) { return :outnumbered(year) }
+  if within.get(1) is some(rival) and is_too_close(best, rival, rules) { return :too_close }
+  if year_with_more_witnesses(best, within) is some(year) { return :outnumbered(year) }
   if best.year > rules.this_year { return :in_the_future }
 
   // The window may be wrong, and then its best year is a chance match that only these can expose.
@@ -79,51 +65,6 @@ fn decide(ranking: [Candidate], outside: [Candidate], rules: Rules) -> Verdict {
 
   if year_with_more_witnesses(best, outside) is some(year) { return :outnumbered(year) }
   :dated(best.year)
-}
-
-// Returns the years within the window, and then the rest.
-fn split_by_window(years: [Int], window: Window) -> (List<Int>, List<Int>) {
-  claim every year: Int {
-    result.0.has(year) == (years.has(year) and is_within(window, year))
-      and result.1.has(year) == (years.has(year) and not is_within(window, year))
-  }
-
-  claim if years.all_distinct(year => year) { result.0.all_distinct(year => year) }
-
-  (years.filter(year => window.has(year)), years.filter(year => not window.has(year)))
-}
-
-// Whether each year is weighed from its own fits, in which the window has no say.
-spec fn are_weighed(
-  ranking: [Candidate],
-  comparisons: [Comparison],
-  roles: [Role],
-  rules: Rules,
-) -> Bool {
-  roles.size == comparisons.size and every ranked in ranking {
-    fits = references.fits_in(comparisons, ranked.year)
-    ranked == candidates.weigh(fits, roles, ranked.year, rules.min_t, rules.quorum)
-  }
-}
-
-// Returns the years best first. A tie keeps their order.
-fn rank(years: [Int], comparisons: [Comparison], roles: [Role], rules: Rules) -> List<Candidate> {
-  require roles.size == comparisons.size
-  claim is_ranked(result) and are_weighed(result, comparisons, roles, rules)
-  claim every ranked in result { years.has(ranked.year) }
-  claim every year in years {
-    any ranked in result { ranked.year == year }
-  }
-
-  claim if years.all_distinct(year => year) { result.all_distinct(ranked => ranked.year) }
-
-  var ranking = years.map(year => {
-    fits = references.fits_in(comparisons, year)
-    candidates.weigh(fits, roles, year, rules.min_t, rules.quorum)
-  })
-
-  ranking.sort_with((a, b) => a.score > b.score)
-  ranking
 }
 
 // Whether each of these references matches the sample in this year, and no two share a tree or
@@ -167,38 +108,12 @@ fn may_be_miscounted(evidence: Evidence, best: Candidate, min_gain: Threshold) -
 }
 
 pub fn judge(sample: [Index], comparisons: [Comparison], rules: Rules) -> Finding {
-  // No year is left out, and each is on its own side of the window.
-  claim is_ranked(result.ranking) and is_ranked(result.outside)
-  claim every year: Int {
-    if candidates.is_scored(comparisons, result.roles, year) {
-      if is_within(rules.window, year) {
-        any ranked in result.ranking { ranked.year == year }
-      } else {
-        any ranked in result.outside { ranked.year == year }
-      }
-    }
-  }
-
-  // Nor is one made up, or ranked twice so that it's its own rival.
-  claim every ranked in result.ranking {
-    candidates.is_scored(comparisons, result.roles, ranked.year)
-      and is_within(rules.window, ranked.year)
-  }
-
-  claim every ranked in result.outside {
-    candidates.is_scored(comparisons, result.roles, ranked.year)
-      and not is_within(rules.window, ranked.year)
-  }
-
-  claim result.ranking.all_distinct(ranked => ranked.year)
-
   claim result.roles == witnesses.assign(comparisons)
-  claim are_weighed(result.ranking, comparisons, result.roles, rules)
-  claim are_weighed(result.outside, comparisons, result.roles, rules)
+  claim result.ranking.has_just_the_scored_years(comparisons, result.roles, rules)
 
   // A year is proposed just when it deserves to be on the sample as given, and isn't withheld.
-  claim every at, candidate in result.ranking {
-    if deserves_date(result.ranking, result.outside, at, rules) {
+  claim every at, candidate in result.ranking.within {
+    if deserves_date(result.ranking, at, rules) {
       moving = result.strongest_recount(sample, comparisons, rules, :moves_date)
       is_withheld = moving is some(recount)
         and recount.candidate.score.units - candidate.score.units >= rules.min_gain.units
@@ -206,56 +121,43 @@ pub fn judge(sample: [Index], comparisons: [Comparison], rules: Rules) -> Findin
     }
   }
 
-  claim if result.verdict is :dated(year) {
-    result.ranking.size > 0
-      and result.ranking[0].year == year
-      and deserves_date(result.ranking, result.outside, 0, rules)
-  }
-
-  claim if result.verdict is :miscounted {
-    result.ranking.size > 0 and deserves_date(result.ranking, result.outside, 0, rules)
-  }
+  claim if result.verdict is :dated(_) | :miscounted { deserves_date(result.ranking, 0, rules) }
+  claim if result.verdict is :dated(year) { result.ranking.within.first()?.year == year }
 
   // There's no date while any recount that moves it gains enough.
   claim if result.verdict is :dated(year) {
     evidence = Evidence { sample, comparisons, roles: result.roles, best_year: year, rules }
-    no_recount_reaches(evidence, result.ranking[0].score.units + rules.min_gain.units)
+    no_recount_reaches(evidence, result.ranking.within[0].score.units + rules.min_gain.units)
   }
 
   // Whatever the settings are, a date never rests on one set of trees, and never wins a tie.
   claim if result.verdict is :dated(year) {
-    support = result.ranking[0].support
+    support = result.ranking.within[0].support
     support.size >= 2 and agree_independently(comparisons, support, year, rules.min_t)
-  }
-
-  claim if result.verdict is :dated(year) {
-    every other in result.ranking { other.year == year or other.score < result.ranking[0].score }
   }
 
   // A date is never outside the window, and the window never hides a year that fits as well.
   claim if result.verdict is :dated(year) {
-    is_within(rules.window, year)
-      and every other in result.outside { other.score < result.ranking[0].score }
+    ranking.is_within(rules.window, year)
+      and every other in result.ranking.within + result.ranking.outside {
+        other.year == year or other.score < result.ranking.within[0].score
+      }
   }
 
   roles = witnesses.assign(comparisons)
-  years = candidates.scored_years(comparisons, roles)
-  (years_within, years_outside) = split_by_window(years, rules.window)
-  ranking = rank(years_within, comparisons, roles, rules)
-  outside = rank(years_outside, comparisons, roles, rules)
-
-  var verdict = decide(ranking, outside, rules)
+  years = ranking.rank_years(comparisons, roles, rules)
+  var verdict = decide(years, rules)
   prove if verdict is :dated(year) {
-    agree_independently(comparisons, ranking[0].support, year, rules.min_t)
+    agree_independently(comparisons, years.within[0].support, year, rules.min_t)
   }
 
   // Recounts take time, so they're only tried here if there's a date to withhold.
   if verdict is :dated(year) {
     evidence = Evidence { sample, comparisons, roles, best_year: year, rules }
-    if may_be_miscounted(evidence, ranking[0], rules.min_gain) { verdict = :miscounted }
+    if may_be_miscounted(evidence, years.within[0], rules.min_gain) { verdict = :miscounted }
   }
 
-  Finding { roles, ranking, outside, verdict }
+  Finding { roles, ranking: years, verdict }
 }
 
 // Takes what was judged. Returns none if there's no best year, or the sample is too short.
@@ -266,7 +168,7 @@ pub fn Finding.strongest_recount(
   rules: Rules,
   kind: Kind,
 ) -> Recount? {
-  best = try @ranking.first()
+  best = try @ranking.within.first()
   recounts.strongest(
     Evidence { sample, comparisons, roles: @roles, best_year: best.year, rules },
     kind,

@@ -3,7 +3,7 @@ import ./forest
 import ./growth
 import ./rings { Ring, Width }
 import ./sliding { Score }
-import ./window { Year }
+import ./window { Window, Year }
 
 pub const example_rules = Rules {
   min_overlap: 50,
@@ -50,7 +50,7 @@ test "references from the same trees don't make up the number" {
 test "a master chronology neither joins its sites nor makes a rival, and its own years aren't ranked" {
   finding = judge_years([fitting("abc", [0, 30, 30])] + unanimous([9, 1]), example_rules)
   expect finding.verdict == :dated(1500)
-  expect finding.ranking == [
+  expect finding.ranking.within == [
     Candidate { year: 1500, score: 9, support: [1, 2, 3] },
     Candidate { year: 1501, score: 1, support: [] },
   ]
@@ -64,7 +64,7 @@ test "a master chronology doesn't make up the number" {
 test "a tie is never dated, and the earlier year is listed first" {
   finding = judge_years(unanimous([9, 1, 9]), example_rules)
   expect finding.verdict == :too_close
-  expect finding.ranking.map(candidate => candidate.year) == [1500, 1502, 1501]
+  expect finding.ranking.within.map(candidate => candidate.year) == [1500, 1502, 1501]
 }
 
 test "a rival blocks a date even if it has too few witnesses of its own" {
@@ -131,9 +131,9 @@ test "a recount withholds the date at exactly the gain, and never replaces it" {
   finding = judge_in_forest(beam)
   recount = recount_in_forest(beam, :moves_date)
   expect finding.verdict == :miscounted
-  expect (finding.ranking[0].year, recount.candidate.year) == (1498, 1499)
+  expect (finding.ranking.within[0].year, recount.candidate.year) == (1498, 1499)
 
-  gain = Threshold(recount.candidate.score - finding.ranking[0].score)
+  gain = Threshold(recount.candidate.score - finding.ranking.within[0].score)
   expect judge_in_forest(beam, Rules { ..example_rules, min_gain: gain }).verdict == :miscounted
   expect judge_in_forest(beam, Rules { ..example_rules, min_gain: gain + 0.01 })
     == Finding { ..finding, verdict: :dated(1498) }
@@ -153,7 +153,7 @@ test "a recount that keeps the date doesn't withhold it" {
   beam = miscounted(100, 15, false)
   finding = judge_in_forest(beam)
   expect finding.verdict == :dated(1499)
-  expect recount_in_forest(beam, :keeps_date).gain_over(finding.ranking[0]) >= 1
+  expect recount_in_forest(beam, :keeps_date).gain_over(finding.ranking.within[0]) >= 1
 }
 
 fn with_ring_scaled(take series: List<Ring>, at: Int, factor: F64) -> List<Ring> {
@@ -187,8 +187,8 @@ fn years_of(ranking: [Candidate]) -> List<Int> { ranking.map(candidate => candid
 test "the years in the window are ranked apart from the rest" {
   finding = judge_years(unanimous([1, 2, 9, 2, 3]), within(1501, 1503))
   expect finding.verdict == :dated(1502)
-  expect years_of(finding.ranking) == [1502, 1501, 1503]
-  expect years_of(finding.outside) == [1504, 1500]
+  expect years_of(finding.ranking.within) == [1502, 1501, 1503]
+  expect years_of(finding.ranking.outside) == [1504, 1500]
 }
 
 test "a year outside the window is never proposed" {
@@ -227,8 +227,9 @@ test "a window changes no year's standing, and gives just the date within it tha
   last = each(first..=1502)
   open = judge_years(comparisons, example_rules)
   bounded = judge_years(comparisons, within(first, last))
-  expect open.outside.is_empty() and bounded.roles == open.roles
-  expect bounded.ranking == open.ranking.filter(candidate => first <= candidate.year <= last)
+  expect open.ranking.outside.is_empty() and bounded.roles == open.roles
+  expect bounded.ranking.within
+    == open.ranking.within.filter(candidate => first <= candidate.year <= last)
   if open.verdict is :dated(year) and first <= year <= last {
     expect bounded.verdict == open.verdict
   } else {
