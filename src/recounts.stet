@@ -1,6 +1,7 @@
 // Tries the sample as it would be if a ring or two had been overlooked, or counted in error.
 import ./candidates { Candidate }
 import ./growth { Index }
+import ./ranking { Ranking }
 import ./references { Comparison }
 import ./rules { Rules }
 import ./sliding { Fit, Score, Split }
@@ -24,6 +25,18 @@ pub type Kind = moves_date | keeps_date
 pub data Recount { change: Change, after_ring: Size, fits: List<Fit?>, candidate: Candidate }
 
 pub fn Recount.gain_over(self, best: Candidate) -> Score { @candidate.score - best.score }
+
+// Takes a recount that moves the date.
+pub fn Recount.withholds(self, best: Candidate, rules: Rules) -> Bool {
+  @gain_over(best) >= rules.min_gain
+}
+
+// Whether it's as convincing as a date has to be. Some recount often gains a little by chance.
+pub fn Recount.is_convincing(self, years: Ranking, rules: Rules) -> Bool {
+  @candidate.support.size >= rules.quorum
+    and years.within.all(year => @gain_over(year) >= rules.min_lead)
+    and years.outside.all(year => @gain_over(year) >= rules.min_lead)
+}
 
 // What the best year was found from, and how it was scored.
 pub data Evidence {
@@ -184,7 +197,7 @@ spec fn years_gained(change: Change) -> Int {
 // The position in the sample as given of the first ring that's kept after the change.
 spec fn resumes_at(change: Change, ring: Int) -> Int { ring + max(-years_gained(change), 0) }
 
-pub spec fn is_allowed(sample: [Index], change: Change, ring: Int) -> Bool {
+spec fn is_allowed(sample: [Index], change: Change, ring: Int) -> Bool {
   0 <= ring <= resumes_at(change, ring) <= sample.size
     and sample[..ring].count(index => index is not none) >= 5
     and sample[resumes_at(change, ring)..].count(index => index is not none) >= 5
@@ -220,7 +233,7 @@ spec fn fit_of(
   )
 }
 
-pub spec fn fits_of(evidence: Evidence, kind: Kind, change: Change, ring: Int) -> [Fit?] {
+spec fn fits_of(evidence: Evidence, kind: Kind, change: Change, ring: Int) -> [Fit?] {
   evidence.comparisons.map(comparison => fit_of(evidence, comparison, kind, change, ring))
 }
 
@@ -241,10 +254,21 @@ spec fn is_recount(recount: Recount, evidence: Evidence, kind: Kind) -> Bool {
 }
 
 // Whether these fits score less than so many hundredths, whichever witnesses are heard.
-pub spec fn scores_below(evidence: Evidence, fits: [Fit?], units: Int) -> Bool {
+spec fn scores_below(evidence: Evidence, fits: [Fit?], units: Int) -> Bool {
   every panel: List<Size> {
     if candidates.is_panel(panel, evidence.roles, evidence.rules.quorum) {
       candidates.total_t(fits, panel) < units * evidence.rules.quorum
+    }
+  }
+}
+
+// Whether every recount that moves the date scores less than so many hundredths.
+pub spec fn no_recount_reaches(evidence: Evidence, units: Int) -> Bool {
+  every change: Change {
+    every ring: Size {
+      if is_allowed(evidence.sample, change, ring) {
+        scores_below(evidence, fits_of(evidence, :moves_date, change, ring), units)
+      }
     }
   }
 }

@@ -3,12 +3,12 @@ import printf
 import ./archive { Unavailable }
 import ./candidates { Candidate }
 import ./growth { Index }
-import ./recounts { Change, Recount }
+import ./recounts { Change }
 import ./references
 import ./rules { Rules }
 import ./search { Outcome, Plan }
 import ./sliding { Fit }
-import ./verdict { Finding, Verdict }
+import ./verdict { Verdict }
 import ./window { Window }
 import ./witnesses { Role, Witness }
 
@@ -156,37 +156,6 @@ table change_in_words(change: Change) -> Str {
   :take_out_two => "2 rings taken out"
 }
 
-// Some recount often gains a little by chance, so one is only shown if it withheld the date, or
-// is as convincing as a date has to be.
-fn recounts_shown(outcome: Outcome, rules: Rules) -> List<Recount> {
-  // A recount casts no doubt on the count unless it clearly beats the sample as it was written.
-  claim every recount in result {
-    (outcome.finding.verdict is :miscounted and outcome.moving == recount)
-      or every year in outcome.finding.ranking.within + outcome.finding.ranking.outside {
-        recount.candidate.score.units - year.score.units >= rules.min_lead.units
-      }
-  }
-
-  finding = outcome.finding
-  var shown = List<Recount>()
-  if outcome.moving is some(recount)
-      and (finding.verdict is :miscounted or is_convincing(recount, finding, rules)) {
-    shown.push(recount)
-  }
-
-  if outcome.keeping is some(recount) and is_convincing(recount, finding, rules) {
-    shown.push(recount)
-  }
-
-  shown
-}
-
-fn is_convincing(recount: Recount, finding: Finding, rules: Rules) -> Bool {
-  recount.candidate.support.size >= rules.quorum
-    and finding.ranking.within.all(year => recount.gain_over(year) >= rules.min_lead)
-    and finding.ranking.outside.all(year => recount.gain_over(year) >= rules.min_lead)
-}
-
 table rank_title(rank: Int) -> Str {
   0    => "Best year"
   1    => "Strongest rival"
@@ -208,7 +177,7 @@ pub fn findings(sample: [Index], plan: Plan, outcome: Outcome) -> Text {
   var lines: List<Text> = [headline(finding.verdict, plan.rules.window), ""]
   lines.append(basis(sample, plan, outcome))
 
-  for recount in recounts_shown(outcome, plan.rules) {
+  for recount in finding.notable_recounts(plan.rules) {
     change = "{change_in_words(recount.change)} after ring {recount.after_ring}"
     lines.append(["", "Recount: {standing(recount.candidate)}, with {change}"])
     lines.append(support_table(recount.candidate, recount.fits, plan.rules, outcome))

@@ -1,8 +1,10 @@
 import ./fake_fits { fits_with, fitting, in_witnesses }
 import ./places { Place }
+import ./recounts { Recount }
 import ./references { Comparison }
 import ./search { Origin }
 import ./sliding { Score }
+import ./verdict { Finding }
 import ./window { between }
 
 test calendar_year {
@@ -35,7 +37,12 @@ fn report_on(
   }
 
   sample = List.filled_by(61, at => if at == 7 { none } else { some(0.0) })
-  finding = verdict.judge(sample, comparisons, rules)
+  finding = Finding {
+    ..verdict.judge(sample, comparisons, rules, is_last_circle: true),
+    moving,
+    keeping,
+  }
+
   findings(sample, plan, Outcome {
     radius: 100,
     list_source: :primary,
@@ -43,8 +50,6 @@ fn report_on(
     origins,
     not_found: [],
     finding,
-    moving,
-    keeping,
   })
 }
 

@@ -3,7 +3,6 @@
 import ./archive { Archive, Source }
 import ./growth { Index }
 import ./places { Place, Radius }
-import ./recounts { Recount }
 import ./references { Comparison }
 import ./rules { Rules }
 import ./server { Entry, Server }
@@ -26,8 +25,6 @@ pub data Outcome {
   origins: Map<Text, Origin>,     // by reference id
   not_found: List<Text>,          // the excluded ids that no list placed within its circle
   finding: Finding,
-  moving: Recount?,   // the strongest recount that moves the date
-  keeping: Recount?,  // and the strongest that keeps it
 }
 
 data Nearby { id: Text, kilometers: F64 }
@@ -168,13 +165,12 @@ pub fn search(sample: [Index], from: Archive, plan: Plan) -> Outcome fails archi
   }
 
   claim if succeeds {
-    result.finding == verdict.judge(sample, result.comparisons, plan.rules)
+    is_last_circle = result.radius == plan.max_radius
+    result.finding == verdict.judge(sample, result.comparisons, plan.rules, is_last_circle)
   }
 
   claim if succeeds {
-    Outcome { finding, comparisons, .. } = result
-    result.moving == finding.strongest_recount(sample, comparisons, plan.rules, :moves_date)
-      and result.keeping == finding.strongest_recount(sample, comparisons, plan.rules, :keeps_date)
+    result.finding.has_strongest_recounts(sample, result.comparisons, plan.rules)
   }
 
   // Each circle is around the building, and the one that's reported is the last and the largest.
@@ -230,23 +226,13 @@ pub fn search(sample: [Index], from: Archive, plan: Plan) -> Outcome fails archi
     prove are_just_those_wanted(comparisons, plan)
 
     // Everything found so far is judged together, since a whole circle may hold a rival.
-    finding = verdict.judge(sample, comparisons, plan.rules)
-    if finding.verdict is not :dated(_) and places.widen(radius, plan.max_radius) is some(wider) {
-      radius = wider
+    wider = places.widen(radius, plan.max_radius)
+    finding = verdict.judge(sample, comparisons, plan.rules, is_last_circle: wider is none)
+    if finding.verdict is not :dated(_) and wider is some(next) {
+      radius = next
       continue
     }
 
-    moving = finding.strongest_recount(sample, comparisons, plan.rules, :moves_date)
-    keeping = finding.strongest_recount(sample, comparisons, plan.rules, :keeps_date)
-    return Outcome {
-      radius,
-      list_source,
-      comparisons,
-      origins,
-      not_found,
-      finding,
-      moving,
-      keeping,
-    }
+    return Outcome { radius, list_source, comparisons, origins, not_found, finding }
   }
 }

@@ -2,7 +2,7 @@
 import ./candidates { Candidate, Threshold }
 import ./growth { Index }
 import ./ranking { Ranking }
-import ./recounts { Change, Evidence, Kind, Recount }
+import ./recounts { Evidence, Kind, Recount }
 import ./references { Comparison }
 import ./rules { Rules }
 import ./witnesses { Role }
@@ -17,23 +17,12 @@ pub type Verdict =
   | in_the_future
   | miscounted
 
-// `roles` has each reference's role.
-pub data Finding { roles: List<Role>, ranking: Ranking, verdict: Verdict }
-
-spec fn clearly_beats(best: Candidate, rival: Candidate, rules: Rules) -> Bool {
-  best.score.units - rival.score.units >= rules.min_lead.units
-    and best.support.size >= rival.support.size
-}
-
-// Whether the year at this position in the window meets every condition but the recounts'.
-spec fn deserves_date(years: Ranking, at: Int, rules: Rules) -> Bool {
-  years.within.get(at) is some(best)
-    and best.support.size >= rules.quorum
-    and best.year <= rules.this_year
-    and (every other in years.outside { clearly_beats(best, other, rules) })
-    and every other in 0..years.within.size {
-      other == at or clearly_beats(best, years.within[other], rules)
-    }
+pub data Finding {
+  roles: List<Role>,  // each reference's
+  ranking: Ranking,
+  verdict: Verdict,
+  moving: Recount?,   // the strongest recount that moves the date
+  keeping: Recount?,  // and the strongest that keeps it
 }
 
 fn is_too_close(best: Candidate, rival: Candidate, rules: Rules) -> Bool {
@@ -47,6 +36,7 @@ fn year_with_more_witnesses(best: Candidate, others: [Candidate]) -> Int? {
 
 fn decide(years: Ranking, rules: Rules) -> Verdict {
   proved require ranking.is_ranked(years.within) and ranking.is_ranked(years.outside)
+  claim result is not :miscounted
   claim if result is :dated(year) {
     deserves_date(years, 0, rules) and years.within[0].year == year
   }
@@ -65,6 +55,127 @@ fn decide(years: Ranking, rules: Rules) -> Verdict {
 
   if year_with_more_witnesses(best, outside) is some(year) { return :outnumbered(year) }
   :dated(best.year)
+}
+
+// Recounts take time, so they're only all tried for a finding that ends the search, which is one
+// that gives a date or is for the last circle. Any other may lack them.
+pub fn judge(
+  sample: [Index],
+  comparisons: [Comparison],
+  rules: Rules,
+  is_last_circle: Bool,
+) -> Finding {
+  claim result.roles == witnesses.assign(comparisons)
+  claim result.ranking.has_just_the_scored_years(comparisons, result.roles, rules)
+  claim if is_last_circle or result.verdict is :dated(_) {
+    result.has_strongest_recounts(sample, comparisons, rules)
+  }
+
+  // A year is proposed just when it deserves to be on the sample as given, and isn't withheld.
+  claim if result.verdict is :dated(_) | :miscounted { deserves_date(result.ranking, 0, rules) }
+  claim every at, best in result.ranking.within {
+    if deserves_date(result.ranking, at, rules) {
+      moving = result.strongest_recount(:moves_date, sample, comparisons, rules)
+      result.verdict
+        == if gains_enough(moving, best, rules) { :miscounted } else { :dated(best.year) }
+    }
+  }
+
+  claim if result.verdict is :dated(year) { result.is_safe_date(year, sample, comparisons, rules) }
+
+  roles = witnesses.assign(comparisons)
+  years = ranking.rank_years(comparisons, roles, rules)
+  var verdict = decide(years, rules), moving: Recount? = none, keeping: Recount? = none
+  prove if verdict is :dated(year) {
+    agree_independently(comparisons, years.within[0].support, year, rules.min_t)
+  }
+
+  if years.within.first() is some(best) and (is_last_circle or verdict is :dated(_)) {
+    evidence = Evidence { sample, comparisons, roles, best_year: best.year, rules }
+    moving = recounts.strongest(evidence, :moves_date)
+    if verdict is :dated(_) and moving is some(recount) and recount.withholds(best, rules) {
+      verdict = :miscounted
+    }
+
+    prove if verdict is :dated(_) {
+      recounts.no_recount_reaches(evidence, best.score.units + rules.min_gain.units)
+    }
+
+    if is_last_circle or verdict is :dated(_) {
+      keeping = recounts.strongest(evidence, :keeps_date)
+    }
+  }
+
+  Finding { roles, ranking: years, verdict, moving, keeping }
+}
+
+// Returns the recounts that the user should hear of: any that withheld the date or is convincing.
+pub fn Finding.notable_recounts(self, rules: Rules) -> List<Recount> {
+  // A recount casts no doubt on the count unless it clearly beats the sample as it was written.
+  claim every recount in result {
+    (@verdict is :miscounted and @moving == recount)
+      or every year in @ranking.within + @ranking.outside {
+        recount.candidate.score.units - year.score.units >= rules.min_lead.units
+      }
+  }
+
+  var notable = List<Recount>()
+  if @moving is some(recount)
+      and (@verdict is :miscounted or recount.is_convincing(@ranking, rules)) {
+    notable.push(recount)
+  }
+
+  if @keeping is some(recount) and recount.is_convincing(@ranking, rules) { notable.push(recount) }
+  notable
+}
+
+// ## What the claims mean
+
+spec fn clearly_beats(best: Candidate, rival: Candidate, rules: Rules) -> Bool {
+  best.score.units - rival.score.units >= rules.min_lead.units
+    and best.support.size >= rival.support.size
+}
+
+// Whether the year at this position in the window meets every condition but the recounts'.
+spec fn deserves_date(years: Ranking, at: Int, rules: Rules) -> Bool {
+  years.within.get(at) is some(best)
+    and best.support.size >= rules.quorum
+    and best.year <= rules.this_year
+    and (every other in years.outside { clearly_beats(best, other, rules) })
+    and every other in 0..years.within.size {
+      other == at or clearly_beats(best, years.within[other], rules)
+    }
+}
+
+// It's none if there's no best year, or the sample is too short.
+spec fn Finding.strongest_recount(
+  self,
+  kind: Kind,
+  sample: [Index],
+  comparisons: [Comparison],
+  rules: Rules,
+) -> Recount? {
+  best = try @ranking.within.first()
+  recounts.strongest(
+    Evidence { sample, comparisons, roles: @roles, best_year: best.year, rules },
+    kind,
+  )
+}
+
+pub spec fn Finding.has_strongest_recounts(
+  self,
+  sample: [Index],
+  comparisons: [Comparison],
+  rules: Rules,
+) -> Bool {
+  @moving == @strongest_recount(:moves_date, sample, comparisons, rules)
+    and @keeping == @strongest_recount(:keeps_date, sample, comparisons, rules)
+}
+
+// This doesn't call Recount.withholds, so that it checks it.
+spec fn gains_enough(moving: Recount?, best: Candidate, rules: Rules) -> Bool {
+  moving is some(recount)
+    and recount.candidate.score.units - best.score.units >= rules.min_gain.units
 }
 
 // Whether each of these references matches the sample in this year, and no two share a tree or
@@ -86,91 +197,24 @@ spec fn agree_independently(
     }
 }
 
-// Whether every recount that moves the date scores less than so many hundredths.
-spec fn no_recount_reaches(evidence: Evidence, units: Int) -> Bool {
-  every change: Change {
-    every ring: Size {
-      if recounts.is_allowed(evidence.sample, change, ring) {
-        recounts.scores_below(
-          evidence,
-          recounts.fits_of(evidence, :moves_date, change, ring),
-          units,
-        )
-      }
-    }
-  }
-}
-
-fn may_be_miscounted(evidence: Evidence, best: Candidate, min_gain: Threshold) -> Bool {
-  claim result or no_recount_reaches(evidence, best.score.units + min_gain.units)
-
-  recounts.strongest(evidence, :moves_date) is some(recount) and recount.gain_over(best) >= min_gain
-}
-
-pub fn judge(sample: [Index], comparisons: [Comparison], rules: Rules) -> Finding {
-  claim result.roles == witnesses.assign(comparisons)
-  claim result.ranking.has_just_the_scored_years(comparisons, result.roles, rules)
-
-  // A year is proposed just when it deserves to be on the sample as given, and isn't withheld.
-  claim every at, candidate in result.ranking.within {
-    if deserves_date(result.ranking, at, rules) {
-      moving = result.strongest_recount(sample, comparisons, rules, :moves_date)
-      is_withheld = moving is some(recount)
-        and recount.candidate.score.units - candidate.score.units >= rules.min_gain.units
-      result.verdict == if is_withheld { :miscounted } else { :dated(candidate.year) }
-    }
-  }
-
-  claim if result.verdict is :dated(_) | :miscounted { deserves_date(result.ranking, 0, rules) }
-  claim if result.verdict is :dated(year) { result.ranking.within.first()?.year == year }
-
-  // There's no date while any recount that moves it gains enough.
-  claim if result.verdict is :dated(year) {
-    evidence = Evidence { sample, comparisons, roles: result.roles, best_year: year, rules }
-    no_recount_reaches(evidence, result.ranking.within[0].score.units + rules.min_gain.units)
-  }
-
-  // Whatever the settings are, a date never rests on one set of trees, and never wins a tie.
-  claim if result.verdict is :dated(year) {
-    support = result.ranking.within[0].support
-    support.size >= 2 and agree_independently(comparisons, support, year, rules.min_t)
-  }
-
-  // A date is never outside the window, and the window never hides a year that fits as well.
-  claim if result.verdict is :dated(year) {
-    ranking.is_within(rules.window, year)
-      and every other in result.ranking.within + result.ranking.outside {
-        other.year == year or other.score < result.ranking.within[0].score
-      }
-  }
-
-  roles = witnesses.assign(comparisons)
-  years = ranking.rank_years(comparisons, roles, rules)
-  var verdict = decide(years, rules)
-  prove if verdict is :dated(year) {
-    agree_independently(comparisons, years.within[0].support, year, rules.min_t)
-  }
-
-  // Recounts take time, so they're only tried here if there's a date to withhold.
-  if verdict is :dated(year) {
-    evidence = Evidence { sample, comparisons, roles, best_year: year, rules }
-    if may_be_miscounted(evidence, years.within[0], rules.min_gain) { verdict = :miscounted }
-  }
-
-  Finding { roles, ranking: years, verdict }
-}
-
-// Takes what was judged. Returns none if there's no best year, or the sample is too short.
-pub fn Finding.strongest_recount(
+// What's true of a date whatever the settings are. It's the best year in the window, never rests on
+// one set of trees, and never wins a tie, even with a year that the window hides. Nor does any
+// recount that moves it gain enough.
+spec fn Finding.is_safe_date(
   self,
+  year: Int,
   sample: [Index],
   comparisons: [Comparison],
   rules: Rules,
-  kind: Kind,
-) -> Recount? {
-  best = try @ranking.within.first()
-  recounts.strongest(
-    Evidence { sample, comparisons, roles: @roles, best_year: best.year, rules },
-    kind,
-  )
+) -> Bool {
+  evidence = Evidence { sample, comparisons, roles: @roles, best_year: year, rules }
+  @ranking.within.first() is some(best)
+    and best.year == year
+    and ranking.is_within(rules.window, year)
+    and best.support.size >= 2
+    and agree_independently(comparisons, best.support, year, rules.min_t)
+    and (every other in @ranking.within + @ranking.outside {
+      other.year == year or other.score < best.score
+    })
+    and recounts.no_recount_reaches(evidence, best.score.units + rules.min_gain.units)
 }

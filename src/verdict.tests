@@ -15,7 +15,9 @@ pub const example_rules = Rules {
 }
 
 // An empty sample has no recounts.
-fn judge_years(comparisons: [Comparison], rules: Rules) -> Finding { judge([], comparisons, rules) }
+fn judge_years(comparisons: [Comparison], rules: Rules) -> Finding {
+  judge([], comparisons, rules, is_last_circle: true)
+}
 
 fn verdict_of(comparisons: [Comparison]) -> Verdict {
   judge_years(comparisons, example_rules).verdict
@@ -90,15 +92,13 @@ fn compare_with_forest(sample: [Index]) -> List<Comparison> {
   List.filled_by(5, at => references.compare(sample, forest.site(u64(at), 1300, 1600), 50))
 }
 
-fn judge_in_forest(beam: [Ring], rules: Rules = example_rules) -> Finding {
+fn judge_in_forest(
+  beam: [Ring],
+  rules: Rules = example_rules,
+  is_last_circle: Bool = true,
+) -> Finding {
   sample = growth.detrend(beam)
-  judge(sample, compare_with_forest(sample), rules)
-}
-
-fn recount_in_forest(beam: [Ring], kind: Kind) -> Recount {
-  sample = growth.detrend(beam)
-  judge_in_forest(beam).strongest_recount(sample, compare_with_forest(sample), example_rules, kind)
-    else panic("the beam is long enough")
+  judge(sample, compare_with_forest(sample), rules, is_last_circle)
 }
 
 test "a beam from the forest is dated, and one from before the references isn't" {
@@ -129,7 +129,7 @@ test "a slip that's 15 rings or more from the bark never gives a wrong date" {
 test "a recount withholds the date at exactly the gain, and never replaces it" {
   beam = miscounted(100, 85, false)
   finding = judge_in_forest(beam)
-  recount = recount_in_forest(beam, :moves_date)
+  recount = finding.moving else panic("the beam is long enough")
   expect finding.verdict == :miscounted
   expect (finding.ranking.within[0].year, recount.candidate.year) == (1498, 1499)
 
@@ -153,7 +153,19 @@ test "a recount that keeps the date doesn't withhold it" {
   beam = miscounted(100, 15, false)
   finding = judge_in_forest(beam)
   expect finding.verdict == :dated(1499)
-  expect recount_in_forest(beam, :keeps_date).gain_over(finding.ranking.within[0]) >= 1
+  expect finding.keeping is some(recount) and recount.gain_over(finding.ranking.within[0]) >= 1
+}
+
+test "an earlier circle gets the same verdict, and only tries the recounts that it needs" {
+  (beam, rules, tried) = each(
+    (miscounted(100, 15, false), example_rules, (true, true)),
+    (miscounted(100, 85, false), example_rules, (true, false)),
+    (miscounted(100, 85, false), Rules { ..example_rules, quorum: 6 }, (false, false)),
+  )
+  last = judge_in_forest(beam, rules)
+  earlier = judge_in_forest(beam, rules, is_last_circle: false)
+  expect earlier.verdict == last.verdict and last.moving is not none and last.keeping is not none
+  expect (earlier.moving is not none, earlier.keeping is not none) == tried
 }
 
 fn with_ring_scaled(take series: List<Ring>, at: Int, factor: F64) -> List<Ring> {
@@ -172,7 +184,8 @@ test "a ring that's up to 20 times off, in a region with such a year, dates no u
     references.compare(stranger, references.Reference { ..site, rings }, 50)
   })
 
-  expect judge(stranger, comparisons, example_rules).verdict is not :dated(_) | :miscounted
+  expect judge(stranger, comparisons, example_rules, is_last_circle: true).verdict is not :dated(_)
+    | :miscounted
 }
 
 // ## Windows
