@@ -27,11 +27,6 @@ fn Archive.servers(self) -> List<(Source, Server)> {
   servers
 }
 
-spec fn Archive.were_all_asked(self, missing: Unavailable) -> Bool {
-  (any reason in missing.reasons { reason.0 is :primary })
-    and (@mirror is none or any reason in missing.reasons { reason.0 is :mirror })
-}
-
 fn fetch<T: Owned>(
   servers: [(Source, Server)],
   take wanted: Wanted,
@@ -103,4 +98,11 @@ pub fn Archive.download(self, ids: [Text]) -> List<Fetched<Reference>> fails Una
   }
 
   downloads
+}
+
+// ## What the claims mean
+
+spec fn Archive.were_all_asked(self, missing: Unavailable) -> Bool {
+  (any reason in missing.reasons { reason.0 is :primary })
+    and (@mirror is none or any reason in missing.reasons { reason.0 is :mirror })
 }

@@ -75,20 +75,6 @@ fn first_of_each_witness(matches: [Match]) -> List<Match> {
   firsts
 }
 
-// Whether these are at most `size` references, each from a different witness.
-pub spec fn is_panel(panel: [Size], roles: [Role], size: Int) -> Bool {
-  panel.size <= size
-    and (every at in panel { at < roles.size and roles[at] is :in_witness(_) })
-    and panel.all_distinct(at => roles.get(at))
-}
-
-// A reference's t in hundredths, which is 0 if it doesn't overlap.
-pub spec fn t_units(fits: [Fit?], at: Int) -> Int {
-  if fits.get(at) is some(some(fit)) { fit.t.units } else { 0 }
-}
-
-pub spec fn total_t(fits: [Fit?], panel: [Size]) -> Int { panel.sum(at => t_units(fits, at)) }
-
 // Takes each reference's fit in this year. A witness speaks through its best reference, and the
 // score is the mean t of the `quorum` best witnesses, where one that's lacking counts as 0. Matches
 // below `min_t` count toward the score too, or a rival that only just missed the threshold would
@@ -152,12 +138,6 @@ pub fn weigh(
   Candidate { year, score: total.div(quorum, :floor), support }
 }
 
-pub spec fn is_scored(comparisons: [Comparison], roles: [Role], year: Int) -> Bool {
-  any at, comparison in comparisons {
-    roles.get(at) is some(:in_witness(_)) and comparison.fit(year) is not none
-  }
-}
-
 // Returns each year that has a long enough overlap with some reference that's used, in order.
 pub fn scored_years(comparisons: [Comparison], roles: [Role]) -> List<Int> {
   require roles.size == comparisons.size
@@ -178,6 +158,28 @@ pub fn scored_years(comparisons: [Comparison], roles: [Role]) -> List<Int> {
   }
 
   years.keys().sorted()
+}
+
+// ## What the claims mean
+
+// Whether these are at most `size` references, each from a different witness.
+pub spec fn is_panel(panel: [Size], roles: [Role], size: Int) -> Bool {
+  panel.size <= size
+    and (every at in panel { at < roles.size and roles[at] is :in_witness(_) })
+    and panel.all_distinct(at => roles.get(at))
+}
+
+// A reference's t in hundredths, which is 0 if it doesn't overlap.
+pub spec fn t_units(fits: [Fit?], at: Int) -> Int {
+  if fits.get(at) is some(some(fit)) { fit.t.units } else { 0 }
+}
+
+pub spec fn total_t(fits: [Fit?], panel: [Size]) -> Int { panel.sum(at => t_units(fits, at)) }
+
+pub spec fn is_scored(comparisons: [Comparison], roles: [Role], year: Int) -> Bool {
+  any at, comparison in comparisons {
+    roles.get(at) is some(:in_witness(_)) and comparison.fit(year) is not none
+  }
 }
 
 // No panel adds up to more than as many of the loudest voices do.

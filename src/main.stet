@@ -129,20 +129,6 @@ fn plan_for(options: Options) -> Plan {
   }
 }
 
-spec fn follows_options(plan: Plan, options: Options) -> Bool {
-  identical(plan.building, Place { latitude: options.latitude, longitude: options.longitude })
-    and plan.first_radius == options.first_radius
-    and plan.max_radius == options.max_radius
-    and plan.excluded == options.exclude
-    and plan.rules.min_overlap == options.min_overlap
-    and plan.rules.min_t == options.min_t
-    and plan.rules.quorum == options.witnesses
-    and plan.rules.min_lead == options.min_lead
-    and plan.rules.min_gain == options.min_gain
-    and plan.rules.window.earliest == options.earliest
-    and plan.rules.window.latest == options.latest
-}
-
 fn run(options: Options) -> Exit fails BadInput | Unavailable {
   // The search is for the sample that was read, by the user's own thresholds.
   claim before search.search(sample, _, plan) {
@@ -194,4 +180,20 @@ fn main() -> u8 {
   }
 
   exit.code
+}
+
+// ## What the claims mean
+
+spec fn follows_options(plan: Plan, options: Options) -> Bool {
+  identical(plan.building, Place { latitude: options.latitude, longitude: options.longitude })
+    and plan.first_radius == options.first_radius
+    and plan.max_radius == options.max_radius
+    and plan.excluded == options.exclude
+    and plan.rules.min_overlap == options.min_overlap
+    and plan.rules.min_t == options.min_t
+    and plan.rules.quorum == options.witnesses
+    and plan.rules.min_lead == options.min_lead
+    and plan.rules.min_gain == options.min_gain
+    and plan.rules.window.earliest == options.earliest
+    and plan.rules.window.latest == options.latest
 }

@@ -24,47 +24,6 @@ fn is_comment(line: Str) -> Bool {
   text.get(0) == '#' and (text.size == 1 or text[1] is ' ' | '\t') and not text.has('\r')
 }
 
-// This doesn't call is_comment, so that it checks it.
-spec fn could_be_ring(line: Str) -> Bool {
-  text = line.trim()
-  is_attached = text.size > 1 and text[1] != ' ' and text[1] != '\t'
-  text.get(0) != '#' or is_attached or text.has('\r')
-}
-
-// The lines that stand for a year each: the first that could be a ring, and all that follow it.
-spec fn ring_lines(lines: [Str]) -> [Str] {
-  first = lines.find_where(line => could_be_ring(line)) else lines.size
-  lines[first..]
-}
-
-spec fn is_ring(line: Str) -> Bool {
-  line.trim() == "?"
-    or (line.trim().to_float() is some(number) and 0.0 <= number <= F64.max_value())
-}
-
-spec fn is_zero(line: Str) -> Bool {
-  line.trim() != "?" and line.trim().to_float() is some(number) and number == 0.0
-}
-
-spec fn is_sample(lines: [Str]) -> Bool {
-  (every line in ring_lines(lines) { is_ring(line) })
-    and (if ring_lines(lines).last() is some(line) { not is_zero(line) })
-}
-
-spec fn is_read_as(line: Str, ring: Ring) -> Bool {
-  if ring is some(width) {
-    line.trim() != "?" and line.trim().to_float() is some(number) and identical(F64(width), number)
-  } else {
-    line.trim() == "?"
-  }
-}
-
-// Each of those lines takes one year, which has that line's width, or a gap for a "?".
-spec fn are_read_as(lines: [Str], rings: [Ring]) -> Bool {
-  rings.size == ring_lines(lines).size
-    and every at, line in ring_lines(lines) { is_read_as(line, rings[at]) }
-}
-
 fn why_not_a_number(word: Str) -> Problem {
   if word.is_empty() { return :blank }
   if word.has('\r') { return :lone_return }
@@ -122,4 +81,47 @@ pub fn parse_sample(text: Str) -> List<Ring> fails BadLine {
   }
 
   rings
+}
+
+// ## What the claims mean
+
+// This doesn't call is_comment, so that it checks it.
+spec fn could_be_ring(line: Str) -> Bool {
+  text = line.trim()
+  is_attached = text.size > 1 and text[1] != ' ' and text[1] != '\t'
+  text.get(0) != '#' or is_attached or text.has('\r')
+}
+
+// The lines that stand for a year each: the first that could be a ring, and all that follow it.
+spec fn ring_lines(lines: [Str]) -> [Str] {
+  first = lines.find_where(line => could_be_ring(line)) else lines.size
+  lines[first..]
+}
+
+spec fn is_ring(line: Str) -> Bool {
+  line.trim() == "?"
+    or (line.trim().to_float() is some(number) and 0.0 <= number <= F64.max_value())
+}
+
+spec fn is_zero(line: Str) -> Bool {
+  line.trim() != "?" and line.trim().to_float() is some(number) and number == 0.0
+}
+
+spec fn is_sample(lines: [Str]) -> Bool {
+  (every line in ring_lines(lines) { is_ring(line) })
+    and (if ring_lines(lines).last() is some(line) { not is_zero(line) })
+}
+
+spec fn is_read_as(line: Str, ring: Ring) -> Bool {
+  if ring is some(width) {
+    line.trim() != "?" and line.trim().to_float() is some(number) and identical(F64(width), number)
+  } else {
+    line.trim() == "?"
+  }
+}
+
+// Each of those lines takes one year, which has that line's width, or a gap for a "?".
+spec fn are_read_as(lines: [Str], rings: [Ring]) -> Bool {
+  rings.size == ring_lines(lines).size
+    and every at, line in ring_lines(lines) { is_read_as(line, rings[at]) }
 }

@@ -29,19 +29,6 @@ pub data Outcome {
 
 data Nearby { id: Text, kilometers: F64 }
 
-spec fn distance_km(entry: Entry, plan: Plan) -> F64 {
-  plan.building.kilometers_to(Place { latitude: entry.latitude, longitude: entry.longitude })
-}
-
-spec fn is_in_circle(id: Text, entries: [Entry], plan: Plan, radius: Radius) -> Bool {
-  any entry in entries { entry.id == id and distance_km(entry, plan) <= F64(radius) }
-}
-
-// Whether the list puts this reference within the circle, and the user hasn't excluded it.
-spec fn is_wanted(id: Text, entries: [Entry], plan: Plan, radius: Radius) -> Bool {
-  not plan.excluded.has(id) and is_in_circle(id, entries, plan, radius)
-}
-
 fn kilometers_away(entry: Entry, plan: Plan) -> F64 {
   plan.building.kilometers_to(Place { latitude: entry.latitude, longitude: entry.longitude })
 }
@@ -109,52 +96,6 @@ fn sort_nearest_first(edit comparisons: List<Comparison>, origins: Map<Text, Ori
   }
 
   comparisons.sort_by(each => (origins[each.id].kilometers, each.id[..]))
-}
-
-// Whether each was downloaded, and is compared with the sample as it came.
-spec fn were_downloaded(comparisons: [Comparison], sample: [Index], plan: Plan) -> Bool {
-  every comparison in comparisons {
-    any Server.download returned reference {
-      identical(comparison, references.compare(sample, reference, plan.rules.min_overlap))
-    }
-  }
-}
-
-// Whether these are just the references that the lists so far want, each once.
-spec fn are_just_those_wanted(comparisons: [Comparison], plan: Plan) -> Bool {
-  comparisons.all_distinct(comparison => comparison.id)
-    and (every comparison in comparisons {
-      any Archive.list(_, _, radius) returned listed {
-        is_wanted(comparison.id, listed.value, plan, radius)
-      }
-    })
-    and every Archive.list(_, _, radius) returned listed {
-      every entry in listed.value {
-        if is_wanted(entry.id, listed.value, plan, radius) {
-          any comparison in comparisons { comparison.id == entry.id }
-        }
-      }
-    }
-}
-
-spec fn have_just_these_origins(comparisons: [Comparison], origins: Map<Text, Origin>) -> Bool {
-  (every comparison in comparisons { origins.has(comparison.id) }) and every id, _ in origins {
-    any comparison in comparisons { comparison.id == id }
-  }
-}
-
-spec fn did_mirror_list() -> Bool {
-  any Archive.list returned listed { listed.source is :mirror }
-}
-
-// Whether these are just the excluded ids that no list so far has put within its circle.
-spec fn are_just_those_not_found(ids: [Text], plan: Plan) -> Bool {
-  (every id in ids { plan.excluded.has(id) }) and every id in plan.excluded {
-    ids.has(id)
-      != any Archive.list(_, _, radius) returned listed {
-        is_in_circle(id, listed.value, plan, radius)
-      }
-  }
 }
 
 pub fn search(sample: [Index], from: Archive, plan: Plan) -> Outcome fails archive.Unavailable {
@@ -234,5 +175,66 @@ pub fn search(sample: [Index], from: Archive, plan: Plan) -> Outcome fails archi
     }
 
     return Outcome { radius, list_source, comparisons, origins, not_found, finding }
+  }
+}
+
+// ## What the claims mean
+
+spec fn distance_km(entry: Entry, plan: Plan) -> F64 {
+  plan.building.kilometers_to(Place { latitude: entry.latitude, longitude: entry.longitude })
+}
+
+spec fn is_in_circle(id: Text, entries: [Entry], plan: Plan, radius: Radius) -> Bool {
+  any entry in entries { entry.id == id and distance_km(entry, plan) <= F64(radius) }
+}
+
+// Whether the list puts this reference within the circle, and the user hasn't excluded it.
+spec fn is_wanted(id: Text, entries: [Entry], plan: Plan, radius: Radius) -> Bool {
+  not plan.excluded.has(id) and is_in_circle(id, entries, plan, radius)
+}
+
+// Whether each was downloaded, and is compared with the sample as it came.
+spec fn were_downloaded(comparisons: [Comparison], sample: [Index], plan: Plan) -> Bool {
+  every comparison in comparisons {
+    any Server.download returned reference {
+      identical(comparison, references.compare(sample, reference, plan.rules.min_overlap))
+    }
+  }
+}
+
+// Whether these are just the references that the lists so far want, each once.
+spec fn are_just_those_wanted(comparisons: [Comparison], plan: Plan) -> Bool {
+  comparisons.all_distinct(comparison => comparison.id)
+    and (every comparison in comparisons {
+      any Archive.list(_, _, radius) returned listed {
+        is_wanted(comparison.id, listed.value, plan, radius)
+      }
+    })
+    and every Archive.list(_, _, radius) returned listed {
+      every entry in listed.value {
+        if is_wanted(entry.id, listed.value, plan, radius) {
+          any comparison in comparisons { comparison.id == entry.id }
+        }
+      }
+    }
+}
+
+spec fn have_just_these_origins(comparisons: [Comparison], origins: Map<Text, Origin>) -> Bool {
+  (every comparison in comparisons { origins.has(comparison.id) }) and every id, _ in origins {
+    any comparison in comparisons { comparison.id == id }
+  }
+}
+
+spec fn did_mirror_list() -> Bool {
+  any Archive.list returned listed { listed.source is :mirror }
+}
+
+// Whether these are just the excluded ids that no list so far has put within its circle.
+spec fn are_just_those_not_found(ids: [Text], plan: Plan) -> Bool {
+  (every id in ids { plan.excluded.has(id) }) and every id in plan.excluded {
+    ids.has(id)
+      != any Archive.list(_, _, radius) returned listed {
+        is_in_circle(id, listed.value, plan, radius)
+      }
   }
 }

@@ -43,22 +43,6 @@ data Series is Json {
   widths: List<Ring>,
 }
 
-spec fn is_sound(series: Series, id: Str) -> Bool {
-  series.id == id
-    and series.first_year + series.widths.size - 1 == series.last_year
-    and series.trees.size > 0
-    and every tree in series.trees { tree_key(tree).size > 0 }
-}
-
-// Whether the reference has all of the series' trees, and each of its widths in the same year.
-spec fn is_copy_of(reference: Reference, series: Series) -> Bool {
-  reference.id == series.id
-    and reference.first_year == series.first_year
-    and identical(reference.rings, series.widths)
-    and reference.trees.size == series.trees.size
-    and every at, tree in series.trees { reference.trees[at] == tree_key(tree) }
-}
-
 fn checked(series: Series, id: Str) -> Reference fails Failure {
   claim succeeds == is_sound(series, id)
   claim if succeeds { is_copy_of(result, series) }
@@ -88,4 +72,22 @@ pub fn Server.download(self, id: Str) -> Reference fails Failure {
   }
 
   checked(@get<Series>("/references/{id}.json"), id)
+}
+
+// ## What the claims mean
+
+spec fn is_sound(series: Series, id: Str) -> Bool {
+  series.id == id
+    and series.first_year + series.widths.size - 1 == series.last_year
+    and series.trees.size > 0
+    and every tree in series.trees { tree_key(tree).size > 0 }
+}
+
+// Whether the reference has all of the series' trees, and each of its widths in the same year.
+spec fn is_copy_of(reference: Reference, series: Series) -> Bool {
+  reference.id == series.id
+    and reference.first_year == series.first_year
+    and identical(reference.rings, series.widths)
+    and reference.trees.size == series.trees.size
+    and every at, tree in series.trees { reference.trees[at] == tree_key(tree) }
 }

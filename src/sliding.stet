@@ -43,45 +43,6 @@ fn Sums.t_value(self, count: Size) -> Score {
   Score.units((t.clamp(-limit, limit) * 100.0).floor().to_int() else panic("indexes are finite"))
 }
 
-// Whether the sample's ring `at` and the reference's ring `at + shift` both have an index.
-spec fn is_shared(sample: [Index], reference: [Index], shift: Int, at: Int) -> Bool {
-  0 <= at < sample.size
-    and 0 <= at + shift < reference.size
-    and sample[at] is not none
-    and reference[at + shift] is not none
-}
-
-// How many of the sample's first `size` rings are shared with the reference.
-pub spec fn shared_rings(sample: [Index], reference: [Index], shift: Int, size: Int) -> Int {
-  claim if size + shift <= 0 or shift >= reference.size { result == 0 }
-
-  if size <= 0 { return 0 }
-  before = shared_rings(sample, reference, shift, size - 1)
-  if is_shared(sample, reference, shift, size - 1) { before + 1 } else { before }
-}
-
-// The totals of just the pairs that `shared_rings` counts. This doesn't call Sums.add, so that it
-// checks it.
-spec fn shared_sums(sample: [Index], reference: [Index], shift: Int, size: Int) -> Sums {
-  if size <= 0 { return Sums { x: 0.0, y: 0.0, xx: 0.0, yy: 0.0, xy: 0.0 } }
-  before = shared_sums(sample, reference, shift, size - 1)
-  if not is_shared(sample, reference, shift, size - 1) { return before }
-  x = sample[size - 1] else 0.0
-  y = reference[size - 1 + shift] else 0.0
-  Sums {
-    x: before.x + x,
-    y: before.y + y,
-    xx: before.xx + x * x,
-    yy: before.yy + y * y,
-    xy: before.xy + x * y,
-  }
-}
-
-// Whether this is the t of all the shared rings, and of no others.
-pub spec fn is_t_of_shared(sample: [Index], reference: [Index], shift: Int, fit: Fit) -> Bool {
-  fit.t == shared_sums(sample, reference, shift, sample.size).t_value(fit.rings)
-}
-
 // Scores the position where the sample's first ring lies on the reference's ring `shift`. That's
 // negative if the sample begins before the reference does.
 fn fit_at(sample: [Index], reference: [Index], shift: Int, min_overlap: MinOverlap) -> Fit? {
@@ -207,6 +168,47 @@ pub fn split_fits(
   }
 
   fits
+}
+
+// ## What the claims mean
+
+// Whether the sample's ring `at` and the reference's ring `at + shift` both have an index.
+spec fn is_shared(sample: [Index], reference: [Index], shift: Int, at: Int) -> Bool {
+  0 <= at < sample.size
+    and 0 <= at + shift < reference.size
+    and sample[at] is not none
+    and reference[at + shift] is not none
+}
+
+// How many of the sample's first `size` rings are shared with the reference.
+pub spec fn shared_rings(sample: [Index], reference: [Index], shift: Int, size: Int) -> Int {
+  claim if size + shift <= 0 or shift >= reference.size { result == 0 }
+
+  if size <= 0 { return 0 }
+  before = shared_rings(sample, reference, shift, size - 1)
+  if is_shared(sample, reference, shift, size - 1) { before + 1 } else { before }
+}
+
+// The totals of just the pairs that `shared_rings` counts. This doesn't call Sums.add, so that it
+// checks it.
+spec fn shared_sums(sample: [Index], reference: [Index], shift: Int, size: Int) -> Sums {
+  if size <= 0 { return Sums { x: 0.0, y: 0.0, xx: 0.0, yy: 0.0, xy: 0.0 } }
+  before = shared_sums(sample, reference, shift, size - 1)
+  if not is_shared(sample, reference, shift, size - 1) { return before }
+  x = sample[size - 1] else 0.0
+  y = reference[size - 1 + shift] else 0.0
+  Sums {
+    x: before.x + x,
+    y: before.y + y,
+    xx: before.xx + x * x,
+    yy: before.yy + y * y,
+    xy: before.xy + x * y,
+  }
+}
+
+// Whether this is the t of all the shared rings, and of no others.
+pub spec fn is_t_of_shared(sample: [Index], reference: [Index], shift: Int, fit: Fit) -> Bool {
+  fit.t == shared_sums(sample, reference, shift, sample.size).t_value(fit.rings)
 }
 
 // How many of the sample's rings from `from` on are shared with the reference.

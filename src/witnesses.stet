@@ -17,10 +17,6 @@ pub fn Role.witness(self) -> Witness? {
   if self is :in_witness(witness) { witness } else { none }
 }
 
-pub spec fn share_a_tree(first: [Text], second: [Text]) -> Bool {
-  any tree in first { second.has(tree) }
-}
-
 // Takes the references nearest first, and returns each one's role. Copies of a series count as
 // having all of one another's trees, so they fare alike, and are grouped as one in the nearest's
 // turn.
@@ -207,6 +203,10 @@ fn bring_trees(edit witness_with: Map<Text, Witness>, trees: Set<Text>, witness:
 }
 
 // ## What the claims mean
+
+pub spec fn share_a_tree(first: [Text], second: [Text]) -> Bool {
+  any tree in first { second.has(tree) }
+}
 
 // This spells out the number, so that it checks the code's.
 spec fn matches_perfectly(comparison: Comparison) -> Bool {
