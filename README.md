@@ -138,12 +138,14 @@ The report shows the strongest of a kind if it withheld the date. It also shows 
 A proposed date is statistical evidence, and the command hasn't been tried on real timber.
 - The date is the year of the last ring, which may be well before the felling.
 - In trials on made-up data, about one unrelated beam in 1,500 got a date from 3 references, and one in 250 from 60.
+- Chance can also block a true date. In a large archive, more witnesses may happen to agree on some other year, until you raise `--min-t`.
 - A ring that's 100 times narrower or wider than usual makes a false date likelier, since it bends its neighbors' trends. Run such a sample again with `?` for that ring.
 
 Recounts don't show that the count is right.
 - A recount only says roughly where to look, and its year can be wrong. Check the wood, correct the sample and run it again.
 - A slip in the last few rings often goes unnoticed.
 - Recounts can miss a slip of three or more rings, one in rings that no reference covers, or a false ring when the overlap is barely long enough.
+- A wider circle can give a date that a nearer one rightly withheld, and the report doesn't say so.
 - A well-counted beam is sometimes refused, as about one in eight was in a trial on made-up data. Once the wood is checked, a higher `--min-gain` dates it.
 
 Some mistakes in the data and the options go unnoticed.
@@ -151,6 +153,13 @@ Some mistakes in the data and the options go unnoticed.
 - A name must stand for one tree throughout the archive. A placeholder such as `unknown` counts as a tree. `oak-01` and `oak-1` are two trees, so references that spell one tree both ways can count as two witnesses.
 - A copy of a reference that's trimmed or in another unit is only recognized by its trees' names.
 - A trimmed or remeasured copy of your beam may fall short of a t of 99.99, and need `--exclude`.
+- If you repeat an option other than `--exclude`, only its last value is read.
+
+A poor server or a full disk can slow the command down, or stop it.
+- A silent archive costs about a minute for each circle, even with a good mirror. One that hangs on most downloads, but not all, can cost 30 s for every four references.
+- A list or a reference that takes more than 10 s to arrive can't be fetched, even if it's arriving steadily.
+- One bad entry spoils a server's whole list, however far away it is, and even if it's excluded.
+- If the report can't be written, as on a full disk, the command exits with 101.
 
 ## The archive's protocol
 
